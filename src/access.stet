@@ -38,7 +38,7 @@ pub fn sign_in(request: http.SignInRequest, admin_token: keys.Key) -> auth.SignI
   })
 }
 
-// ## Tables
+// ## Accounts
 
 pub type Accounts {}
 pub type AccountId = Id<Accounts>
@@ -55,4 +55,68 @@ pub Accounts is row_ids.Table {
 
 pub fn all_accounts(manager: Staff<Text>) -> sql.Writable<Accounts, sql.Everyone> {
   Accounts.whole().for_staff(manager)
+}
+
+// ## What can be claimed
+// Every account reads these tables, and only managers change them.
+
+pub type ProductLines {}
+pub type LineId = Id<ProductLines>
+pub data ProductLine is Json, Row { id: LineId, name: Text }
+
+ProductLines is tables.Unowned {
+  name = "product_line"
+  Public = ProductLine
+}
+
+pub ProductLines is row_ids.Table {
+  Key = Int
+  fn column() -> row_ids.Column { ProductLines.whole().ids_in("id") }
+}
+
+pub fn product_lines() -> sql.Rows<ProductLine> { ProductLines.readable() }
+
+pub fn editable_product_lines(manager: Staff<Text>) -> sql.Writable<ProductLines, sql.Everyone> {
+  ProductLines.whole().for_staff(manager)
+}
+
+pub type Companies {}
+pub type CompanyId = Id<Companies>
+pub data Company is Json, Row { id: CompanyId, name: Text, parent_id: CompanyId? }
+
+Companies is tables.Unowned {
+  name = "company"
+  Public = Company
+}
+
+pub Companies is row_ids.Table {
+  Key = Int
+  fn column() -> row_ids.Column { Companies.whole().ids_in("id") }
+}
+
+pub fn companies() -> sql.Rows<Company> { Companies.readable() }
+
+pub fn editable_companies(manager: Staff<Text>) -> sql.Writable<Companies, sql.Everyone> {
+  Companies.whole().for_staff(manager)
+}
+
+pub type Sites {}
+pub type SiteId = Id<Sites>
+pub data Site is Json, Row { id: SiteId, name: Text, company_id: CompanyId }
+
+Sites is tables.Unowned {
+  name = "site"
+  Public = Site
+  fixed = ["company_id"]
+}
+
+pub Sites is row_ids.Table {
+  Key = Int
+  fn column() -> row_ids.Column { Sites.whole().ids_in("id") }
+}
+
+pub fn sites() -> sql.Rows<Site> { Sites.readable() }
+
+pub fn editable_sites(manager: Staff<Text>) -> sql.Writable<Sites, sql.Everyone> {
+  Sites.whole().for_staff(manager)
 }

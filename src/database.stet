@@ -22,5 +22,24 @@ pub Migrations is db.Schema {
         insert into account (name, role) values ('admin', 'manager')
         """,
     ),
+    db.step(
+      "create_product_line",
+      "create table product_line (id bigserial primary key, name text not null unique)",
+    ),
+    db.step(
+      "create_company_and_site",
+      """
+        create table company (
+          id bigserial primary key,
+          name text not null,
+          parent_id bigint references company check (parent_id <> id));
+        create index company_by_parent on company (parent_id, id);
+        create table site (
+          id bigserial primary key,
+          name text not null,
+          company_id bigint not null references company);
+        create index site_by_company on site (company_id, id)
+        """,
+    ),
   ]
 }

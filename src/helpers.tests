@@ -1,7 +1,7 @@
 // Steps that the scenes share. A scene runs the real server beside an empty database, on a
 // simulated network and a clock that starts on 2027-03-01.
 import json
-import server/scenarios { TestClient, as_user }
+import server/scenarios { Reply, TestClient, as_user }
 
 pub const admin_token: Str = "the admin's token for tests"
 
@@ -18,3 +18,38 @@ pub fn add_account(name: Str, role: Str) -> TestClient {
 }
 
 pub fn add_reseller(name: Str) -> TestClient { add_account(name, "reseller") }
+
+fn named(name: Str) -> Text { json.object().put("name", name).finish() }
+
+pub fn add_line(name: Str) -> Int { admin().post("/product-lines", named(name)).int_at("id") }
+
+pub fn add_company(name: Str, parent_id: Int? = none) -> Int {
+  body = json.object().put("name", name).put("parent_id", parent_id).finish()
+  admin().post("/companies", body).int_at("id")
+}
+
+pub fn add_site(name: Str, company_id: Int) -> Int {
+  admin().post("/companies/{company_id}/sites", named(name)).int_at("id")
+}
+
+// Adds product lines 1 and 2, and these companies. Each has one site, whose id is the same as its
+// own.
+//
+//     1 Acme                4 Bolt            6 Cog
+//       2 Acme East           5 Bolt Labs
+//         3 Acme Boston
+pub fn add_customers() {
+  for name in ["Pumps", "Valves"] { _ = add_line(name) }
+  families: [(Str, Int?)] = [
+    ("Acme", none),
+    ("Acme East", 1),
+    ("Acme Boston", 2),
+    ("Bolt", none),
+    ("Bolt Labs", 4),
+    ("Cog", none),
+  ]
+  for (name, parent_id) in families { _ = add_site("{name} plant", add_company(name, parent_id)) }
+}
+
+// A refusal's status and code, as in "409 too_deep".
+pub fn refusal(reply: Reply) -> Text { "{reply.status()} {reply.text_at("code")}" }
