@@ -1,0 +1,52 @@
+// What a claim asks for, and which sites that covers.
+import json { Json }
+import sql { Row }
+import ./access { CompanyId, LineId, SiteId }
+
+// A node of a family tree. A company stands for all that's below it.
+pub type Unit = site(SiteId) | company(CompanyId)
+pub Unit is Json
+
+pub data Scope { target: Unit, carve_outs: Set<Unit>, product_lines: Set<LineId> }
+
+// A site and its path up the tree: the site, its company, and then that company's owners.
+pub data Place { site_id: SiteId, path: List<Unit> }
+
+// One product line at one site. This is what a claim protects.
+pub data Slot is Row { site_id: SiteId, product_line_id: LineId }
+
+// Whether a walk up the path comes to the target before any carve-out. A carve-out that has since
+// become the target's owner is never reached, so it doesn't empty the scope.
+pub fn Scope.reaches(self, path: [Unit]) -> Bool {
+  claim result == any at in 0..path.size {
+    path[at] == @target and every below in 0..=at { not @carve_outs.has(path[below]) }
+  }
+
+  for unit in path {
+    if @carve_outs.has(unit) { return false }
+    if unit == @target { return true }
+  }
+
+  false
+}
+
+// The slots that the scope covers among these places.
+pub fn Scope.slots(self, places: [Place]) -> List<Slot> {
+  claim every slot in result {
+    @product_lines.has(slot.product_line_id)
+      and any place in places { place.site_id == slot.site_id and @reaches(place.path) }
+  }
+
+  claim every place in places {
+    every product_line_id in @product_lines {
+      if @reaches(place.path) { result.has(Slot { site_id: place.site_id, product_line_id }) }
+    }
+  }
+
+  places
+    .filter(place => @reaches(place.path))
+    .flat_map(place => @product_lines.map(product_line_id => Slot {
+      site_id: place.site_id,
+      product_line_id,
+    }))
+}
