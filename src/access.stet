@@ -1,13 +1,17 @@
 // Who is calling, and which rows they may reach. A statement takes each table from one of these
 // functions, and the library adds the owner's condition, so a handler can't forget it.
 
+import error
 import json { Json }
 import keys
 import sql { Row }
+import time { Date }
+import uuid { Uuid }
 import server/auth
 import server/http { MaybeStaff, SignedIn, Staff }
 import server/row_ids { Id }
 import server/tables
+import server/verbs
 
 // ## Callers
 // A handler that takes a Staff is for channel managers alone.
@@ -36,6 +40,17 @@ pub fn sign_in(request: http.SignInRequest, admin_token: keys.Key) -> auth.SignI
     owner = Accounts.whole().find_by_token<TokenOwner>("token_hash", hash) else return :unknown
     :found("{owner.id}", Int(owner.role))
   })
+}
+
+// A caller who isn't a manager. Managers settle claims, so they can't have any of their own.
+pub check Reseller { owner: auth.Owner }
+
+pub Reseller is verbs.Caller<Text> {
+  checks = ["reseller"]
+  fn admit(take by: SignedIn<Text>, _given: (), edit _tx: verbs.NoDatabase) -> Reseller {
+    if by.role != Int(Role.reseller) { fail error.forbidden("Only a reseller may do that.") }
+    Reseller { owner: by.owner() }
+  }
 }
 
 // ## Accounts
@@ -119,4 +134,47 @@ pub fn sites() -> sql.Rows<Site> { Sites.readable() }
 
 pub fn editable_sites(manager: Staff<Text>) -> sql.Writable<Sites, sql.Everyone> {
   Sites.whole().for_staff(manager)
+}
+
+// ## Claims and what they protect
+// Each row belongs to one reseller.
+
+pub type Claims {}
+pub type ClaimId = Id<Claims>
+
+Claims is tables.OfMember {
+  name = "claim"
+  member_column = "reseller_id"
+  fixed = ["seniority", "scope", "registered_at"]
+}
+
+// The ids are random, since gaps in a sequence would count a rival's claims.
+pub Claims is row_ids.Table {
+  Key = Uuid
+  fn column() -> row_ids.Column { Claims.whole().ids_in("id") }
+}
+
+pub fn own_claims(reseller: Reseller) -> sql.Writable<Claims> { Claims.writable(reseller.owner) }
+
+pub type Protections {}
+
+// It's Shared, since one reseller's new row can conflict with another's.
+Protections is tables.Shared {
+  name = "protection"
+  fixed = ["claim_id", "reseller_id", "site_id", "product_line_id", "first_day"]
+}
+
+fn protections_of(owner: auth.Owner) -> sql.Writable<Protections, sql.Everyone> {
+  Protections.rows().restrict_to("reseller_id = {owner.id}::bigint")
+}
+
+pub fn own_protections(reseller: Reseller) -> sql.Writable<Protections, sql.Everyone> {
+  protections_of(reseller.owner)
+}
+
+pub data TakenSlot is Row { site_id: SiteId, product_line_id: LineId }
+
+// These two columns are all that a reseller's request can read of its rivals' rows.
+pub fn taken_slots(today: Date) -> sql.Rows<TakenSlot> {
+  "select site_id, product_line_id from {Protections.rows()} where last_day >= {today}"
 }

@@ -41,5 +41,48 @@ pub Migrations is db.Schema {
         create index site_by_company on site (company_id, id)
         """,
     ),
+    // The lower a claim's seniority, the earlier it was registered.
+    db.step(
+      "create_claim",
+      """
+        create table claim (
+          id uuid primary key,
+          reseller_id bigint not null references account,
+          seniority bigserial not null,
+          scope jsonb not null,
+          site_id bigint references site
+            generated always as ((scope -> 'target' ->> 'site')::bigint) stored,
+          company_id bigint references company
+            generated always as ((scope -> 'target' ->> 'company')::bigint) stored,
+          value_cents bigint not null,
+          outcome text not null,
+          registered_at timestamptz not null,
+          last_day date not null,
+          check (num_nonnulls(site_id, company_id) = 1),
+          unique (reseller_id, id));
+        create index claim_by_reseller on claim (reseller_id, registered_at, id);
+        create index claim_by_time on claim (registered_at, id);
+        create index claim_by_site on claim (site_id, last_day);
+        create index claim_by_company on claim (company_id, last_day)
+        """,
+    ),
+    db.step("create_btree_gist", "create extension if not exists btree_gist"),
+    db.step(
+      "create_protection",
+      """
+        create table protection (
+          claim_id uuid not null,
+          reseller_id bigint not null,
+          site_id bigint not null references site,
+          product_line_id bigint not null references product_line,
+          first_day date not null,
+          last_day date not null check (last_day >= first_day),
+          foreign key (reseller_id, claim_id) references claim (reseller_id, id),
+          constraint one_holder_a_day exclude using gist (
+            site_id with =, product_line_id with =, daterange(first_day, last_day, '[]') with &&));
+        create index protection_by_claim on protection (claim_id);
+        create index protection_by_site on protection (site_id, product_line_id, last_day)
+        """,
+    ),
   ]
 }

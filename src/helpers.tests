@@ -1,6 +1,6 @@
 // Steps that the scenes share. A scene runs the real server beside an empty database, on a
 // simulated network and a clock that starts on 2027-03-01.
-import json
+import json { Json }
 import server/scenarios { Reply, TestClient, as_user }
 
 pub const admin_token: Str = "the admin's token for tests"
@@ -53,3 +53,31 @@ pub fn add_customers() {
 
 // A refusal's status and code, as in "409 too_deep".
 pub fn refusal(reply: Reply) -> Text { "{reply.status()} {reply.text_at("code")}" }
+
+pub fn site(id: Int) -> Text { json.object().put("site", id).finish() }
+pub fn company(id: Int) -> Text { json.object().put("company", id).finish() }
+
+pub fn register(
+  reseller: TestClient,
+  target: Str,
+  lines: [Int] = [1],
+  carve_outs: [Text] = [],
+  value_cents: Int = 500_000,
+) -> Reply {
+  reseller.post(
+    "/claims",
+    """
+      \{"target": {target}, "product_lines": {json.encode(lines)},
+        "carve_outs": [{carve_outs.join(",")}], "value_cents": {value_cents}\}
+      """,
+  )
+}
+
+data LineAtSites is Json { product_line_id: Int, site_ids: List<Int> }
+
+// The sites where a claim's reply says that it protects a product line.
+pub fn protected(reply: Reply, line: Int = 1) -> List<Int> {
+  json.decode<List<LineAtSites>>(reply.json_at("protected"))
+    .filter(group => group.product_line_id == line)
+    .flat_map(group => group.site_ids)
+}

@@ -13,11 +13,13 @@ import ./accounts
 import ./customers
 import ./database
 import ./product_lines
+import ./registration
 
 fn add_routes(edit router: http.Router<Text>) {
   accounts.add_routes(edit router)
   product_lines.add_routes(edit router)
   customers.add_routes(edit router)
+  registration.add_routes(edit router)
   router.health("/healthz", () => true)
 }
 

@@ -7,7 +7,12 @@ import ./access { CompanyId, LineId, SiteId }
 pub type Unit = site(SiteId) | company(CompanyId)
 pub Unit is Json
 
+pub fn site_ids(units: [Unit]) -> List<SiteId> {
+  units.filter_map(unit => if unit is :site(id) { some(id) } else { none })
+}
+
 pub data Scope { target: Unit, carve_outs: Set<Unit>, product_lines: Set<LineId> }
+pub Scope is Json { is_saved = true }
 
 // A site and its path up the tree: the site, its company, and then that company's owners.
 pub data Place { site_id: SiteId, path: List<Unit> }

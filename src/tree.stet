@@ -1,7 +1,9 @@
 // Walks the corporate family trees in the database.
 import error
+import sql { Row }
 import server/db { Tx }
-import ./access { CompanyId }
+import ./access { CompanyId, Site, SiteId }
+import ./scopes { Place, Unit }
 
 // The most levels that a family may have, which bounds the cost of each walk.
 const max_levels = 100
@@ -27,4 +29,60 @@ pub fn lineage(edit tx: Tx, company_id: CompanyId) -> List<CompanyId> {
   }
 
   found
+}
+
+// A company's level is 1 at the top of the walk.
+data Descendant is Row { id: CompanyId, level: Int }
+
+fn descendants(edit tx: Tx, company_id: CompanyId) -> List<Descendant> {
+  companies = access.companies()
+  tx.all<Descendant>("""
+    with recursive down as (
+      select id, 1 as level from {companies} where id = {company_id}
+      union all
+      select c.id, down.level + 1 from down join {companies} c on c.parent_id = down.id)
+    select id, level from down
+    """)
+}
+
+// Returns the unit and every company and site below it, or nothing if it doesn't exist.
+pub fn units_under(edit tx: Tx, top: Unit) -> List<Unit> {
+  match top {
+    :site(id) => if tx.find<Site>(access.sites(), id) is none { [] } else { [top] }
+    :company(id) => {
+      companies = descendants(edit tx, id).map(company => company.id)
+      sites = tx.all<SiteId>("select id from {access.sites()} where company_id = any({companies})")
+      companies.map(company => Unit.company(company)) + sites.map(site => Unit.site(site))
+    }
+  }
+}
+
+data Ownership is Row { id: CompanyId, parent_id: CompanyId }
+
+// The parent of each of these companies, and of each company above them.
+fn parents_above(edit tx: Tx, company_ids: Set<CompanyId>) -> Map<CompanyId, CompanyId> {
+  companies = access.companies()
+  found = tx.all<Ownership>("""
+    with recursive up as (
+      select id, parent_id from {companies} where id = any({company_ids})
+      union
+      select c.id, c.parent_id from up join {companies} c on c.id = up.parent_id)
+    select id, parent_id from up where parent_id is not null
+    """)
+  Map.of(found, company => (company.id, company.parent_id))
+}
+
+// Returns where these sites stand today, in order of id.
+pub fn places(edit tx: Tx, site_ids: [SiteId]) -> List<Place> {
+  sites = tx.all<Site>("select * from {access.sites()} where id = any({site_ids}) order by id")
+  parents = parents_above(edit tx, Set.of(sites.map(site => site.company_id)))
+  sites.map(site => {
+    var path: List<Unit> = [:site(site.id)], next: CompanyId? = site.company_id
+    while next is some(company_id) {
+      path.push(:company(company_id))
+      next = parents.get(company_id)
+    }
+
+    Place { site_id: site.id, path }
+  })
 }
