@@ -156,6 +156,16 @@ pub Claims is row_ids.Table {
 
 pub fn own_claims(reseller: Reseller) -> sql.Writable<Claims> { Claims.writable(reseller.owner) }
 
+pub fn all_claims(manager: Staff<Text>) -> sql.Rows<Claims> {
+  Claims.whole().for_staff(manager).read_only()
+}
+
+// Managers see everyone's claims, and a reseller only its own.
+pub fn visible_claims(user: MaybeStaff<Text>) -> sql.Rows<Claims> {
+  if user.staff is some(manager) { return all_claims(manager) }
+  Claims.readable(user.caller.owner())
+}
+
 pub type Protections {}
 
 // It's Shared, since one reseller's new row can conflict with another's.
@@ -170,6 +180,11 @@ fn protections_of(owner: auth.Owner) -> sql.Writable<Protections, sql.Everyone> 
 
 pub fn own_protections(reseller: Reseller) -> sql.Writable<Protections, sql.Everyone> {
   protections_of(reseller.owner)
+}
+
+pub fn visible_protections(user: MaybeStaff<Text>) -> sql.Rows<Protections> {
+  if user.staff is not none { return Protections.rows().read_only() }
+  protections_of(user.caller.owner()).read_only()
 }
 
 pub data TakenSlot is Row { site_id: SiteId, product_line_id: LineId }

@@ -17,9 +17,20 @@ pub data Claim is Row {
   outcome: Outcome,
   registered_at: Moment,
   last_day: Date,
+  withdrawn_at: Moment?,
 }
 
-type Status = active | expired
+pub type Status = active | expired | withdrawn
+
+pub fn Claim.status(self, today: Date) -> Status {
+  if @withdrawn_at is not none {
+    :withdrawn
+  } else if @last_day < today {
+    :expired
+  } else {
+    :active
+  }
+}
 
 pub data Summary is Json {
   id: ClaimId,
@@ -39,7 +50,7 @@ pub fn Claim.summary(self, today: Date) -> Summary {
     scope: format.Flat(@scope.value),
     value_cents: @value_cents,
     outcome: @outcome,
-    status: if @last_day < today { :expired } else { :active },
+    status: @status(today),
     registered_at: @registered_at,
     last_day: @last_day,
   }

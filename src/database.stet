@@ -1,5 +1,6 @@
 // The tables.
 import server/db
+import server/db_rules
 import server/idempotency_sql
 
 pub type Migrations {}
@@ -77,12 +78,19 @@ pub Migrations is db.Schema {
           product_line_id bigint not null references product_line,
           first_day date not null,
           last_day date not null check (last_day >= first_day),
+          primary key (claim_id, site_id, product_line_id),
           foreign key (reseller_id, claim_id) references claim (reseller_id, id),
           constraint one_holder_a_day exclude using gist (
             site_id with =, product_line_id with =, daterange(first_day, last_day, '[]') with &&));
-        create index protection_by_claim on protection (claim_id);
         create index protection_by_site on protection (site_id, product_line_id, last_day)
         """,
+    ),
+    db.step("add_claim_withdrawn_at", "alter table claim add column withdrawn_at timestamptz"),
+    db_rules.on_delete("protection_is_kept", "protection", "false"),
+    db_rules.on_update(
+      "only_withdrawal_ends_protection",
+      "protection",
+      "exists (select 1 from claim where claim.id = old.claim_id and withdrawn_at is not null)",
     ),
   ]
 }

@@ -81,3 +81,6 @@ pub fn protected(reply: Reply, line: Int = 1) -> List<Int> {
     .filter(group => group.product_line_id == line)
     .flat_map(group => group.site_ids)
 }
+
+// The path of the claim that a registration made.
+pub fn claim_path(registered: Reply) -> Text { "/claims/{registered.text_at("id")}" }

@@ -10,6 +10,7 @@ import server/db { Db, Tx }
 import server/http
 import ./access { Role }
 import ./accounts
+import ./claim_routes
 import ./customers
 import ./database
 import ./product_lines
@@ -20,6 +21,7 @@ fn add_routes(edit router: http.Router<Text>) {
   product_lines.add_routes(edit router)
   customers.add_routes(edit router)
   registration.add_routes(edit router)
+  claim_routes.add_routes(edit router)
   router.health("/healthz", () => true)
 }
 

@@ -1,11 +1,12 @@
+import error
 import keys { FakeKeys }
 import tasks
 import server/db { Schema }
 import server/scenarios { TestClient, anonymous, day, kill, start, wait }
 import server/test_db
 import ./helpers {
-  add_account, add_company, add_customers, add_reseller, admin, admin_token, company, protected,
-  refusal, register, site,
+  add_account, add_company, add_customers, add_reseller, admin, admin_token, claim_path, company,
+  protected, refusal, register, site,
 }
 
 with scenarios
@@ -153,4 +154,74 @@ test "a retry with an idempotency key isn't refused by its own first try" {
     expect protected(register(retrying, company(1))) == [1, 2, 3]
     expect test_db.rows("select id from claim").size == 1
   })
+}
+
+// ## Reading and withdrawing claims
+
+test "managers see every claim, and a reseller only its own" {
+  with_resellers((ann, bo, _) => {
+    registered = register(ann, company(1), carve_outs: [site(2)])
+    path = claim_path(registered)
+    for reader in [ann, admin()] {
+      expect reader.get(path).body == registered.body
+      expect reader.get("/claims").int_at("items.0.value_cents") == 500_000
+      expect reader.get("/sites/3/protections").int_at("items.0.reseller_id") == 2
+    }
+
+    expect bo.get(path).status() == 404 and bo.post("{path}/withdraw", "").status() == 404
+    expect bo.get("/claims").int_at("items.size") == 0
+    expect bo.get("/sites/3/protections").int_at("items.size") == 0
+  })
+}
+
+test "a withdrawn claim frees its sites on the next day, and its past days stay on record" {
+  with_resellers((ann, bo, _) => {
+    (path, kept) = (claim_path(register(ann, site(1))), claim_path(register(ann, site(2))))
+    expect ann.post("{path}/withdraw", "").text_at("status") == "withdrawn"
+    expect refusal(ann.post("{path}/withdraw", "")) == "409 not_active"
+    expect register(bo, site(1)).status() == 409
+
+    skip_days(1)
+    expect protected(register(bo, company(1))) == [1, 3]
+    expect protected(ann.get(path)) == [] and protected(ann.get(kept)) == [2]
+    expect admin().get("/sites/1/protections").int_at("items.0.reseller_id") == 3
+    expect admin().get("/sites/1/protections?on=2027-03-01").int_at("items.0.reseller_id") == 2
+
+    skip_days(89)
+    expect ann.get(kept).text_at("status") == "expired"
+    expect refusal(ann.post("{kept}/withdraw", "")) == "409 not_active"
+  })
+}
+
+test "the database itself refuses a second holder, and the loss of an active claim's site" {
+  with_resellers((ann, bo, _) => {
+    _ = (register(ann, site(1)), register(bo, site(2)))
+    with db.Pool = db.new_pool(), db.Db = test_db.of_scene() {
+      expect give_bo_site_1("2027-05-29") fails error.Error {
+        cause: :duplicate("one_holder_a_day"),
+        ..,
+      }
+
+      expect give_bo_site_1("2027-05-30") succeeds
+
+      // 23R01 is the code of a broken rule.
+      expect delete_protections() fails error.Error { code: "23R01", .. }
+      expect shorten_protections() fails error.Error { code: "23R01", .. }
+    }
+
+    expect ann.get("/sites/1/protections").text_at("items.0.last_day") == "2027-05-29"
+  })
+}
+
+fn give_bo_site_1(on_day: Str) {
+  db.transaction(tx => tx.execute("""
+    insert into protection (claim_id, reseller_id, site_id, product_line_id, first_day, last_day)
+    select id, reseller_id, 1, 1, {on_day}::date, {on_day}::date from claim where reseller_id = 3
+    """))
+}
+
+fn delete_protections() { db.transaction(tx => tx.execute("delete from protection")) }
+
+fn shorten_protections() {
+  db.transaction(tx => tx.execute("update protection set last_day = first_day"))
 }

@@ -2,12 +2,20 @@
 import sql { Row }
 import time { Date }
 import server/db { Tx }
-import ./access { AccountId, ClaimId, Protections, SiteId }
+import server/http { MaybeStaff }
+import ./access { AccountId, ClaimId, Protections, Reseller, SiteId }
 import ./scopes { Slot }
 
 // The slots at these sites that anyone protects today or later.
 pub fn taken(edit tx: Tx, site_ids: [SiteId], today: Date) -> Set<Slot> {
   Set.of(tx.all<Slot>("select * from {access.taken_slots(today)} where site_id = any({site_ids})"))
+}
+
+pub fn of_claim(edit tx: Tx, user: MaybeStaff<Text>, id: ClaimId, today: Date) -> List<Slot> {
+  tx.all<Slot>("""
+    select site_id, product_line_id from {access.visible_protections(user)}
+    where claim_id = {id} and last_day >= {today}
+    """)
 }
 
 pub data NewProtection is Row {
@@ -24,4 +32,13 @@ pub data NewProtection is Row {
 pub fn add(edit tx: Tx, rows: sql.Writable<Protections, sql.Everyone>, new: [NewProtection]) {
   added = tx.insert_all(rows, new, on_conflict: "do nothing")
   if added != new.size { panic("a slot that was found free is protected") }
+}
+
+// Makes today the last day of all that a claim protects. Around midnight, another copy of the
+// server may already have begun one of its protections tomorrow, and that one keeps its first day.
+pub fn end(edit tx: Tx, reseller: Reseller, id: ClaimId, today: Date) {
+  tx.execute("""
+    update {access.own_protections(reseller)} set last_day = greatest(first_day, {today})
+    where claim_id = {id}
+    """)
 }
