@@ -1,0 +1,50 @@
+import uuid { Uuid }
+import ./access { CompanyId, SiteId }
+
+const site = Unit.site(SiteId(1))
+const buyer = Unit.company(CompanyId(2))
+const plant = Place { site_id: SiteId(1), path: [site, :company(CompanyId(1)), buyer] }
+const pumps = Slot { site_id: SiteId(1), product_line_id: LineId(1) }
+
+fn party_of(seniority: u8) -> Party {
+  Party {
+    claim_id: ClaimId(Uuid { high: 0, low: seniority }),
+    reseller_id: AccountId(seniority),
+    last_day: Date { year: 2027, month: 5, day: 29 },
+  }
+}
+
+// The claims on the buyer are the newcomers.
+fn contender(seniority: u8, target: Unit, carve_outs: [Unit] = []) -> Contender {
+  scope = Scope { target, carve_outs: Set.of(carve_outs), product_lines: Set.of([LineId(1)]) }
+  Contender {
+    party: party_of(seniority),
+    seniority,
+    scope: Frozen.of(scope),
+    is_newcomer: target == buyer,
+  }
+}
+
+test "a young claim keeps what it protects against an older newcomer" {
+  holders = Map.of_pairs([(pumps, party_of(2))])
+  rulings = propose([plant], [contender(1, buyer), contender(2, site)], holders)
+  expect rulings == [
+    Ruling { slot: pumps, keeper: party_of(2), basis: :already_protected, others: [party_of(1)] },
+  ]
+}
+
+test "a free slot goes to the oldest claim that covers it, newcomer or not" {
+  active = [contender(3, buyer), contender(1, buyer, [site]), contender(2, site)]
+  expect propose([plant], active, Map())
+    == [Ruling { slot: pumps, keeper: party_of(2), basis: :seniority, others: [party_of(3)] }]
+}
+
+test "a newcomer with no rival gets a free slot" {
+  rulings = propose([plant], [contender(1, buyer)], Map())
+  expect rulings == [Ruling { slot: pumps, keeper: party_of(1), basis: :uncontested, others: [] }]
+}
+
+test "a slot that no newcomer covers is left alone" {
+  expect propose([plant], [contender(1, site), contender(2, buyer, [site])], Map()).is_empty()
+  expect propose([plant], [], Map()).is_empty()
+}
