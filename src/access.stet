@@ -182,6 +182,10 @@ pub fn own_protections(reseller: Reseller) -> sql.Writable<Protections, sql.Ever
   protections_of(reseller.owner)
 }
 
+pub fn all_protections(_manager: Staff<Text>) -> sql.Writable<Protections, sql.Everyone> {
+  Protections.rows()
+}
+
 pub fn visible_protections(user: MaybeStaff<Text>) -> sql.Rows<Protections> {
   if user.staff is not none { return Protections.rows().read_only() }
   protections_of(user.caller.owner()).read_only()

@@ -1,11 +1,13 @@
 // The customers' companies and sites. Managers add them, and every account can read them.
 import error
 import json { Json }
+import time
 import server/db { Page, Tx }
 import server/http { Created, SignedIn, Staff }
 import server/row
 import server/verbs { Verbs }
 import ./access { Company, CompanyId, Site, SiteId }
+import ./contests
 import ./inputs { Name, Paging }
 import ./tree
 
@@ -61,10 +63,16 @@ fn show_site(_: SignedIn<Text>, edit tx: Tx, id: SiteId) -> Site {
 
 data NewSite is Json { name: Name }
 
+// The oldest active claims that cover the new site protect it at once.
 fn add_site(manager: Staff<Text>, edit tx: Tx, id: CompanyId, new: NewSite) -> Created<Site> {
   company = error.found(tx.find<Company>(access.companies(), id))
-  Created(row.required(tx.execute_one<Site>("""
+  site = row.required(tx.execute_one<Site>("""
     insert into {access.editable_sites(manager)} (company_id, name)
     values ({company.id}, {new.name}) returning *
-    """)))
+    """))
+
+  today = time.date(Clock.now())
+  rulings = contests.rulings(edit tx, manager, [site.id], today, is_newcomer: _ => true)
+  contests.award(edit tx, manager, rulings, today)
+  Created(site)
 }

@@ -5,8 +5,8 @@ import server/db { Schema }
 import server/scenarios { TestClient, anonymous, day, kill, start, wait }
 import server/test_db
 import ./helpers {
-  add_account, add_company, add_customers, add_reseller, admin, admin_token, claim_path, company,
-  protected, refusal, register, site,
+  add_account, add_company, add_customers, add_reseller, add_site, admin, admin_token, claim_path,
+  company, protected, refusal, register, site,
 }
 
 with scenarios
@@ -224,4 +224,26 @@ fn delete_protections() { db.transaction(tx => tx.execute("delete from protectio
 
 fn shorten_protections() {
   db.transaction(tx => tx.execute("update protection set last_day = first_day"))
+}
+
+// ## New sites
+
+test "a new site goes to the oldest active claim that covers it, until that claim ends" {
+  with_resellers((ann, bo, cy) => {
+    withdrawn = claim_path(register(cy, company(3)))
+    older = claim_path(register(ann, company(2)))
+    younger = claim_path(register(bo, company(1), lines: [1, 2]))
+    _ = cy.post("{withdrawn}/withdraw", "")
+
+    expect add_site("Annex", 3) == 7
+    expect protected(cy.get(withdrawn)) == [3] and protected(ann.get(older)) == [2, 7]
+    expect protected(bo.get(younger)) == [1] and protected(bo.get(younger), line: 2) == [1, 2, 3, 7]
+
+    skip_days(89)
+    expect add_site("Depot", 3) == 8
+    expect protected(ann.get(older)) == [2, 7, 8]
+    skip_days(1)
+    expect add_site("Yard", 3) == 9
+    expect protected(register(cy, company(3))) == [3, 7, 8, 9]
+  })
 }

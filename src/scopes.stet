@@ -11,6 +11,10 @@ pub fn site_ids(units: [Unit]) -> List<SiteId> {
   units.filter_map(unit => if unit is :site(id) { some(id) } else { none })
 }
 
+pub fn company_ids(units: [Unit]) -> List<CompanyId> {
+  units.filter_map(unit => if unit is :company(id) { some(id) } else { none })
+}
+
 pub data Scope { target: Unit, carve_outs: Set<Unit>, product_lines: Set<LineId> }
 pub Scope is Json { is_saved = true }
 
