@@ -72,6 +72,10 @@ pub fn all_accounts(manager: Staff<Text>) -> sql.Writable<Accounts, sql.Everyone
   Accounts.whole().for_staff(manager)
 }
 
+pub fn account_id(manager: Staff<Text>) -> AccountId {
+  AccountId(manager.id.to_int() else panic("sign_in only returns accounts' ids"))
+}
+
 // ## What can be claimed
 // Every account reads these tables, and only managers change them.
 
@@ -196,4 +200,21 @@ pub data TakenSlot is Row { site_id: SiteId, product_line_id: LineId }
 // These two columns are all that a reseller's request can read of its rivals' rows.
 pub fn taken_slots(today: Date) -> sql.Rows<TakenSlot> {
   "select site_id, product_line_id from {Protections.rows()} where last_day >= {today}"
+}
+
+// ## Acquisitions
+// Their proposals name rival resellers, so only managers reach them.
+
+pub type Acquisitions {}
+pub type AcquisitionId = Id<Acquisitions>
+
+Acquisitions is tables.Shared { name = "acquisition" }
+
+pub Acquisitions is row_ids.Table {
+  Key = Int
+  fn column() -> row_ids.Column { Acquisitions.whole().ids_in("id") }
+}
+
+pub fn acquisitions(_manager: Staff<Text>) -> sql.Writable<Acquisitions, sql.Everyone> {
+  Acquisitions.rows()
 }

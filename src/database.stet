@@ -92,5 +92,19 @@ pub Migrations is db.Schema {
       "protection",
       "exists (select 1 from claim where claim.id = old.claim_id and withdrawn_at is not null)",
     ),
+    db.step(
+      "create_acquisition",
+      """
+        create table acquisition (
+          id bigserial primary key,
+          company_id bigint not null references company,
+          acquirer_id bigint not null references company,
+          former_parent_id bigint references company,
+          recorded_by bigint not null references account,
+          recorded_at timestamptz not null,
+          site_ids bigint[] not null,
+          newcomer_ids uuid[] not null)
+        """,
+    ),
   ]
 }

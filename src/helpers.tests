@@ -84,3 +84,28 @@ pub fn protected(reply: Reply, line: Int = 1) -> List<Int> {
 
 // The path of the claim that a registration made.
 pub fn claim_path(registered: Reply) -> Text { "/claims/{registered.text_at("id")}" }
+
+pub fn acquire(company_id: Int, acquirer_id: Int) -> Reply {
+  body = json.object().put("company_id", company_id).put("acquirer_id", acquirer_id).finish()
+  admin().post("/acquisitions", body)
+}
+
+data Named { reseller_id: Int }
+
+data ProposalItem is Json {
+  product_line_id: Int,
+  site_ids: List<Int>,
+  keeper: Named,
+  basis: Text,
+  others: List<Named>,
+}
+
+// A line for each item of an acquisition's proposal. Accounts 2 to 4 have to be Ann, Bo and Cy.
+pub fn proposed(reply: Reply) -> List<Text> {
+  names = ["ann", "bo", "cy"]
+  json.decode<List<ProposalItem>>(reply.json_at("proposal.items")).map(item => {
+    keeper = names[item.keeper.reseller_id - 2]
+    others = item.others.map(other => " over {names[other.reseller_id - 2]}").join("")
+    "line {item.product_line_id} at {item.site_ids}: {keeper}{others}, {item.basis}"
+  })
+}

@@ -10,6 +10,7 @@ import server/db { Db, Tx }
 import server/http
 import ./access { Role }
 import ./accounts
+import ./acquisitions
 import ./claim_routes
 import ./customers
 import ./database
@@ -22,6 +23,7 @@ fn add_routes(edit router: http.Router<Text>) {
   customers.add_routes(edit router)
   registration.add_routes(edit router)
   claim_routes.add_routes(edit router)
+  acquisitions.add_routes(edit router)
   router.health("/healthz", () => true)
 }
 

@@ -5,8 +5,8 @@ import server/db { Schema }
 import server/scenarios { TestClient, anonymous, day, kill, start, wait }
 import server/test_db
 import ./helpers {
-  add_account, add_company, add_customers, add_reseller, add_site, admin, admin_token, claim_path,
-  company, protected, refusal, register, site,
+  acquire, add_account, add_company, add_customers, add_reseller, add_site, admin, admin_token,
+  claim_path, company, proposed, protected, refusal, register, site,
 }
 
 with scenarios
@@ -61,6 +61,11 @@ test "a family has at most 100 levels" {
     var lowest = add_company("Top")
     for _ in 1..100 { lowest = add_company("Subsidiary", lowest) }
     expect refusal(admin().post("/companies", `{"name":"New","parent_id":100}`)) == "409 too_deep"
+
+    pair = add_company("Two levels")
+    _ = add_company("Subsidiary", pair)
+    expect refusal(acquire(pair, acquirer_id: 99)) == "409 too_deep"
+    expect acquire(pair, acquirer_id: 98).status() == 201
   })
 }
 
@@ -245,5 +250,64 @@ test "a new site goes to the oldest active claim that covers it, until that clai
     skip_days(1)
     expect add_site("Yard", 3) == 9
     expect protected(register(cy, company(3))) == [3, 7, 8, 9]
+  })
+}
+
+// ## Recording acquisitions
+
+test "an acquisition moves a company and finds the overlaps, but changes no protection" {
+  with_resellers((ann, bo, _) => {
+    (older, younger) = (register(ann, company(1)), register(bo, company(5), lines: [1, 2]))
+    recorded = acquire(4, acquirer_id: 2)
+    expect proposed(recorded)
+      == ["line 1 at [4]: ann, uncontested", "line 1 at [5]: bo over ann, already_protected"]
+    expect admin().get("/acquisitions/1").body == recorded.body
+    expect admin().get("/acquisitions").int_at("items.0.company_id") == 4
+    expect ann.get("/companies/4").int_at("parent_id") == 2
+    expect protected(ann.get(claim_path(older))) == [1, 2, 3]
+    expect bo.get(claim_path(younger)).body == younger.body
+    expect ann.get("/acquisitions/1").status() == 403
+  })
+}
+
+test "a free site is proposed for the oldest active claim that covers it" {
+  with_resellers((ann, bo, cy) => {
+    withdrawn = claim_path(register(cy, company(3)))
+    _ = (register(bo, company(2)), register(ann, company(1)), cy.post("{withdrawn}/withdraw", ""))
+    expect proposed(acquire(4, acquirer_id: 3)) == ["line 1 at [4, 5]: bo over ann, seniority"]
+  })
+}
+
+test "a claim on a seller keeps the subsidiary that's sold" {
+  with_resellers((ann, bo, _) => {
+    _ = register(ann, company(1))
+    seller = claim_path(register(bo, company(4)))
+    recorded = acquire(5, acquirer_id: 1)
+    expect recorded.int_at("former_parent_id") == 4
+    expect proposed(recorded) == ["line 1 at [5]: bo over ann, already_protected"]
+    expect protected(bo.get(seller)) == [4, 5]
+  })
+}
+
+test "a purchase by a carved-out subsidiary, or a move inside a claim, brings no overlap" {
+  with_resellers((ann, _, _) => {
+    _ = register(ann, company(4), carve_outs: [company(5)])
+    expect proposed(acquire(6, acquirer_id: 5)) == []
+    _ = register(ann, company(1))
+    expect proposed(acquire(3, acquirer_id: 1)) == []
+  })
+}
+
+test "no company comes to own itself, even if two acquisitions are recorded at once" {
+  with_resellers((_, _, _) => {
+    expect refusal(acquire(1, acquirer_id: 1)) == "409 circular_ownership"
+    expect refusal(acquire(1, acquirer_id: 3)) == "409 circular_ownership"
+    expect refusal(acquire(2, acquirer_id: 1)) == "409 already_owned"
+    expect refusal(acquire(7, acquirer_id: 1)) == "400 unknown_company"
+    expect refusal(acquire(1, acquirer_id: 7)) == "400 unknown_company"
+
+    deals = [(1, 5), (4, 3)]
+    statuses = tasks.map_index(2, i => acquire(deals[i].0, acquirer_id: deals[i].1).status())
+    expect statuses.sorted() == [201, 409]
   })
 }

@@ -1,7 +1,8 @@
-// Walks the corporate family trees in the database.
+// Walks and changes the corporate family trees in the database.
 import error
 import sql { Row }
 import server/db { Tx }
+import server/http { Staff }
 import ./access { CompanyId, Site, SiteId }
 import ./scopes { Place, Unit }
 
@@ -52,7 +53,7 @@ pub fn units_under(edit tx: Tx, top: Unit) -> List<Unit> {
     :company(id) => {
       companies = descendants(edit tx, id).map(company => company.id)
       sites = tx.all<SiteId>("select id from {access.sites()} where company_id = any({companies})")
-      companies.map(company => Unit.company(company)) + sites.map(site => Unit.site(site))
+      as_units(companies) + sites.map(site => Unit.site(site))
     }
   }
 }
@@ -86,3 +87,35 @@ pub fn places(edit tx: Tx, site_ids: [SiteId]) -> List<Place> {
     Place { site_id: site.id, path }
   })
 }
+
+// Each path starts at the company that moved, and goes up through its owners.
+pub data Move { former_parent_id: CompanyId?, old_path: List<Unit>, new_path: List<Unit> }
+
+// Puts a company, with all that's below it, under a new parent.
+pub fn move_company(
+  edit tx: Tx,
+  manager: Staff<Text>,
+  id: CompanyId,
+  new_parent_id: CompanyId,
+) -> Move {
+  old_lineage = lineage(edit tx, id)
+  new_owners = lineage(edit tx, new_parent_id)
+  if new_owners.has(id) {
+    fail error.conflict("The company would own itself.", code: "circular_ownership")
+  }
+
+  former_parent_id = old_lineage.get(1)
+  if former_parent_id == new_parent_id {
+    fail error.conflict("The acquirer is already the company's parent.", code: "already_owned")
+  }
+
+  lowest =
+    descendants(edit tx, id).max_by(company => company.level) else panic("the company exists")
+  check_levels(new_owners.size + lowest.level)
+
+  companies = access.editable_companies(manager)
+  tx.must_change("update {companies} set parent_id = {new_parent_id} where id = {id}")
+  Move { former_parent_id, old_path: as_units(old_lineage), new_path: as_units([id] + new_owners) }
+}
+
+fn as_units(company_ids: [CompanyId]) -> List<Unit> { company_ids.map(id => Unit.company(id)) }

@@ -1,0 +1,88 @@
+// Managers record acquisitions, and settle the overlaps that follow.
+import error
+import format
+import json { Json }
+import sql { Row }
+import time { Date }
+import server/db { Page, Tx }
+import server/http { Created, Staff }
+import server/row
+import server/row_ids
+import server/verbs { Verbs }
+import ./access { AccountId, AcquisitionId, ClaimId, CompanyId, SiteId }
+import ./contests
+import ./inputs { Paging }
+import ./proposals { Proposal }
+import ./scopes
+import ./seniority { Ruling }
+import ./tree { Move }
+
+pub fn add_routes(edit router: http.Router<Text>) {
+  router.change("POST /acquisitions", record)
+  router.read("GET /acquisitions", list_acquisitions)
+  router.query("GET /acquisitions/:id", show_acquisition)
+}
+
+data Acquisition is Json, Row {
+  id: AcquisitionId,
+  company_id: CompanyId,
+  acquirer_id: CompanyId,
+  former_parent_id: CompanyId?,
+  recorded_by: AccountId,
+  recorded_at: Moment,
+}
+
+// A proposal is only ever about the sites that changed hands, and the claims that newly covered
+// them.
+data Stored is Row { acquisition: Acquisition, site_ids: List<SiteId>, newcomer_ids: Set<ClaimId> }
+
+fn Stored.rulings(self, edit tx: Tx, manager: Staff<Text>, today: Date) -> List<Ruling> {
+  contests.rulings(edit tx, manager, @site_ids, today, is_newcomer: id => @newcomer_ids.has(id))
+}
+
+data WithProposal is Json { acquisition: format.Flat<Acquisition>, proposal: Proposal }
+
+// Nothing that a proposal names is ever deleted, so a repeated request needn't look it all up.
+WithProposal is row_ids.Searchable { skip proposal }
+
+fn Acquisition.with_proposal(self, take proposal: Proposal) -> WithProposal {
+  WithProposal { acquisition: format.Flat(self), proposal }
+}
+
+data NewAcquisition is Json { company_id: CompanyId, acquirer_id: CompanyId }
+
+// The tree changes at once, but no protection does.
+fn record(manager: Staff<Text>, edit tx: Tx, new: NewAcquisition) -> Created<WithProposal> {
+  now = Clock.now()
+  today = time.date(now)
+  move = tree.move_company(edit tx, manager, new.company_id, new_parent_id: new.acquirer_id)
+  site_ids = scopes.site_ids(tree.units_under(edit tx, :company(new.company_id)))
+  newcomer_ids = newcomers(edit tx, manager, move, today)
+  stored = row.required(tx.execute_one<Stored>("""
+    insert into {access.acquisitions(manager)} (
+      company_id, acquirer_id, former_parent_id, recorded_by, recorded_at, site_ids, newcomer_ids)
+    values (
+      {new.company_id}, {new.acquirer_id}, {move.former_parent_id}, {access.account_id(manager)},
+      {now}, {site_ids}::bigint[], {newcomer_ids}::uuid[])
+    returning *
+    """))
+  Created(stored.acquisition.with_proposal(Proposal.of(stored.rulings(edit tx, manager, today))))
+}
+
+// The active claims that reach the company now that it has moved, and didn't before.
+fn newcomers(edit tx: Tx, manager: Staff<Text>, move: Move, today: Date) -> List<ClaimId> {
+  contests.claims_on(edit tx, manager, move.new_path, today)
+    .filter(deal => deal.scope.value.reaches(move.new_path))
+    .filter(deal => not deal.scope.value.reaches(move.old_path))
+    .map(deal => deal.party.claim_id)
+}
+
+fn list_acquisitions(manager: Staff<Text>, paging: Paging) -> Page<Acquisition> {
+  db.page<Acquisition>(access.acquisitions(manager), "id desc", paging.page())
+}
+
+fn show_acquisition(manager: Staff<Text>, edit tx: Tx, id: AcquisitionId) -> WithProposal {
+  stored = error.found(tx.find<Stored>(access.acquisitions(manager), id))
+  proposal = Proposal.of(stored.rulings(edit tx, manager, time.date(Clock.now())))
+  stored.acquisition.with_proposal(proposal)
+}
