@@ -8,3 +8,6 @@ limits src/main.stet
   // One file says which rows a statement can reach. Plain SQL can reach any.
   only src/access may use server/tables
   nobody may use db.unchecked
+
+  // Only a withdrawal ends protection early, and an acquisition never does.
+  only src/claim_routes may use src/protections.end

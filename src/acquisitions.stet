@@ -21,7 +21,12 @@ pub fn add_routes(edit router: http.Router<Text>) {
   router.change("POST /acquisitions", record)
   router.read("GET /acquisitions", list_acquisitions)
   router.query("GET /acquisitions/:id", show_acquisition)
+  router.change("POST /acquisitions/:id/accept", accept)
+  router.change("POST /acquisitions/:id/decline", decline)
 }
+
+type Status = pending | accepted | declined | nothing_to_settle
+Status is Row
 
 data Acquisition is Json, Row {
   id: AcquisitionId,
@@ -30,11 +35,20 @@ data Acquisition is Json, Row {
   former_parent_id: CompanyId?,
   recorded_by: AccountId,
   recorded_at: Moment,
+  status: Status,
+  settled_by: AccountId?,
+  settled_at: Moment?,
 }
 
 // A proposal is only ever about the sites that changed hands, and the claims that newly covered
 // them.
-data Stored is Row { acquisition: Acquisition, site_ids: List<SiteId>, newcomer_ids: Set<ClaimId> }
+data Stored is Row {
+  acquisition: Acquisition,
+  site_ids: List<SiteId>,
+  newcomer_ids: Set<ClaimId>,
+  // While it's pending, it's worked out afresh each time.
+  settled_proposal: json.AsText<Proposal>?,
+}
 
 fn Stored.rulings(self, edit tx: Tx, manager: Staff<Text>, today: Date) -> List<Ruling> {
   contests.rulings(edit tx, manager, @site_ids, today, is_newcomer: id => @newcomer_ids.has(id))
@@ -66,7 +80,13 @@ fn record(manager: Staff<Text>, edit tx: Tx, new: NewAcquisition) -> Created<Wit
       {now}, {site_ids}::bigint[], {newcomer_ids}::uuid[])
     returning *
     """))
-  Created(stored.acquisition.with_proposal(Proposal.of(stored.rulings(edit tx, manager, today))))
+
+  proposal = Proposal.of(stored.rulings(edit tx, manager, today))
+  if proposal.items.is_empty() {
+    return Created(settle(edit tx, manager, stored.acquisition.id, :nothing_to_settle, proposal))
+  }
+
+  Created(stored.acquisition.with_proposal(proposal))
 }
 
 // The active claims that reach the company now that it has moved, and didn't before.
@@ -77,12 +97,62 @@ fn newcomers(edit tx: Tx, manager: Staff<Text>, move: Move, today: Date) -> List
     .map(deal => deal.party.claim_id)
 }
 
-fn list_acquisitions(manager: Staff<Text>, paging: Paging) -> Page<Acquisition> {
-  db.page<Acquisition>(access.acquisitions(manager), "id desc", paging.page())
+data Filter is http.Query { status: Status? = none }
+
+fn list_acquisitions(manager: Staff<Text>, filter: Filter, paging: Paging) -> Page<Acquisition> {
+  var rows = access.acquisitions(manager)
+  if filter.status is some(status) { rows = rows.where("status = {status}") }
+  db.page<Acquisition>(rows, "id desc", paging.page())
 }
 
 fn show_acquisition(manager: Staff<Text>, edit tx: Tx, id: AcquisitionId) -> WithProposal {
   stored = error.found(tx.find<Stored>(access.acquisitions(manager), id))
-  proposal = Proposal.of(stored.rulings(edit tx, manager, time.date(Clock.now())))
+  proposal = stored.settled_proposal?.value
+    else Proposal.of(stored.rulings(edit tx, manager, time.date(Clock.now())))
   stored.acquisition.with_proposal(proposal)
+}
+
+data Acceptance is Json { version: Text }
+
+fn accept(manager: Staff<Text>, edit tx: Tx, id: AcquisitionId, seen: Acceptance) -> WithProposal {
+  today = time.date(Clock.now())
+  rulings = find_pending(edit tx, manager, id).rulings(edit tx, manager, today)
+  proposal = Proposal.of(rulings)
+  if proposal.version != seen.version {
+    fail error.conflict("The proposal has changed, so read it again.", code: "proposal_changed")
+  }
+
+  contests.award(edit tx, manager, rulings, today)
+  settle(edit tx, manager, id, :accepted, proposal)
+}
+
+// Every claim keeps what it has, and gains nothing.
+fn decline(manager: Staff<Text>, edit tx: Tx, id: AcquisitionId) -> WithProposal {
+  rulings = find_pending(edit tx, manager, id).rulings(edit tx, manager, time.date(Clock.now()))
+  settle(edit tx, manager, id, :declined, Proposal.of(rulings))
+}
+
+fn find_pending(edit tx: Tx, manager: Staff<Text>, id: AcquisitionId) -> Stored {
+  stored = error.found(tx.find<Stored>(access.acquisitions(manager), id))
+  if stored.acquisition.status != :pending {
+    fail error.conflict("That acquisition is already settled.", code: "already_settled")
+  }
+
+  stored
+}
+
+fn settle(
+  edit tx: Tx,
+  manager: Staff<Text>,
+  id: AcquisitionId,
+  status: Status,
+  proposal: Proposal,
+) -> WithProposal {
+  settled = row.required(tx.execute_one<Acquisition>("""
+    update {access.acquisitions(manager)}
+    set status = {status}, settled_by = {access.account_id(manager)}, settled_at = {Clock.now()},
+      settled_proposal = {json.AsText(proposal)}
+    where id = {id} returning *
+    """))
+  settled.with_proposal(proposal)
 }

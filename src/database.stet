@@ -106,5 +106,17 @@ pub Migrations is db.Schema {
           newcomer_ids uuid[] not null)
         """,
     ),
+    db.step(
+      "add_acquisition_settlement",
+      """
+        alter table acquisition
+          add column status text not null default 'pending',
+          add column settled_by bigint references account,
+          add column settled_at timestamptz,
+          add column settled_proposal jsonb,
+          add check ((status = 'pending') = (settled_proposal is null));
+        create index acquisition_by_status on acquisition (status, id)
+        """,
+    ),
   ]
 }

@@ -109,3 +109,9 @@ pub fn proposed(reply: Reply) -> List<Text> {
     "line {item.product_line_id} at {item.site_ids}: {keeper}{others}, {item.basis}"
   })
 }
+
+// Accepts the proposal that a reply about an acquisition showed.
+pub fn accept(shown: Reply) -> Reply {
+  body = json.object().put("version", shown.text_at("proposal.version")).finish()
+  admin().post("/acquisitions/{shown.int_at("id")}/accept", body)
+}

@@ -5,8 +5,8 @@ import server/db { Schema }
 import server/scenarios { TestClient, anonymous, day, kill, start, wait }
 import server/test_db
 import ./helpers {
-  acquire, add_account, add_company, add_customers, add_reseller, add_site, admin, admin_token,
-  claim_path, company, proposed, protected, refusal, register, site,
+  accept, acquire, add_account, add_company, add_customers, add_reseller, add_site, admin,
+  admin_token, claim_path, company, proposed, protected, refusal, register, site,
 }
 
 with scenarios
@@ -309,5 +309,70 @@ test "no company comes to own itself, even if two acquisitions are recorded at o
     deals = [(1, 5), (4, 3)]
     statuses = tasks.map_index(2, i => acquire(deals[i].0, acquirer_id: deals[i].1).status())
     expect statuses.sorted() == [201, 409]
+  })
+}
+
+// ## Settling acquisitions
+
+test "accepting a proposal protects the free sites, and leaves the held ones alone" {
+  with_resellers((ann, bo, cy) => {
+    (older, younger) = (register(ann, company(1)), register(bo, company(5)))
+    recorded = acquire(4, acquirer_id: 1)
+    expect admin().get("/acquisitions?status=pending").int_at("items.size") == 1
+
+    skip_days(10)
+    expect accept(recorded).text_at("status") == "accepted"
+    expect protected(ann.get(claim_path(older))) == [1, 2, 3, 4]
+    expect bo.get(claim_path(younger)).body == younger.body
+    expect refusal(register(cy, site(4))) == "409 already_protected"
+
+    gained = ann.get("/sites/4/protections")
+    expect gained.text_at("items.0.first_day") == "2027-03-11"
+    expect gained.text_at("items.0.last_day") == older.text_at("last_day")
+
+    expect proposed(admin().get("/acquisitions/1")) == proposed(recorded)
+    expect admin().get("/acquisitions?status=pending").int_at("items.size") == 0
+    expect refusal(accept(recorded)) == "409 already_settled"
+  })
+}
+
+test "a proposal that has changed has to be read again" {
+  with_resellers((ann, bo, _) => {
+    older = claim_path(register(ann, company(1)))
+    recorded = acquire(4, acquirer_id: 1)
+    younger = claim_path(register(bo, site(5)))
+    expect refusal(accept(recorded)) == "409 proposal_changed"
+    expect protected(ann.get(older)) == [1, 2, 3]
+
+    expect accept(admin().get("/acquisitions/1")).status() == 200
+    expect protected(ann.get(older)) == [1, 2, 3, 4] and protected(bo.get(younger)) == [5]
+  })
+}
+
+test "a declined proposal's sites aren't handed out by an earlier acquisition" {
+  with_resellers((ann, _, _) => {
+    path = claim_path(register(ann, company(1)))
+    (first, second) = (acquire(4, acquirer_id: 1), acquire(6, acquirer_id: 4))
+    expect admin().post("/acquisitions/2/decline", "").text_at("status") == "declined"
+    expect refusal(accept(second)) == "409 already_settled"
+    expect accept(first).status() == 200
+    expect protected(ann.get(path)) == [1, 2, 3, 4, 5]
+  })
+}
+
+test "an acquisition that touches no claim doesn't wait for a manager" {
+  with_resellers((_, _, _) => {
+    expect acquire(4, acquirer_id: 1).text_at("status") == "nothing_to_settle"
+  })
+}
+
+test "when a settlement and a new claim race for a site, exactly one gets it" {
+  with_resellers((ann, bo, _) => {
+    _ = register(ann, company(1))
+    recorded = acquire(6, acquirer_id: 1)
+    replies = tasks.map_index(2, i => if i == 0 { accept(recorded) } else { register(bo, site(6)) })
+    holder = admin().get("/sites/6/protections").int_at("items.0.reseller_id")
+    (loser, why) = if holder == 2 { (1, "already_protected") } else { (0, "proposal_changed") }
+    expect refusal(replies[loser]) == "409 {why}" and replies[1 - loser].status() < 300
   })
 }
