@@ -1,11 +1,13 @@
 import error
 import keys { FakeKeys }
 import tasks
+import server/access_test { Customer }
 import server/db { Schema }
 import server/scenarios { TestClient, anonymous, day, kill, start, wait }
 import server/test_db
+import server/two_worlds
 import ./helpers {
-  accept, acquire, add_account, add_company, add_customers, add_reseller, add_site, admin,
+  accept, acquire, add_account, add_company, add_customers, add_line, add_reseller, add_site, admin,
   admin_token, claim_path, company, proposed, protected, refusal, register, site,
 }
 
@@ -375,4 +377,66 @@ test "when a settlement and a new claim race for a site, exactly one gets it" {
     (loser, why) = if holder == 2 { (1, "already_protected") } else { (0, "proposal_changed") }
     expect refusal(replies[loser]) == "409 {why}" and replies[1 - loser].status() < 300
   })
+}
+
+// ## Keeping rivals apart
+
+test "a refused or trimmed reseller can't tell who its rival is, or what the deal is worth" {
+  set_time_limit(5m)
+  two_worlds.run(with_server, worlds => {
+    add_customers()
+    (ann, bo, cy) = (add_reseller("ann"), add_reseller("bo"), add_reseller("cy"))
+    _ = worlds.secretly_either(
+      owner: ann,
+      outsiders: [bo, anonymous()],
+      () => register(ann, site(2), value_cents: 11_111_111),
+      () => register(cy, site(2), value_cents: 99_999_999),
+    )
+    expect refusal(register(bo, site(2))) == "409 already_protected"
+    expect register(bo, company(2)).text_at("outcome") == "trimmed"
+
+    buyer = claim_path(register(bo, company(4)))
+    expect accept(acquire(1, acquirer_id: 4)).status() == 200
+    expect protected(bo.get(buyer)) == [1, 4, 5]
+    worlds.also_get(["/sites/2/protections"])
+  })
+}
+
+fn with_product_line(scene: fn()) {
+  with_server(() => {
+    _ = add_line("Pumps")
+    scene()
+  })
+}
+
+fn set_up_reseller(name: Str) -> Customer {
+  reseller = add_reseller(name)
+  (buyer, bought) = (add_company("Buyer"), add_company("Bought"))
+  for company_id in [buyer, bought] {
+    site_id = add_site("Plant", company_id)
+    _ = register(reseller, company(company_id))
+    _ = reseller.get("/sites/{site_id}/protections")
+  }
+
+  _ = accept(acquire(bought, acquirer_id: buyer))
+  _ = reseller.get("/claims?after={reseller.get("/claims?limit=1").text_at("next")}")
+  Customer {
+    people: [reseller],
+    staff: [admin()],
+    staff_only: ["/accounts/*", "/acquisitions/*", "POST /product-lines", "POST /companies/*"],
+  }
+}
+
+// This finds each route by itself, including any that are added later. The customers and the
+// product lines are the same for every reseller.
+test "each route keeps resellers apart" {
+  set_time_limit(5m)
+  access_test.run(with_product_line, set_up_reseller, [
+    :shared("GET /product-lines"),
+    :shared("GET /companies/*"),
+    :shared("GET /sites"),
+    :shared("GET /sites/:id"),
+    :shared_input("GET /sites/:id/protections", "id"),
+    :shared_input("POST /claims", "company"),
+  ])
 }
