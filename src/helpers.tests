@@ -1,7 +1,7 @@
 // Steps that the scenes share. A scene runs the real server beside an empty database, on a
 // simulated network and a clock that starts on 2027-03-01.
 import json { Json }
-import server/scenarios { Reply, TestClient, as_user }
+import server/scenarios { Reply, TestClient, as_user, day, kill, start, wait }
 
 pub const admin_token: Str = "the admin's token for tests"
 
@@ -114,4 +114,11 @@ pub fn proposed(reply: Reply) -> List<Text> {
 pub fn accept(shown: Reply) -> Reply {
   body = json.object().put("version", shown.text_at("proposal.version")).finish()
   admin().post("/acquisitions/{shown.int_at("id")}/accept", body)
+}
+
+// Time passes quickest while the server is off.
+pub fn skip_days(days: Int) {
+  kill()
+  wait(day * days)
+  start([])
 }

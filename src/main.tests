@@ -3,13 +3,14 @@ import keys { FakeKeys }
 import tasks
 import server/access_test { Customer }
 import server/db { Schema }
-import server/scenarios { TestClient, anonymous, day, kill, start, wait }
+import server/scenarios { TestClient, anonymous }
 import server/test_db
 import server/two_worlds
 import ./helpers {
   accept, acquire, add_account, add_company, add_customers, add_line, add_reseller, add_site, admin,
-  admin_token, claim_path, company, proposed, protected, refusal, register, site,
+  admin_token, claim_path, company, proposed, protected, refusal, register, site, skip_days,
 }
+import ./random_play
 
 with scenarios
 
@@ -79,13 +80,6 @@ fn with_resellers(scene: fn(TestClient, TestClient, TestClient)) {
     add_customers()
     scene(add_reseller("ann"), add_reseller("bo"), add_reseller("cy"))
   })
-}
-
-// Time passes quickest while the server is off.
-fn skip_days(days: Int) {
-  kill()
-  wait(day * days)
-  start([])
 }
 
 test "a claim on a company covers its subsidiaries, apart from its carve-outs" {
@@ -439,4 +433,12 @@ test "each route keeps resellers apart" {
     :shared_input("GET /sites/:id/protections", "id"),
     :shared_input("POST /claims", "company"),
   ])
+}
+
+// ## Against a model
+
+test "the server agrees with a plain version of the rules" {
+  set_time_limit(5m)
+  seed = each(0..20)
+  with_resellers((ann, bo, cy) => random_play.run(u64(seed), [ann, bo, cy], steps: 60))
 }

@@ -1,0 +1,112 @@
+// A slow, plain version of the rules, which calls none of the server's code. It walks down the tree
+// where the server walks up, and keeps a holder for each single day. It starts with the customers
+// of `add_customers`, and its days count from 0.
+
+pub data Ask {
+  site: Int? = none,
+  company: Int? = none,
+  carved_sites: List<Int> = [],
+  carved_companies: List<Int> = [],
+  lines: List<Int>,
+}
+
+pub data Deal { reseller: Int, ask: Ask, last_day: Int, is_withdrawn: Bool = false }
+
+// The sites that changed hands, and the deals that newly covered them.
+pub data Purchase { sites: List<Int>, deals: List<Int> }
+
+// A deal is known by its place in `deals`, so a lower number is older.
+pub data Model {
+  today: Int = 0,
+  parents: Map<Int, Int> = Map.of_pairs([(2, 1), (3, 2), (5, 4)]),
+  site_owners: Map<Int, Int> = Map.of([1, 2, 3, 4, 5, 6], id => (id, id)),
+  deals: List<Deal> = [],
+  holders: Map<(Int, Int, Int), Int> = Map(),  // The deal for each site, line and day.
+}
+
+pub fn Model.family(self, top: Int, without: [Int] = []) -> List<Int> {
+  if without.has(top) { return [] }
+  var found: List<Int> = [top]
+  for child, parent in @parents {
+    if parent == top { found += @family(child, without) }
+  }
+
+  found
+}
+
+pub fn Model.sites_of(self, companies: [Int]) -> List<Int> {
+  @site_owners.filter_map((site, owner) => if companies.has(owner) { some(site) } else { none })
+}
+
+fn Model.covered(self, ask: Ask) -> List<Int> {
+  if ask.site is some(site) { return [site] }
+  top = ask.company else panic("an ask has a target")
+  @sites_of(@family(top, ask.carved_companies)).filter(site => not ask.carved_sites.has(site))
+}
+
+// The active deals that cover a site and line, oldest first.
+fn Model.wanting(self, site: Int, line: Int) -> List<Int> {
+  List.filled_by(@deals.size, number => number).filter(number => {
+    ask = @deals[number].ask
+    @is_active(number) and ask.lines.has(line) and @covered(ask).has(site)
+  })
+}
+
+fn Model.is_active(self, number: Int) -> Bool {
+  not @deals[number].is_withdrawn and @today <= @deals[number].last_day
+}
+
+fn Model.give_if_free(edit self, site: Int, line: Int, number: Int) {
+  if @holders.has((site, line, @today)) { return }
+  for day in @today..=@deals[number].last_day { @holders[(site, line, day)] = number }
+}
+
+pub fn Model.protected(self, number: Int, line: Int) -> List<Int> {
+  @site_owners.keys().filter(site => @holders.get((site, line, @today)) == number)
+}
+
+pub fn Model.register(edit self, reseller: Int, ask: Ask) -> Text {
+  sites = @covered(ask)
+  free = sites.sum(site => ask.lines.count(line => not @holders.has((site, line, @today))))
+  if free == 0 { return "refused" }
+
+  @deals.push(Deal { reseller, ask, last_day: @today + 89 })
+  for site in sites {
+    for line in ask.lines { @give_if_free(site, line, @deals.size - 1) }
+  }
+
+  if free == sites.size * ask.lines.size { "granted" } else { "trimmed" }
+}
+
+pub fn Model.withdraw(edit self, number: Int) -> Bool {
+  if not @is_active(number) { return false }
+  @deals[number].is_withdrawn = true
+  today = @today
+  @holders.retain(((_, _, day), holder) => holder != number or day <= today)
+  true
+}
+
+pub fn Model.add_site(edit self, company: Int) {
+  site = @site_owners.size + 1
+  @site_owners[site] = company
+  @settle(Purchase { sites: [site], deals: List.filled_by(@deals.size, number => number) })
+}
+
+pub fn Model.acquire(edit self, company: Int, acquirer: Int) -> Purchase? {
+  if @family(company).has(acquirer) or @parents.get(company) == acquirer { return none }
+  before = @deals.map(deal => @covered(deal.ask))
+  @parents[company] = acquirer
+  deals = List
+    .filled_by(@deals.size, number => number)
+    .filter(number => @covered(@deals[number].ask).any(site => not before[number].has(site)))
+  Purchase { sites: @sites_of(@family(company)), deals }
+}
+
+pub fn Model.settle(edit self, purchase: Purchase) {
+  for site in purchase.sites {
+    for line in [1, 2] {
+      wanting = @wanting(site, line)
+      if wanting.any(number => purchase.deals.has(number)) { @give_if_free(site, line, wanting[0]) }
+    }
+  }
+}
