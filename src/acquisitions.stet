@@ -16,6 +16,7 @@ import ./proposals { Proposal }
 import ./scopes
 import ./seniority { Ruling }
 import ./tree { Move }
+import ./turns
 
 pub fn add_routes(edit router: http.Router<Text>) {
   router.change("POST /acquisitions", record)
@@ -67,7 +68,7 @@ data NewAcquisition is Json { company_id: CompanyId, acquirer_id: CompanyId }
 
 // The tree changes at once, but no protection does.
 fn record(manager: Staff<Text>, edit tx: Tx, new: NewAcquisition) -> Created<WithProposal> {
-  now = Clock.now()
+  now = turns.wait(edit tx)
   today = time.date(now)
   move = tree.move_company(edit tx, manager, new.company_id, new_parent_id: new.acquirer_id)
   site_ids = scopes.site_ids(tree.units_under(edit tx, :company(new.company_id)))
@@ -115,7 +116,7 @@ fn show_acquisition(manager: Staff<Text>, edit tx: Tx, id: AcquisitionId) -> Wit
 data Acceptance is Json { version: Text }
 
 fn accept(manager: Staff<Text>, edit tx: Tx, id: AcquisitionId, seen: Acceptance) -> WithProposal {
-  today = time.date(Clock.now())
+  today = time.date(turns.wait(edit tx))
   rulings = find_pending(edit tx, manager, id).rulings(edit tx, manager, today)
   proposal = Proposal.of(rulings)
   if proposal.version != seen.version {
@@ -128,7 +129,8 @@ fn accept(manager: Staff<Text>, edit tx: Tx, id: AcquisitionId, seen: Acceptance
 
 // Every claim keeps what it has, and gains nothing.
 fn decline(manager: Staff<Text>, edit tx: Tx, id: AcquisitionId) -> WithProposal {
-  rulings = find_pending(edit tx, manager, id).rulings(edit tx, manager, time.date(Clock.now()))
+  today = time.date(turns.wait(edit tx))
+  rulings = find_pending(edit tx, manager, id).rulings(edit tx, manager, today)
   settle(edit tx, manager, id, :declined, Proposal.of(rulings))
 }
 

@@ -13,6 +13,7 @@ import ./inputs { Paging }
 import ./protections
 import ./scopes
 import ./tree
+import ./turns
 
 pub fn add_routes(edit router: http.Router<Text>) {
   router.read("GET /claims", list_claims)
@@ -38,7 +39,7 @@ fn show_claim(user: MaybeStaff<Text>, edit tx: Tx, id: ClaimId) -> Detail {
 
 // The claim's protection lasts to the end of today, so that no day has two holders.
 fn withdraw(reseller: Reseller, edit tx: Tx, id: ClaimId) -> Summary {
-  now = Clock.now()
+  now = turns.wait(edit tx)
   today = time.date(now)
   deal = error.found(tx.find<Claim>(access.own_claims(reseller), id))
   if deal.status(today) != :active {

@@ -10,6 +10,7 @@ import ./access { Company, CompanyId, Site, SiteId }
 import ./contests
 import ./inputs { Name, Paging }
 import ./tree
+import ./turns
 
 pub fn add_routes(edit router: http.Router<Text>) {
   router.read("GET /companies", list_companies)
@@ -39,6 +40,7 @@ fn show_company(_: SignedIn<Text>, edit tx: Tx, id: CompanyId) -> Company {
 data NewCompany is Json { name: Name, parent_id: CompanyId? = none }
 
 fn add_company(manager: Staff<Text>, edit tx: Tx, new: NewCompany) -> Created<Company> {
+  _ = turns.wait(edit tx)
   if new.parent_id is some(parent_id) {
     tree.check_levels(tree.lineage(edit tx, parent_id).size + 1)
   }
@@ -65,13 +67,13 @@ data NewSite is Json { name: Name }
 
 // The oldest active claims that cover the new site protect it at once.
 fn add_site(manager: Staff<Text>, edit tx: Tx, id: CompanyId, new: NewSite) -> Created<Site> {
+  today = time.date(turns.wait(edit tx))
   company = error.found(tx.find<Company>(access.companies(), id))
   site = row.required(tx.execute_one<Site>("""
     insert into {access.editable_sites(manager)} (company_id, name)
     values ({company.id}, {new.name}) returning *
     """))
 
-  today = time.date(Clock.now())
   rulings = contests.rulings(edit tx, manager, [site.id], today, is_newcomer: _ => true)
   contests.award(edit tx, manager, rulings, today)
   Created(site)

@@ -15,7 +15,17 @@ import ./claim_routes
 import ./customers
 import ./database
 import ./product_lines
+import ./protections
 import ./registration
+import ./tree
+import ./turns
+
+// No change checks a company's owners, looks for free slots, or adds or ends protection before it
+// has waited for its turn.
+claim before tree.lineage(_, _) inside db.change { turns.wait returned _ }
+claim before protections.taken(_, _, _) inside db.change { turns.wait returned _ }
+claim before protections.add(_, _, _) inside db.change { turns.wait returned _ }
+claim before protections.end(_, _, _, _) inside db.change { turns.wait returned _ }
 
 fn add_routes(edit router: http.Router<Text>) {
   accounts.add_routes(edit router)
@@ -37,14 +47,19 @@ fn main() {
     fail config.invalid("ADMIN_TOKEN", "it's under 16 bytes, so it could be guessed")
   }
 
-  http_config = http.Config { max_body: 65_536, staff_role: Int(Role.manager) }
+  // One claim or settlement can cover hundreds of thousands of slots.
+  http_config = http.Config {
+    max_body: 1 << 20,
+    cpu: 2s,
+    time_limit: 2m,
+    staff_role: Int(Role.manager),
+  }
 
   // Check the settings first, since a migration can't be undone.
   http_config.validate(host)
 
-  // Transactions behave as if they ran one at a time, across all copies of the server. So what a
-  // handler has checked is still true when it commits.
-  var opened = db.open_from_settings(db.all_serializable())
+  // The changes that have to agree with each other take a lock (turns.stet).
+  var opened = db.open_from_settings(db.all_read_committed())
   opened.migrate<database.Migrations>()
 
   // Up to four cores serve requests. They share what's created above, and the database's

@@ -26,12 +26,9 @@ pub data NewProtection is Row {
   last_day: Date,
 }
 
-// If a rival has just taken one of the slots, `do nothing` makes that a serialization failure, so
-// the transaction runs again and decides afresh. Without it, the caller would get the constraint's
-// error.
+// The database refuses a slot that's already protected on one of the days.
 pub fn add(edit tx: Tx, rows: sql.Writable<Protections, sql.Everyone>, new: [NewProtection]) {
-  added = tx.insert_all(rows, new, on_conflict: "do nothing")
-  if added != new.size { panic("a slot that was found free is protected") }
+  _ = tx.insert_all(rows, new)
 }
 
 // Makes today the last day of all that a claim protects. Around midnight, another copy of the

@@ -13,11 +13,15 @@ import ./grants { Refusal }
 import ./protections { NewProtection }
 import ./scopes { Scope, Unit }
 import ./tree
+import ./turns
 
 pub fn add_routes(edit router: http.Router<Text>) { router.change("POST /claims", register) }
 
 // How long a claim lasts, counting the day that it's registered.
 const term_days = 90
+
+// The most that a target's sites times a claim's product lines may come to. Each is a row to save.
+const max_slots = 200_000
 
 // Any JSON reader keeps 15 digits exactly.
 type Cents = Int where 0 <= it < 1_000_000_000_000_000
@@ -31,14 +35,15 @@ data NewClaim is Json {
 }
 
 fn register(reseller: Reseller, edit tx: Tx, new: NewClaim) -> Created<Detail> {
-  now = Clock.now()
+  now = turns.wait(edit tx)
   today = time.date(now)
   scope = Scope { target: new.target, carve_outs: new.carve_outs, product_lines: new.product_lines }
   units = tree.units_under(edit tx, scope.target)
   check_units(scope, units)
   check_lines(edit tx, scope.product_lines)
-
   site_ids = scopes.site_ids(units)
+  check_size(site_ids.size * scope.product_lines.size)
+
   wanted = scope.slots(tree.places(edit tx, site_ids))
   taken = protections.taken(edit tx, site_ids, today)
   grant = grants.decide(wanted, taken) catch refusal { fail refusal_error(refusal) }
@@ -89,5 +94,14 @@ fn check_lines(edit tx: Tx, ids: Set<LineId>) {
   known = tx.all<LineId>("select id from {access.product_lines()} where id = any({ids})")
   if known.size != ids.size {
     fail error.bad_request("There's no such product line.", code: "unknown_product_line")
+  }
+}
+
+fn check_size(slots: Int) {
+  if slots > max_slots {
+    fail error.bad_request(
+      "The target's sites times the product lines can't exceed {max_slots}.",
+      code: "too_large",
+    )
   }
 }
