@@ -1,3 +1,71 @@
 # Reseller Deal Claims
 
-An HTTP service on Postgres that checks resellers' claims on sales prospects against customers' corporate family trees.
+An HTTP service on Postgres that gives 90 days of exclusivity to the first reseller who registers a deal. A reseller claims one site, or a company with its subsidiaries, for some product lines. The service walks the customer's family tree and grants, trims or refuses the claim. When a channel manager records an acquisition, it finds the new overlaps and proposes who keeps what. NOTES.md has the rules.
+
+## Running it
+
+It needs Postgres 14 or later, with the btree_gist extension that comes with it.
+
+    stet build
+    export ADMIN_TOKEN=$(openssl rand -hex 16)    # the first manager's token
+    kit/bin/with-database tmp/main &              # on a development database, unless DATABASE_URL is set
+
+It listens on `HOST` and `PORT`, by default 127.0.0.1:8080, and `HOSTS` lists any other names that it answers to. Several copies can share a database.
+
+    call() { curl -s "127.0.0.1:8080$2" -H "Authorization: Bearer $1" ${3:+--json "$3"}; echo; }
+    call $ADMIN_TOKEN /accounts '{"name": "Ann Systems", "role": "reseller"}'
+    call $ADMIN_TOKEN /accounts '{"name": "Bo Supply", "role": "reseller"}'
+    ANN=$(call $ADMIN_TOKEN /accounts/2/token '{}' | jq -r .token)
+    BO=$(call $ADMIN_TOKEN /accounts/3/token '{}' | jq -r .token)
+    call $ADMIN_TOKEN /product-lines '{"name": "Pumps"}'
+    call $ADMIN_TOKEN /companies '{"name": "Acme"}'
+    call $ADMIN_TOKEN /companies '{"name": "Bolt"}'
+    call $ADMIN_TOKEN /companies/1/sites '{"name": "Akron"}'
+    call $ADMIN_TOKEN /companies/2/sites '{"name": "Boise"}'
+    call $ADMIN_TOKEN /companies/2/sites '{"name": "Butte"}'
+
+    # Ann gets Acme, and Bo gets Bolt without Butte. Bo is refused Akron.
+    call $ANN /claims '{"target": {"company": 1}, "product_lines": [1], "value_cents": 9000000}'
+    call $BO /claims '{"target": {"company": 2}, "carve_outs": [{"site": 3}], "product_lines": [1], "value_cents": 400000}'
+    call $BO /claims '{"target": {"site": 1}, "product_lines": [1], "value_cents": 100000}'
+
+    # Acme buys Bolt. Bo keeps Boise, and Ann gains Butte.
+    SEEN=$(call $ADMIN_TOKEN /acquisitions '{"company_id": 2, "acquirer_id": 1}' | jq '.proposal | {version}')
+    call $ADMIN_TOKEN /acquisitions/1/accept "$SEEN"
+
+## Routes
+
+| Route | Who | What it does |
+|-|-|-|
+| `GET`, `POST /accounts` | Managers | Lists accounts, or adds one from a `name` and a `role`, which is `reseller` or `manager` |
+| `POST /accounts/:id/token` | Managers | Issues a token, and ends the last one |
+| `POST /product-lines`, `/companies`, `/companies/:id/sites` | Managers | Adds one from a `name`. A company may have a `parent_id` |
+| `GET /product-lines`, `/companies`, `/companies/:id`, `/sites`, `/sites/:id` | Any account | Filter companies by `?name=` or `?parent_id=`, and sites by `?company_id=` |
+| `POST /claims` | Resellers | Answers 201 with the `outcome` `granted` or `trimmed`, or refuses with 409. The target and each carve-out is `{"site": id}` or `{"company": id}` |
+| `GET /claims`, `/claims/:id` | Its reseller, managers | One claim shows what it has `protected` today, and what it covers that's `unprotected` |
+| `POST /claims/:id/withdraw` | Its reseller | Ends the claim at the end of today |
+| `GET /sites/:id/protections` | Any account | Who protects the site today, or `?on=2027-03-01`. A reseller sees only itself |
+| `POST /acquisitions` | Managers | Moves the company under its acquirer, and returns a proposal |
+| `GET /acquisitions`, `/acquisitions/:id` | Managers | `?status=pending` lists those that wait for an answer |
+| `POST /acquisitions/:id/accept`, `/acquisitions/:id/decline` | Managers | Settles it. Accepting takes the proposal's `version`, and gets 409 if that has changed |
+
+Each item of a proposal has a product line, some sites, their `keeper`, the `others` that overlap there, and a `basis`: `already_protected`, `seniority` or `uncontested`. A list has up to 100 `items`, and a `next` to pass as `?after=`. A write can be retried under an `Idempotency-Key` header.
+
+## What's proved, and what isn't
+
+Proved, of the sites and claims that were loaded from the database:
+- A claim covers exactly its product lines at the sites under its target, less its carve-outs.
+- A new claim is given all that it covers that's free, and nothing else. It's refused only if nothing is free.
+- A proposal leaves every protected site and product line with the claim that protects it.
+- A free site and product line is proposed for the oldest of the claims that were found to cover it. Finding those claims, and every overlap, is only tested.
+
+It's also proved that no request adds or ends protection until it has waited for its turn.
+
+Checked by the database on every write:
+- A site and product line has at most one holder on any day.
+- Protection is never deleted, and is only changed if its claim was withdrawn.
+
+Only tested:
+- The SQL that walks the trees, takes turns, and loads and saves claims. Random histories are compared with a plain model of the rules, and two real copies of the server are raced.
+- That no company comes to own itself.
+- That a reseller learns nothing of a rival's name or deal. One scene is played with two different rivals and values, and the reseller's replies have to match byte for byte.
