@@ -1,6 +1,7 @@
 // Steps that the scenes share. A scene runs the real server beside an empty database, on a
 // simulated network and a clock that starts on 2027-03-01.
 import json { Json }
+import time { Date }
 import server/scenarios { Reply, TestClient, as_user, day, kill, start, wait }
 
 pub const admin_token: Str = "the admin's token for tests"
@@ -76,8 +77,14 @@ pub fn register(
 data LineAtSites is Json { product_line_id: Int, site_ids: List<Int> }
 
 // The sites where a claim's reply says that it protects a product line.
-pub fn protected(reply: Reply, line: Int = 1) -> List<Int> {
-  json.decode<List<LineAtSites>>(reply.json_at("protected"))
+pub fn protected(reply: Reply, line: Int = 1) -> List<Int> { sites_in(reply, "protected", line) }
+
+pub fn unprotected(reply: Reply, line: Int = 1) -> List<Int> {
+  sites_in(reply, "unprotected", line)
+}
+
+fn sites_in(reply: Reply, field: Str, line: Int) -> List<Int> {
+  json.decode<List<LineAtSites>>(reply.json_at(field))
     .filter(group => group.product_line_id == line)
     .flat_map(group => group.site_ids)
 }
@@ -90,9 +97,9 @@ pub fn acquire(company_id: Int, acquirer_id: Int) -> Reply {
   admin().post("/acquisitions", body)
 }
 
-data Named { reseller_id: Int }
+pub data Named { claim_id: Text, reseller_id: Int, last_day: Date }
 
-data ProposalItem is Json {
+pub data ProposalItem is Json {
   product_line_id: Int,
   site_ids: List<Int>,
   keeper: Named,
@@ -100,10 +107,14 @@ data ProposalItem is Json {
   others: List<Named>,
 }
 
+pub fn proposal_items(reply: Reply) -> List<ProposalItem> {
+  json.decode<List<ProposalItem>>(reply.json_at("proposal.items"))
+}
+
 // A line for each item of an acquisition's proposal. Accounts 2 to 4 have to be Ann, Bo and Cy.
 pub fn proposed(reply: Reply) -> List<Text> {
   names = ["ann", "bo", "cy"]
-  json.decode<List<ProposalItem>>(reply.json_at("proposal.items")).map(item => {
+  proposal_items(reply).map(item => {
     keeper = names[item.keeper.reseller_id - 2]
     others = item.others.map(other => " over {names[other.reseller_id - 2]}").join("")
     "line {item.product_line_id} at {item.site_ids}: {keeper}{others}, {item.basis}"
@@ -114,6 +125,10 @@ pub fn proposed(reply: Reply) -> List<Text> {
 pub fn accept(shown: Reply) -> Reply {
   body = json.object().put("version", shown.text_at("proposal.version")).finish()
   admin().post("/acquisitions/{shown.int_at("id")}/accept", body)
+}
+
+pub fn decline(shown: Reply) -> Reply {
+  admin().post("/acquisitions/{shown.int_at("id")}/decline", "")
 }
 
 // Time passes quickest while the server is off.

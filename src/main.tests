@@ -439,6 +439,6 @@ test "each route keeps resellers apart" {
 
 test "the server agrees with a plain version of the rules" {
   set_time_limit(5m)
-  seed = each(0..20)
-  with_resellers((ann, bo, cy) => random_play.run(u64(seed), [ann, bo, cy], steps: 60))
+  seed = each(0..30)
+  with_resellers((ann, bo, cy) => random_play.run(u64(seed), [ann, bo, cy], steps: 65))
 }

@@ -15,6 +15,16 @@ pub data Deal { reseller: Int, ask: Ask, last_day: Int, is_withdrawn: Bool = fal
 // The sites that changed hands, and the deals that newly covered them.
 pub data Purchase { sites: List<Int>, deals: List<Int> }
 
+// What a proposal says of one site and line. `last_day` is the keeper's.
+pub data Verdict {
+  site: Int,
+  line: Int,
+  keeper: Int,
+  last_day: Int,
+  basis: Text,
+  others: List<Int>,
+}
+
 // A deal is known by its place in `deals`, so a lower number is older.
 pub data Model {
   today: Int = 0,
@@ -56,6 +66,11 @@ fn Model.is_active(self, number: Int) -> Bool {
   not @deals[number].is_withdrawn and @today <= @deals[number].last_day
 }
 
+pub fn Model.status(self, number: Int) -> Text {
+  if @is_active(number) { return "active" }
+  if @deals[number].is_withdrawn { "withdrawn" } else { "expired" }
+}
+
 fn Model.give_if_free(edit self, site: Int, line: Int, number: Int) {
   if @holders.has((site, line, @today)) { return }
   for day in @today..=@deals[number].last_day { @holders[(site, line, day)] = number }
@@ -63,6 +78,12 @@ fn Model.give_if_free(edit self, site: Int, line: Int, number: Int) {
 
 pub fn Model.protected(self, number: Int, line: Int) -> List<Int> {
   @site_owners.keys().filter(site => @holders.get((site, line, @today)) == number)
+}
+
+pub fn Model.unprotected(self, number: Int, line: Int) -> List<Int> {
+  ask = @deals[number].ask
+  if not ask.lines.has(line) { return [] }
+  @covered(ask).filter(site => not @protected(number, line).has(site))
 }
 
 pub fn Model.register(edit self, reseller: Int, ask: Ask) -> Text {
@@ -82,6 +103,7 @@ pub fn Model.withdraw(edit self, number: Int) -> Bool {
   if not @is_active(number) { return false }
   @deals[number].is_withdrawn = true
   today = @today
+  @deals[number].last_day = today
   @holders.retain(((_, _, day), holder) => holder != number or day <= today)
   true
 }
@@ -100,6 +122,33 @@ pub fn Model.acquire(edit self, company: Int, acquirer: Int) -> Purchase? {
     .filled_by(@deals.size, number => number)
     .filter(number => @covered(@deals[number].ask).any(site => not before[number].has(site)))
   Purchase { sites: @sites_of(@family(company)), deals }
+}
+
+// In order of site, and then of line.
+pub fn Model.proposal(self, purchase: Purchase) -> List<Verdict> {
+  var verdicts = List<Verdict>()
+  for site in purchase.sites {
+    for line in [1, 2] {
+      wanting = @wanting(site, line)
+      if not wanting.any(number => purchase.deals.has(number)) { continue }
+
+      holder = @holders.get((site, line, @today))
+      keeper = holder else wanting[0]
+      others = wanting.filter(number => number != keeper)
+      var basis: Text = if others.is_empty() { "uncontested" } else { "seniority" }
+      if holder is not none { basis = "already_protected" }
+      verdicts.push(Verdict {
+        site,
+        line,
+        keeper,
+        last_day: @deals[keeper].last_day,
+        basis,
+        others,
+      })
+    }
+  }
+
+  verdicts
 }
 
 pub fn Model.settle(edit self, purchase: Purchase) {

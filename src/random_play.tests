@@ -1,43 +1,129 @@
 // Takes random steps on both the server and the model, and expects them to agree.
+import json { Json }
 import random
-import server/scenarios { TestClient }
+import time { Date }
+import server/scenarios { Reply, TestClient }
 import ./helpers {
-  accept, acquire, add_site, admin, claim_path, company, protected, register, site, skip_days,
+  Named, accept, acquire, add_site, admin, company, decline, proposal_items, protected, refusal,
+  register, site, skip_days, unprotected,
 }
-import ./model { Ask, Model, Purchase }
+import ./model { Ask, Model, Purchase, Verdict }
+
+// An acquisition that waits for a manager, and what it proposed when it was last read.
+data Pending { purchase: Purchase, shown: Reply, verdicts: List<Verdict> }
 
 type Play {
   rng: random.Rng,
   resellers: List<TestClient>,
   model: Model = Model {},
-  claim_paths: List<Text> = [],
-  unsettled: List<(Int, Purchase)> = [],
+  claim_ids: List<Text> = [],  // In the order of the model's deals.
+  pending: List<Pending> = [],
+  settled: List<Reply> = [],
 }
 
+// The resellers' accounts have to be 2, 3 and so on.
 pub fn run(seed: u64, resellers: [TestClient], steps: Int) {
   var play = Play { rng: random.new(seed), resellers }
+
+  // Overlaps need claims that were made while the families were still apart.
+  for _ in 0..4 { play.register() }
+
   for _ in 0..steps {
-    match play.rng.below(12) {
+    match play.rng.below(13) {
       0..=3 => play.register()
       4..=6 => play.acquire()
       7 | 8 => play.accept()
-      9 => play.withdraw()
-      10 => play.add_site()
+      9 => play.decline()
+      10 => play.withdraw()
+      11 => play.add_site()
       else => play.skip_days()
     }
   }
 
-  play.compare()
+  play.compare_claims()
+  play.compare_acquisitions()
+  play.compare_calendars()
 }
 
-fn Play.compare(self) {
-  for number, path in @claim_paths {
-    shown = admin().get(path)
-    for line in [1, 2] {
-      expect protected(shown, line) == @model.protected(number, line)
+// ## Comparing
+
+// The date of one of the model's days.
+fn date_of(day: Int) -> Date {
+  Date { year: 2027, month: 3, day: 1 }.plus_days(day) else panic("a history lasts a few years")
+}
+
+fn Play.compare_claims(self) {
+  for number, id in @claim_ids { @compare_claim(number, admin().get("/claims/{id}")) }
+}
+
+fn Play.compare_claim(self, number: Int, shown: Reply) {
+  expect shown.text_at("status") == @model.status(number)
+  expect shown.text_at("last_day") == "{date_of(@model.deals[number].last_day)}"
+  for line in [1, 2] {
+    expect protected(shown, line) == @model.protected(number, line)
+    expect unprotected(shown, line) == @model.unprotected(number, line)
+  }
+}
+
+// A pending proposal follows the claims, and a settled one stays as it was.
+fn Play.compare_acquisitions(self) {
+  for waiting in @pending {
+    @compare_proposal(read_again(waiting.shown), waiting.purchase)
+  }
+
+  for shown in @settled { expect read_again(shown).body == shown.body }
+}
+
+fn read_again(shown: Reply) -> Reply { admin().get("/acquisitions/{shown.int_at("id")}") }
+
+fn Play.compare_proposal(self, shown: Reply, purchase: Purchase) {
+  found = proposal_items(shown).flat_map(item => {
+    item.site_ids.map(id => (id, item.product_line_id, item.keeper, item.basis, item.others))
+  })
+
+  expected = @model.proposal(purchase).map(verdict => {
+    others = verdict.others.map(number => @named(number))
+    (verdict.site, verdict.line, @named(verdict.keeper), verdict.basis, others)
+  })
+
+  expect found.sorted_by(row => (row.0, row.1)) == expected
+}
+
+fn Play.named(self, number: Int) -> Named {
+  deal = @model.deals[number]
+  Named {
+    claim_id: @claim_ids[number],
+    reseller_id: deal.reseller + 2,
+    last_day: date_of(deal.last_day),
+  }
+}
+
+data Holding is Json { product_line_id: Int, claim_id: Text }
+
+// Asks who held each site on the days either side of each change of hands, and on the first day and
+// today.
+fn Play.compare_calendars(self) {
+  for id, _ in @model.site_owners {
+    var days = Set.of([0, @model.today])
+    for day in 0..=@model.today + 90 {
+      if @holdings(id, day - 1) != @holdings(id, day) { days.extend([day - 1, day]) }
+    }
+
+    for day in days {
+      shown = admin().get("/sites/{id}/protections?on={date_of(day)}")
+      expect json.decode<List<Holding>>(shown.json_at("items")) == @holdings(id, day)
     }
   }
 }
+
+fn Play.holdings(self, site_id: Int, day: Int) -> List<Holding> {
+  [1, 2].filter_map(line => {
+    number = try @model.holders.get((site_id, line, day))
+    some(Holding { product_line_id: line, claim_id: @claim_ids[number] })
+  })
+}
+
+// ## Steps
 
 fn Play.any_id(edit self) -> Int { 1 + @rng.below(6) }
 
@@ -67,34 +153,61 @@ fn Play.register(edit self) {
   reply = register(@resellers[reseller], target, ask.lines, carve_outs)
   outcome: Text = if reply.status() == 409 { "refused" } else { reply.text_at("outcome") }
   expect outcome == @model.register(reseller, ask)
-  if outcome != "refused" { @claim_paths.push(claim_path(reply)) }
+  if outcome == "refused" { return }
+
+  @claim_ids.push(reply.text_at("id"))
+  @compare_claim(@claim_ids.size - 1, reply)
 }
 
 fn Play.acquire(edit self) {
   (bought, buyer) = (@any_id(), @any_id())
   (reply, purchase) = (acquire(bought, buyer), @model.acquire(bought, buyer))
   expect reply.status() == if purchase is none { 409 } else { 201 }
-  if purchase is some(made) {
-    if reply.text_at("status") == "pending" {
-      @unsettled.push((reply.int_at("id"), made))
-    } else {
-      @model.settle(made)  // If there was something to settle after all, the two now differ.
-    }
-  }
+  made = purchase else return
+
+  @compare_proposal(reply, made)
+  verdicts = @model.proposal(made)
+  if verdicts.is_empty() { return @note_settled(reply, made, "nothing_to_settle") }
+  expect reply.text_at("status") == "pending"
+  @pending.push(Pending { purchase: made, shown: reply, verdicts })
 }
 
+fn Play.take_pending(edit self) -> Pending? {
+  if @pending.is_empty() { return none }
+  @pending.remove(@rng.below(@pending.size))
+}
+
+// The manager first tries the version that they read, however long ago that was.
 fn Play.accept(edit self) {
-  if @unsettled.is_empty() { return }
-  (id, purchase) = @unsettled.remove(@rng.below(@unsettled.size))
-  expect accept(admin().get("/acquisitions/{id}")).status() == 200
-  @model.settle(purchase)
-  @compare()
+  waiting = @take_pending() else return
+  var reply = accept(waiting.shown)
+  if @model.proposal(waiting.purchase) != waiting.verdicts {
+    expect refusal(reply) == "409 proposal_changed"
+    reply = accept(read_again(waiting.shown))
+  }
+
+  @note_settled(reply, waiting.purchase, "accepted")
+  @model.settle(waiting.purchase)
+  @compare_claims()
+}
+
+fn Play.decline(edit self) {
+  waiting = @take_pending() else return
+  @note_settled(decline(waiting.shown), waiting.purchase, "declined")
+  @compare_claims()
+}
+
+fn Play.note_settled(edit self, reply: Reply, purchase: Purchase, status: Str) {
+  expect reply.text_at("status") == status
+  @compare_proposal(reply, purchase)
+  @settled.push(reply)
 }
 
 fn Play.withdraw(edit self) {
-  if @claim_paths.is_empty() { return }
-  number = @rng.below(@claim_paths.size)
-  reply = @resellers[@model.deals[number].reseller].post("{@claim_paths[number]}/withdraw", "")
+  if @claim_ids.is_empty() { return }
+  number = @rng.below(@claim_ids.size)
+  reseller = @resellers[@model.deals[number].reseller]
+  reply = reseller.post("/claims/{@claim_ids[number]}/withdraw", "")
   expect reply.status() == if @model.withdraw(number) { 200 } else { 409 }
 }
 
@@ -105,7 +218,7 @@ fn Play.add_site(edit self) {
 }
 
 fn Play.skip_days(edit self) {
-  @compare()
+  @compare_claims()
   days = [1, 44, 45][@rng.below(3)]
   skip_days(days)
   @model.today += days
