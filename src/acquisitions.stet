@@ -84,7 +84,8 @@ fn record(manager: Staff<Text>, edit tx: Tx, new: NewAcquisition) -> Created<Wit
 
   proposal = Proposal.of(stored.rulings(edit tx, manager, today))
   if proposal.items.is_empty() {
-    return Created(settle(edit tx, manager, stored.acquisition.id, :nothing_to_settle, proposal))
+    id = stored.acquisition.id
+    return Created(settle(edit tx, manager, id, :nothing_to_settle, proposal, now))
   }
 
   Created(stored.acquisition.with_proposal(proposal))
@@ -116,7 +117,8 @@ fn show_acquisition(manager: Staff<Text>, edit tx: Tx, id: AcquisitionId) -> Wit
 data Acceptance is Json { version: Text }
 
 fn accept(manager: Staff<Text>, edit tx: Tx, id: AcquisitionId, seen: Acceptance) -> WithProposal {
-  today = time.date(turns.wait(edit tx))
+  now = turns.wait(edit tx)
+  today = time.date(now)
   rulings = find_pending(edit tx, manager, id).rulings(edit tx, manager, today)
   proposal = Proposal.of(rulings)
   if proposal.version != seen.version {
@@ -124,14 +126,15 @@ fn accept(manager: Staff<Text>, edit tx: Tx, id: AcquisitionId, seen: Acceptance
   }
 
   contests.award(edit tx, manager, rulings, today)
-  settle(edit tx, manager, id, :accepted, proposal)
+  settle(edit tx, manager, id, :accepted, proposal, now)
 }
 
 // Every claim keeps what it has, and gains nothing.
 fn decline(manager: Staff<Text>, edit tx: Tx, id: AcquisitionId) -> WithProposal {
-  today = time.date(turns.wait(edit tx))
+  now = turns.wait(edit tx)
+  today = time.date(now)
   rulings = find_pending(edit tx, manager, id).rulings(edit tx, manager, today)
-  settle(edit tx, manager, id, :declined, Proposal.of(rulings))
+  settle(edit tx, manager, id, :declined, Proposal.of(rulings), now)
 }
 
 fn find_pending(edit tx: Tx, manager: Staff<Text>, id: AcquisitionId) -> Stored {
@@ -149,10 +152,11 @@ fn settle(
   id: AcquisitionId,
   status: Status,
   proposal: Proposal,
+  now: Moment,
 ) -> WithProposal {
   settled = row.required(tx.execute_one<Acquisition>("""
     update {access.acquisitions(manager)}
-    set status = {status}, settled_by = {access.account_id(manager)}, settled_at = {Clock.now()},
+    set status = {status}, settled_by = {access.account_id(manager)}, settled_at = {now},
       settled_proposal = {json.AsText(proposal)}
     where id = {id} returning *
     """))

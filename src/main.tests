@@ -3,7 +3,7 @@ import keys { FakeKeys }
 import tasks
 import server/access_test { Customer }
 import server/db { Schema }
-import server/scenarios { TestClient, anonymous }
+import server/scenarios { TestClient, anonymous, host, wait }
 import server/test_db
 import server/two_worlds
 import ./helpers {
@@ -191,6 +191,21 @@ test "a withdrawn claim frees its sites on the next day, and its past days stay 
     skip_days(89)
     expect ann.get(kept).text_at("status") == "expired"
     expect refusal(ann.post("{kept}/withdraw", "")) == "409 not_active"
+  })
+}
+
+test "protection stays within its claim's days, even if one copy's clock is behind" {
+  with_resellers((ann, _, _) => {
+    path = claim_path(register(ann, company(6)))
+    url = test_db.url.replace("127.0.0.1", "server")
+    host("behind").move_clock(-24h)
+    host("behind").start_service("HOST=0.0.0.0 HOSTS=behind PORT=8090 DATABASE_URL={url}")
+    wait(5s)
+
+    expect admin().with_host("behind").post("/companies/6/sites", `{"name":"Annex"}`).status()
+      == 201
+    expect ann.get("/sites/7/protections").text_at("items.0.first_day") == "2027-03-01"
+    expect ann.with_host("behind").post("{path}/withdraw", "").text_at("last_day") == "2027-03-01"
   })
 }
 

@@ -31,11 +31,9 @@ pub fn add(edit tx: Tx, rows: sql.Writable<Protections, sql.Everyone>, new: [New
   _ = tx.insert_all(rows, new)
 }
 
-// Makes today the last day of all that a claim protects. Around midnight, another copy of the
-// server may already have begun one of its protections tomorrow, and that one keeps its first day.
+// Makes today the last day of all that a claim protects.
 pub fn end(edit tx: Tx, reseller: Reseller, id: ClaimId, today: Date) {
-  tx.execute("""
-    update {access.own_protections(reseller)} set last_day = greatest(first_day, {today})
-    where claim_id = {id}
-    """)
+  tx.execute(
+    "update {access.own_protections(reseller)} set last_day = {today} where claim_id = {id}"
+  )
 }

@@ -3,13 +3,16 @@
 //
 // Serializable transactions wouldn't do: a claim on a large family would lose to every small one.
 import server/db { Tx }
+import server/row
 
 // Nothing else in the database may use this key for an advisory lock.
 const lock_key = 0x6465_616c
 
 // Waits for this transaction's turn, which lasts until it ends. Call it before reading anything.
-// Returns the time at which the turn began.
+// Returns the time at which the turn began. That's by the database's clock, so that a copy whose
+// own is behind can't date a change before an earlier turn's.
 pub fn wait(edit tx: Tx) -> Moment {
-  _ = tx.execute_and_count("select pg_advisory_xact_lock({lock_key})")
-  Clock.now()
+  row.required(
+    tx.execute_one<Moment>("select clock_timestamp() from pg_advisory_xact_lock({lock_key})")
+  )
 }
