@@ -118,5 +118,45 @@ pub Migrations is db.Schema {
         create index acquisition_by_status on acquisition (status, id)
         """,
     ),
+    // In these rules `now()` is when the transaction began, which is never after its turn did.
+    db_rules.on_insert(
+      "protection_fits_its_claim",
+      "protection",
+      """
+        exists (
+          select 1 from claim
+          where claim.id = new.claim_id and withdrawn_at is null
+            and new.first_day >= (greatest(registered_at, now()) at time zone 'UTC')::date
+            and new.last_day = claim.last_day
+            and scope -> 'product_lines' @> to_jsonb(new.product_line_id))
+        """,
+    ),
+    db_rules.on_update(
+      "protection_ends_with_its_claim",
+      "protection",
+      "exists (select 1 from claim where claim.id = new.claim_id and claim.last_day = new.last_day)",
+    ),
+    db_rules.on_update(
+      "protection_stays_in_place",
+      "protection",
+      """
+        (new.claim_id, new.site_id, new.product_line_id, new.first_day)
+          = (old.claim_id, old.site_id, old.product_line_id, old.first_day)
+        """,
+    ),
+    db_rules.on_update(
+      "claim_only_changes_by_withdrawal",
+      "claim",
+      """
+        (new.id, new.reseller_id, new.seniority, new.scope, new.registered_at)
+          = (old.id, old.reseller_id, old.seniority, old.scope, old.registered_at)
+        and old.withdrawn_at is null
+        and new.last_day = (new.withdrawn_at at time zone 'UTC')::date
+        and new.last_day between (now() at time zone 'UTC')::date and old.last_day
+        and not exists (
+          select 1 from protection where claim_id = new.id and protection.last_day <> new.last_day)
+        """,
+    ),
+    db_rules.on_update("settlement_is_final", "acquisition", "old.status = 'pending'"),
   ]
 }

@@ -1,5 +1,5 @@
-import error
 import keys { FakeKeys }
+import sql
 import tasks
 import server/access_test { Customer }
 import server/db { Schema }
@@ -8,7 +8,8 @@ import server/test_db
 import server/two_worlds
 import ./helpers {
   accept, acquire, add_account, add_company, add_customers, add_line, add_reseller, add_site, admin,
-  admin_token, claim_path, company, proposed, protected, refusal, register, site, skip_days,
+  admin_token, claim_path, company, decline, proposed, protected, refusal, register, site,
+  skip_days,
 }
 import ./random_play
 
@@ -194,6 +195,14 @@ test "a withdrawn claim frees its sites on the next day, and its past days stay 
   })
 }
 
+test "a claim can be withdrawn on its last day" {
+  with_resellers((ann, _, _) => {
+    path = claim_path(register(ann, site(1)))
+    skip_days(89)
+    expect ann.post("{path}/withdraw", "").text_at("last_day") == "2027-05-29"
+  })
+}
+
 test "protection stays within its claim's days, even if one copy's clock is behind" {
   with_resellers((ann, _, _) => {
     path = claim_path(register(ann, company(6)))
@@ -207,39 +216,6 @@ test "protection stays within its claim's days, even if one copy's clock is behi
     expect ann.get("/sites/7/protections").text_at("items.0.first_day") == "2027-03-01"
     expect ann.with_host("behind").post("{path}/withdraw", "").text_at("last_day") == "2027-03-01"
   })
-}
-
-test "the database itself refuses a second holder, and the loss of an active claim's site" {
-  with_resellers((ann, bo, _) => {
-    _ = (register(ann, site(1)), register(bo, site(2)))
-    with db.Pool = db.new_pool(), db.Db = test_db.of_scene() {
-      expect give_bo_site_1("2027-05-29") fails error.Error {
-        cause: :duplicate("one_holder_a_day"),
-        ..,
-      }
-
-      expect give_bo_site_1("2027-05-30") succeeds
-
-      // 23R01 is the code of a broken rule.
-      expect delete_protections() fails error.Error { code: "23R01", .. }
-      expect shorten_protections() fails error.Error { code: "23R01", .. }
-    }
-
-    expect ann.get("/sites/1/protections").text_at("items.0.last_day") == "2027-05-29"
-  })
-}
-
-fn give_bo_site_1(on_day: Str) {
-  db.transaction(tx => tx.execute("""
-    insert into protection (claim_id, reseller_id, site_id, product_line_id, first_day, last_day)
-    select id, reseller_id, 1, 1, {on_day}::date, {on_day}::date from claim where reseller_id = 3
-    """))
-}
-
-fn delete_protections() { db.transaction(tx => tx.execute("delete from protection")) }
-
-fn shorten_protections() {
-  db.transaction(tx => tx.execute("update protection set last_day = first_day"))
 }
 
 // ## New sites
@@ -385,6 +361,100 @@ test "when a settlement and a new claim race for a site, exactly one gets it" {
     holder = admin().get("/sites/6/protections").int_at("items.0.reseller_id")
     (loser, why) = if holder == 2 { (1, "already_protected") } else { (0, "proposal_changed") }
     expect refusal(replies[loser]) == "409 {why}" and replies[1 - loser].status() < 300
+  })
+}
+
+// ## What the database itself refuses
+// These send what no route does, as a mistake in a later one might.
+
+// Sends the statements in one transaction. Returns "saved", or the rule that refused them.
+fn attempt(statements: [sql.Statement]) -> Text {
+  with db.Pool = db.new_pool(), db.Db = test_db.of_scene() {
+    db.transaction(tx => for statement in statements { tx.execute(statement) }) catch e {
+      if e.cause is :duplicate(constraint) { return constraint }
+      return "{e}".trim_prefix("it broke the rule ")
+    }
+  }
+
+  "saved"
+}
+
+fn give_bo_site_1(from: Str, to: Str, line: Int = 1) -> Text {
+  attempt([
+    """
+      insert into protection (claim_id, reseller_id, site_id, product_line_id, first_day, last_day)
+      select id, reseller_id, 1, {line}, {from}::date, {to}::date from claim where reseller_id = 3
+      """,
+  ])
+}
+
+test "the database refuses a second holder, and the loss of an active claim's site" {
+  with_resellers((ann, bo, _) => {
+    _ = register(ann, site(1))
+    skip_days(1)
+    _ = register(bo, site(2))
+    expect give_bo_site_1("2027-05-29", "2027-05-30") == "one_holder_a_day"
+    expect give_bo_site_1("2027-05-30", "2027-05-30") == "saved"
+
+    expect attempt(["delete from protection"]) == "protection_is_kept"
+    expect attempt(["update protection set last_day = first_day"])
+      == "only_withdrawal_ends_protection"
+    expect ann.get("/sites/1/protections").text_at("items.0.last_day") == "2027-05-29"
+  })
+}
+
+test "the database keeps new protection within its claim's days and product lines" {
+  with_resellers((_, bo, _) => {
+    path = claim_path(register(bo, site(2)))
+    rule = "protection_fits_its_claim"
+    expect give_bo_site_1("2027-02-28", "2027-05-29") == rule
+    expect give_bo_site_1("2027-03-01", "2027-05-30") == rule
+    expect give_bo_site_1("2027-03-01", "2027-05-28") == rule
+    expect give_bo_site_1("2027-03-01", "2027-05-29", line: 2) == rule
+
+    skip_days(1)
+    expect give_bo_site_1("2027-03-01", "2027-05-29") == rule  // That day has passed.
+    _ = bo.post("{path}/withdraw", "")
+    expect give_bo_site_1("2027-03-02", "2027-03-02") == rule
+  })
+}
+
+fn withdraw_all(on: Str, ends_protection: Bool = true) -> Text {
+  attempt([
+    "update claim set withdrawn_at = {on}::timestamp at time zone 'UTC', last_day = {on}::date",
+    "update protection set last_day = {on}::date where {ends_protection}",
+  ])
+}
+
+test "the database lets a withdrawal neither add days, nor take away days that have passed" {
+  with_resellers((ann, _, _) => {
+    _ = register(ann, site(1))
+    skip_days(10)
+    claim_rule = "claim_only_changes_by_withdrawal"
+    expect withdraw_all("2027-03-10") == claim_rule
+    expect withdraw_all("2027-05-30") == claim_rule
+    expect withdraw_all("2027-03-11", ends_protection: false) == claim_rule
+    expect attempt(["update claim set seniority = 0"]) == claim_rule
+    expect withdraw_all("2027-03-11") == "saved"
+    expect attempt(["update claim set withdrawn_at = null"]) == claim_rule
+
+    for days in [1, -1] {
+      expect attempt(["update protection set last_day = last_day + {days}::int"])
+        == "protection_ends_with_its_claim"
+    }
+
+    place_rule = "protection_stays_in_place"
+    expect attempt(["update protection set first_day = first_day + 1"]) == place_rule
+    expect attempt(["update protection set site_id = 2"]) == place_rule
+    expect attempt(["update protection set product_line_id = 2"]) == place_rule
+  })
+}
+
+test "the database keeps a settled acquisition as it was" {
+  with_resellers((ann, _, _) => {
+    _ = register(ann, company(1))
+    _ = decline(acquire(4, acquirer_id: 1))
+    expect attempt(["update acquisition set status = 'accepted'"]) == "settlement_is_final"
   })
 }
 
