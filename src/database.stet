@@ -3,6 +3,14 @@ import server/db
 import server/db_rules
 import server/idempotency_sql
 
+// A walk up from the company ends at one with no parent, so it doesn't go round in a circle.
+const has_a_top: Literal = """
+  exists (
+    with recursive up (parent_id) as (
+      select new.parent_id union select owner.parent_id from up join company owner on owner.id = up.parent_id)
+    select 1 from up where up.parent_id is null)
+  """
+
 pub type Migrations {}
 
 // At startup the server runs any of these that it hasn't run before. To change a table, add a step
@@ -158,5 +166,7 @@ pub Migrations is db.Schema {
         """,
     ),
     db_rules.on_update("settlement_is_final", "acquisition", "old.status = 'pending'"),
+    db_rules.on_insert("new_company_has_a_top", "company", has_a_top),
+    db_rules.on_update("moved_company_has_a_top", "company", has_a_top),
   ]
 }

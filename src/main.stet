@@ -27,6 +27,17 @@ claim before protections.taken(_, _, _) inside db.change { turns.wait returned _
 claim before protections.add(_, _, _) inside db.change { turns.wait returned _ }
 claim before protections.end(_, _, _, _) inside db.change { turns.wait returned _ }
 
+// A company is only moved under a parent that it doesn't own, which makes no circle
+// (`ownership.a_move_makes_no_circle`). A new company owns nothing.
+claim before tree.set_parent(_, _, id, parent_id) inside tree.move_company {
+  not tree.set_parent called
+    and last tree.lineage(_, asked) returned owners
+    and asked == parent_id
+    and not owners.has(id)
+}
+
+claim never uses access.editable_companies except [tree.set_parent, customers.add_company]
+
 fn add_routes(edit router: http.Router<Text>) {
   accounts.add_routes(edit router)
   product_lines.add_routes(edit router)

@@ -70,6 +70,10 @@ test "a family has at most 100 levels" {
     _ = add_company("Subsidiary", pair)
     expect refusal(acquire(pair, acquirer_id: 99)) == "409 too_deep"
     expect acquire(pair, acquirer_id: 98).status() == 201
+
+    // The walks down and up both reach the last level.
+    _ = (add_line("Pumps"), add_site("Mine", lowest))
+    expect protected(register(add_reseller("ann"), company(1))) == [1]
   })
 }
 
@@ -455,6 +459,43 @@ test "the database keeps a settled acquisition as it was" {
     _ = register(ann, company(1))
     _ = decline(acquire(4, acquirer_id: 1))
     expect attempt(["update acquisition set status = 'accepted'"]) == "settlement_is_final"
+  })
+}
+
+fn set_parent(id: Int, parent_id: Int) -> Text {
+  attempt(["update company set parent_id = {parent_id} where id = {id}"])
+}
+
+test "the database refuses a circle of owners, even from two writers who take no turn" {
+  with_resellers((_, _, _) => {
+    expect set_parent(1, 3) == "moved_company_has_a_top"
+    expect attempt([
+      "insert into company (id, name, parent_id) values (7, 'Hen', 8), (8, 'Egg', 7)",
+    ]) == "new_company_has_a_top"
+
+    moves = [(1, 5), (4, 3)]
+    outcomes = tasks.map_index(2, i => set_parent(moves[i].0, moves[i].1))
+    expect outcomes.sorted() == ["moved_company_has_a_top", "saved"]
+  })
+}
+
+test "a circle that was stored before that rule fails its own family's requests, and no others" {
+  circle: Sql = """
+    insert into company (id, name, parent_id) values (7, 'Hen', 8), (8, 'Egg', 7);
+    insert into site (id, name, company_id) values (7, 'Coop', 7)
+    """
+  test_db.run(main, database.Migrations.steps[..5], inserts: [circle], () => {
+    add_customers()
+    ann = add_reseller("ann")
+    replies = [
+      register(ann, site(7)),
+      register(ann, company(8)),
+      acquire(7, acquirer_id: 1),
+      acquire(1, acquirer_id: 7),
+      admin().post("/companies", `{"name":"Chick","parent_id":7}`),
+    ]
+    expect replies.all(reply => reply.status() == 500)
+    expect protected(register(ann, company(1))) == [1, 2, 3]
   })
 }
 

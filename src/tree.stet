@@ -3,10 +3,12 @@ import error
 import sql { Row }
 import server/db { Tx }
 import server/http { Staff }
-import ./access { CompanyId, Site, SiteId }
+import ./access { Company, CompanyId, Site, SiteId }
+import ./ownership { Parents }
 import ./scopes { Place, Unit }
 
-// The most levels that a family may have, which bounds the cost of each walk.
+// The most levels that a family may have, which bounds the cost of each walk. No walk goes further,
+// so each would end even if the stored owners went round in a circle.
 const max_levels = 100
 
 pub fn check_levels(levels: Int) {
@@ -17,19 +19,25 @@ pub fn check_levels(levels: Int) {
 
 // Returns the company and then its owners, nearest first. Fails with 400 if it doesn't exist.
 pub fn lineage(edit tx: Tx, company_id: CompanyId) -> List<CompanyId> {
-  companies = access.companies()
-  found = tx.all<CompanyId>("""
-    with recursive up as (
-      select id, parent_id, 0 as steps from {companies} where id = {company_id}
-      union all
-      select c.id, c.parent_id, up.steps + 1 from up join {companies} c on c.id = up.parent_id)
-    select id from up order by steps
-    """)
-  if found.is_empty() {
+  claim if succeeds {
+    last parents_above returned parents
+      and ownership.is_lineage(parents, result)
+      and result[0] == company_id
+  }
+
+  if tx.find<Company>(access.companies(), company_id) is none {
     fail error.bad_request("There's no such company.", code: "unknown_company")
   }
 
-  found
+  lineage_among(parents_above(edit tx, Set.of([company_id])), company_id)
+}
+
+fn lineage_among(parents: Parents, company_id: CompanyId) -> List<CompanyId> {
+  ownership.lineage(parents, company_id, max_levels) else fail damaged_family(company_id)
+}
+
+fn damaged_family(company_id: CompanyId) -> error.Error {
+  error.other("the family of company {company_id} is circular, or has too many levels")
 }
 
 // A company's level is 1 at the top of the walk.
@@ -37,13 +45,16 @@ data Descendant is Row { id: CompanyId, level: Int }
 
 fn descendants(edit tx: Tx, company_id: CompanyId) -> List<Descendant> {
   companies = access.companies()
-  tx.all<Descendant>("""
+  found = tx.all<Descendant>("""
     with recursive down as (
       select id, 1 as level from {companies} where id = {company_id}
       union all
-      select c.id, down.level + 1 from down join {companies} c on c.parent_id = down.id)
+      select c.id, down.level + 1 from down join {companies} c on c.parent_id = down.id
+      where down.level <= {max_levels})
     select id, level from down
     """)
+  if found.any(company => company.level > max_levels) { fail damaged_family(company_id) }
+  found
 }
 
 // Returns the unit and every company and site below it, or nothing if it doesn't exist.
@@ -60,8 +71,9 @@ pub fn units_under(edit tx: Tx, top: Unit) -> List<Unit> {
 
 data Ownership is Row { id: CompanyId, parent_id: CompanyId }
 
-// The parent of each of these companies, and of each company above them.
-fn parents_above(edit tx: Tx, company_ids: Set<CompanyId>) -> Map<CompanyId, CompanyId> {
+// The parent of each of these companies, and of each company above them. `union` visits a
+// company only once.
+fn parents_above(edit tx: Tx, company_ids: Set<CompanyId>) -> Parents {
   companies = access.companies()
   found = tx.all<Ownership>("""
     with recursive up as (
@@ -78,13 +90,8 @@ pub fn places(edit tx: Tx, site_ids: [SiteId]) -> List<Place> {
   sites = tx.all<Site>("select * from {access.sites()} where id = any({site_ids}) order by id")
   parents = parents_above(edit tx, Set.of(sites.map(site => site.company_id)))
   sites.map(site => {
-    var path: List<Unit> = [:site(site.id)], next: CompanyId? = site.company_id
-    while next is some(company_id) {
-      path.push(:company(company_id))
-      next = parents.get(company_id)
-    }
-
-    Place { site_id: site.id, path }
+    owners = lineage_among(parents, site.company_id)
+    Place { site_id: site.id, path: [Unit.site(site.id)] + as_units(owners) }
   })
 }
 
@@ -113,9 +120,13 @@ pub fn move_company(
     descendants(edit tx, id).max_by(company => company.level) else panic("the company exists")
   check_levels(new_owners.size + lowest.level)
 
-  companies = access.editable_companies(manager)
-  tx.must_change("update {companies} set parent_id = {new_parent_id} where id = {id}")
+  set_parent(edit tx, manager, id, new_parent_id)
   Move { former_parent_id, old_path: as_units(old_lineage), new_path: as_units([id] + new_owners) }
+}
+
+fn set_parent(edit tx: Tx, manager: Staff<Text>, id: CompanyId, parent_id: CompanyId) {
+  companies = access.editable_companies(manager)
+  tx.must_change("update {companies} set parent_id = {parent_id} where id = {id}")
 }
 
 fn as_units(company_ids: [CompanyId]) -> List<Unit> { company_ids.map(id => Unit.company(id)) }
