@@ -22,34 +22,48 @@ pub Basis is Json
 pub data Ruling { slot: Slot, keeper: Party, basis: Basis, others: List<Party> }
 
 fn Contender.covers(self, place: Place, line: LineId) -> Bool {
+  claim result == asks_for(self, place, line)
+
   @scope.product_lines.has(line) and @scope.reaches(place.path)
 }
 
 // Rules on one product line at one site. There's nothing to rule on unless a newcomer covers it.
 fn rule(place: Place, line: LineId, active: [Contender], holders: Map<Slot, Party>) -> Ruling? {
-  claim (result is not none) == any deal in active { deal.is_newcomer and deal.covers(place, line) }
+  claim (result is not none) == is_at_stake(place, line, active)
   claim if result is some(ruling) {
-    ruling.slot == Slot { site_id: place.site_id, product_line_id: line }
-      and respects_holder(ruling, holders)
-  }
-
-  // A free slot goes to a claim that covers it, and no older one does.
-  claim if result is some(ruling) and not holders.has(ruling.slot) {
-    any winner in active {
-      winner.party == ruling.keeper and winner.covers(place, line) and every other in active {
-        if other.covers(place, line) { winner.seniority <= other.seniority }
-      }
-    }
+    ruling.slot.product_line_id == line and is_fair(ruling, place, active, holders)
   }
 
   contenders = active.filter(deal => deal.covers(place, line))
+  prove every deal in contenders { active.has(deal) and asks_for(deal, place, line) }
+  prove every deal in active {
+    if asks_for(deal, place, line) { contenders.has(deal) }
+  }
+
   if not contenders.any(deal => deal.is_newcomer) { return none }
 
   // A holder keeps its slot, however young its claim is.
   slot = Slot { site_id: place.site_id, product_line_id: line }
   oldest = try contenders.min_by(deal => deal.seniority)
+  prove active.has(oldest) and asks_for(oldest, place, line)
+  prove every deal in active {
+    if asks_for(deal, place, line) { oldest.seniority <= deal.seniority }
+  }
+
   keeper = holders.get(slot) else oldest.party
   others = contenders.map(deal => deal.party).filter(party => party.claim_id != keeper.claim_id)
+  prove every party in others {
+    any deal in contenders { deal.party == party }
+  }
+
+  prove every party in others {
+    any deal in active { deal.party == party and asks_for(deal, place, line) }
+  }
+
+  prove every deal in contenders {
+    deal.party.claim_id == keeper.claim_id or others.has(deal.party)
+  }
+
   Ruling { slot, keeper, basis: basis(holders.has(slot), not others.is_empty()), others }
 }
 
@@ -59,33 +73,91 @@ table basis(is_held: Bool, is_contested: Bool) -> Basis {
   false | false => :uncontested
 }
 
-spec fn respects_holder(ruling: Ruling, holders: Map<Slot, Party>) -> Bool {
-  if holders.get(ruling.slot) is some(holder) {
-    ruling.keeper == holder and ruling.basis == :already_protected
-  } else {
-    ruling.basis != :already_protected
-  }
-}
-
 // Rules on every slot that a newcomer covers at these places.
 pub fn propose(places: [Place], active: [Contender], holders: Map<Slot, Party>) -> List<Ruling> {
   // Nobody loses a slot that they protect.
   claim every ruling in result { respects_holder(ruling, holders) }
 
+  // No overlap is missed, and nor is any claim that has a part in one, such as an older claim.
+  claim every place in places { misses_nothing(result, place, active) }
+  claim every ruling in result {
+    any place in places { is_fair(ruling, place, active, holders) }
+  }
+
   by_target = active.group_by(deal => deal.scope.target)
   var rulings = List<Ruling>()
-  for place in places {
-    nearby = on_path(place, by_target)
-    for line in lines_of(nearby) {
-      if rule(place, line, nearby, holders) is some(ruling) { rulings.push(ruling) }
+  for at, place in places {
+    invariant every done in 0..at { misses_nothing(rulings, places[done], active) }
+    invariant every ruling in rulings {
+      any each in places { is_fair(ruling, each, active, holders) }
     }
+
+    nearby = on_path(place, by_target)
+    prove every deal in nearby { active.has(deal) }
+    prove every deal in active {
+      by_target.get(deal.scope.target) is some(deals) and deals.has(deal)
+    }
+
+    prove every deal in active {
+      if deal.scope.reaches(place.path) { place.path.has(deal.scope.target) }
+    }
+
+    here = rule_on_site(place, nearby, holders)
+    proof nearby_claims_are_enough(here, place, nearby, active, holders)
+    rulings.append(here)
   }
 
   rulings
 }
 
+// A free site that my claim covers never goes to a younger claim.
+pub proof fn no_younger_claim_gets_my_site(
+  places: [Place],
+  active: [Contender],
+  holders: Map<Slot, Party>,
+  place: Place,
+  mine: Contender,
+  younger: Contender,
+) {
+  require active.has(mine) and mine.seniority < younger.seniority
+
+  // An id names only one site or claim.
+  require every each in places {
+    if each.site_id == place.site_id { identical(each, place) }
+  }
+
+  require every deal in active {
+    if deal.party.claim_id == younger.party.claim_id { identical(deal, younger) }
+  }
+
+  claim every ruling in propose(places, active, holders) {
+    if ruling.slot.site_id == place.site_id
+        and not holders.has(ruling.slot)
+        and asks_for(mine, place, ruling.slot.product_line_id) {
+      ruling.keeper.claim_id != younger.party.claim_id
+    }
+  }
+}
+
+fn rule_on_site(place: Place, nearby: [Contender], holders: Map<Slot, Party>) -> List<Ruling> {
+  claim misses_nothing(result, place, nearby)
+  claim every ruling in result { is_fair(ruling, place, nearby, holders) }
+
+  lines_of(nearby).filter_map(line => rule(place, line, nearby, holders))
+}
+
 // The claims that name the site or one of its owners, oldest first. No other can cover it.
 fn on_path(place: Place, by_target: Map<Unit, List<Contender>>) -> List<Contender> {
+  claim every deal in result {
+    any unit in place.path { by_target.get(unit) is some(deals) and deals.has(deal) }
+  }
+
+  claim every unit in place.path {
+    if by_target.get(unit) is some(deals) {
+      every deal in deals { result.has(deal) }
+    }
+  }
+
   var found = List<Contender>()
   for unit in place.path {
     if by_target.get(unit) is some(deals) { found.extend(deals) }
@@ -95,7 +167,98 @@ fn on_path(place: Place, by_target: Map<Unit, List<Contender>>) -> List<Contende
 }
 
 fn lines_of(deals: [Contender]) -> List<LineId> {
+  claim every deal in deals {
+    every line in deal.scope.product_lines { result.has(line) }
+  }
+
   var lines = Set<LineId>()
   for deal in deals { lines.add_all(deal.scope.product_lines) }
   lines.keys().sorted()
+}
+
+// ## What the claims above mean
+
+spec fn respects_holder(ruling: Ruling, holders: Map<Slot, Party>) -> Bool {
+  if holders.get(ruling.slot) is some(holder) {
+    ruling.keeper == holder and ruling.basis == :already_protected
+  } else {
+    ruling.basis == if ruling.others.is_empty() { :uncontested } else { :seniority }
+  }
+}
+
+spec fn asks_for(deal: Contender, place: Place, line: LineId) -> Bool {
+  deal.scope.reaches(place.path) and deal.scope.product_lines.has(line)
+}
+
+// The keeper asks for the slot, and no older claim does.
+spec fn goes_to_oldest(ruling: Ruling, place: Place, active: [Contender]) -> Bool {
+  line = ruling.slot.product_line_id
+  any winner in active {
+    winner.party == ruling.keeper and asks_for(winner, place, line) and every other in active {
+      if asks_for(other, place, line) { winner.seniority <= other.seniority }
+    }
+  }
+}
+
+// The others are exactly the claims that ask for the slot and don't get it.
+spec fn lists_overlaps(ruling: Ruling, place: Place, active: [Contender]) -> Bool {
+  line = ruling.slot.product_line_id
+  (every deal in active {
+    if asks_for(deal, place, line) {
+      deal.party.claim_id == ruling.keeper.claim_id or ruling.others.has(deal.party)
+    }
+  })
+    and every party in ruling.others {
+      party.claim_id != ruling.keeper.claim_id
+        and any deal in active { deal.party == party and asks_for(deal, place, line) }
+    }
+}
+
+spec fn is_at_stake(place: Place, line: LineId, active: [Contender]) -> Bool {
+  any deal in active { deal.is_newcomer and asks_for(deal, place, line) }
+}
+
+spec fn is_fair(
+  ruling: Ruling,
+  place: Place,
+  active: [Contender],
+  holders: Map<Slot, Party>,
+) -> Bool {
+  ruling.slot.site_id == place.site_id
+    and is_at_stake(place, ruling.slot.product_line_id, active)
+    and respects_holder(ruling, holders)
+    and (holders.has(ruling.slot) or goes_to_oldest(ruling, place, active))
+    and lists_overlaps(ruling, place, active)
+}
+
+spec fn misses_nothing(rulings: [Ruling], place: Place, active: [Contender]) -> Bool {
+  every line: LineId {
+    if is_at_stake(place, line, active) {
+      any ruling in rulings {
+        ruling.slot == Slot { site_id: place.site_id, product_line_id: line }
+      }
+    }
+  }
+}
+
+// Whether `nearby` only leaves out active claims that don't reach the place.
+spec fn has_all_reaching(nearby: [Contender], place: Place, active: [Contender]) -> Bool {
+  (every deal in nearby { active.has(deal) }) and every deal in active {
+    if deal.scope.reaches(place.path) { nearby.has(deal) }
+  }
+}
+
+proof fn nearby_claims_are_enough(
+  rulings: [Ruling],
+  place: Place,
+  nearby: [Contender],
+  active: [Contender],
+  holders: Map<Slot, Party>,
+) {
+  require has_all_reaching(nearby, place, active)
+  claim every ruling in rulings {
+    if is_fair(ruling, place, nearby, holders) { is_fair(ruling, place, active, holders) }
+  }
+
+  claim if misses_nothing(rulings, place, nearby) { misses_nothing(rulings, place, active) }
 }

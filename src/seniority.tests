@@ -48,3 +48,15 @@ test "a slot that no newcomer covers is left alone" {
   expect propose([plant], [contender(1, site), contender(2, buyer, [site])], Map()).is_empty()
   expect propose([plant], [], Map()).is_empty()
 }
+
+test "a tie in seniority still has just one keeper" {
+  twin = Contender { ..contender(2, buyer), seniority: 1 }
+  expect propose([plant], [contender(1, buyer), twin], Map())
+    == [Ruling { slot: pumps, keeper: party_of(1), basis: :seniority, others: [party_of(2)] }]
+}
+
+test "a claim that was withdrawn today keeps its slot, though it's no longer active" {
+  expect propose([plant], [contender(1, buyer)], Map.of_pairs([(pumps, party_of(2))])) == [
+    Ruling { slot: pumps, keeper: party_of(2), basis: :already_protected, others: [party_of(1)] },
+  ]
+}
