@@ -13,7 +13,8 @@ import ./access { AccountId, AcquisitionId, ClaimId, CompanyId, SiteId }
 import ./contests
 import ./inputs { Paging }
 import ./proposals { Proposal }
-import ./scopes
+import ./protections { NewProtection }
+import ./scopes { Slot }
 import ./seniority { Ruling }
 import ./tree { Move }
 import ./turns
@@ -68,6 +69,8 @@ data NewAcquisition is Json { company_id: CompanyId, acquirer_id: CompanyId }
 
 // The tree changes at once, but no protection does.
 fn record(manager: Staff<Text>, edit tx: Tx, new: NewAcquisition) -> Created<WithProposal> {
+  claim never uses protections.add
+
   now = turns.wait(edit tx)
   today = time.date(now)
   move = tree.move_company(edit tx, manager, new.company_id, new_parent_id: new.acquirer_id)
@@ -117,6 +120,24 @@ fn show_acquisition(manager: Staff<Text>, edit tx: Tx, id: AcquisitionId) -> Wit
 data Acceptance is Json { version: Text }
 
 fn accept(manager: Staff<Text>, edit tx: Tx, id: AcquisitionId, seen: Acceptance) -> WithProposal {
+  // It protects exactly what the manager read, and keeps that proposal on record.
+  claim before protections.add(_, _, new) {
+    last Proposal.of returned shown
+      and shown.version == seen.version
+      and last turns.wait returned began
+      and hands_out(shown, new, time.date(began))
+  }
+
+  claim before settle(_, _, settled_id, status, kept, _) {
+    settled_id == id
+      and status == :accepted
+      and kept.version == seen.version
+      and last Proposal.of returned shown
+      and kept == shown
+  }
+
+  claim if succeeds { protections.add returned _ and settle returned _ }
+
   now = turns.wait(edit tx)
   today = time.date(now)
   rulings = find_pending(edit tx, manager, id).rulings(edit tx, manager, today)
@@ -129,8 +150,28 @@ fn accept(manager: Staff<Text>, edit tx: Tx, id: AcquisitionId, seen: Acceptance
   settle(edit tx, manager, id, :accepted, proposal, now)
 }
 
+// Whether `new` gives each of the proposal's free slots to its keeper, and does nothing else.
+spec fn hands_out(proposal: Proposal, new: [NewProtection], today: Date) -> Bool {
+  (every item in proposal.items {
+    item.basis == :already_protected or every site_id in item.site_ids {
+      any gain in new {
+        gain.gives(Slot { site_id, product_line_id: item.product_line_id }, item.keeper, today)
+      }
+    }
+  })
+    and every gain in new {
+      any item in proposal.items {
+        item.basis != :already_protected and any site_id in item.site_ids {
+          gain.gives(Slot { site_id, product_line_id: item.product_line_id }, item.keeper, today)
+        }
+      }
+    }
+}
+
 // Every claim keeps what it has, and gains nothing.
 fn decline(manager: Staff<Text>, edit tx: Tx, id: AcquisitionId) -> WithProposal {
+  claim never uses protections.add
+
   now = turns.wait(edit tx)
   today = time.date(now)
   rulings = find_pending(edit tx, manager, id).rulings(edit tx, manager, today)

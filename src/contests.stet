@@ -61,13 +61,26 @@ pub fn rulings(
 
 // Protects each free slot for its keeper, from today until that claim ends.
 pub fn award(edit tx: Tx, manager: Staff<Text>, rulings: [Ruling], today: Date) {
-  gains = rulings.filter(ruling => ruling.basis != :already_protected).map(ruling => NewProtection {
+  protections.add(edit tx, access.all_protections(manager), gains(rulings, today))
+}
+
+fn gains(rulings: [Ruling], today: Date) -> List<NewProtection> {
+  claim every ruling in rulings {
+    ruling.basis == :already_protected
+      or any gain in result { gain.gives(ruling.slot, ruling.keeper, today) }
+  }
+
+  claim every gain in result {
+    any ruling in rulings {
+      ruling.basis != :already_protected and gain.gives(ruling.slot, ruling.keeper, today)
+    }
+  }
+
+  rulings.filter(ruling => ruling.basis != :already_protected).map(ruling => NewProtection {
     slot: ruling.slot,
     claim_id: ruling.keeper.claim_id,
     reseller_id: ruling.keeper.reseller_id,
     first_day: today,
     last_day: ruling.keeper.last_day,
   })
-
-  protections.add(edit tx, access.all_protections(manager), gains)
 }

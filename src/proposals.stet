@@ -18,6 +18,20 @@ pub data Proposal { version: Text, items: List<Item> }
 pub Proposal is Json { is_saved = true }
 
 pub fn Proposal.of(rulings: [Ruling]) -> Proposal {
+  // It shows every ruling, and nothing else.
+  claim every ruling in rulings {
+    any item in result.items { item.shows(ruling) }
+  }
+
+  claim every item in result.items {
+    every site_id in item.site_ids {
+      any ruling in rulings { ruling.slot.site_id == site_id and item.shows(ruling) }
+    }
+  }
+
+  claim result.items.is_empty() == rulings.is_empty()
+  claim result.version == codec.hex(sha256.sha256(json.encode(result.items)))
+
   items = rulings
     .group_by(ruling => (ruling.slot.product_line_id, ruling.keeper, ruling.basis, ruling.others))
     .map(((product_line_id, keeper, basis, others), alike) => {
@@ -31,4 +45,18 @@ pub fn Proposal.of(rulings: [Ruling]) -> Proposal {
     })
 
   Proposal { version: codec.hex(sha256.sha256(json.encode(items))), items }
+}
+
+// The text that's hashed leaves nothing out, so only a collision gives other items the same
+// version.
+pub proof fn version_covers_everything(items: List<Item>) {
+  claim json.try_decode<List<Item>>(json.encode(items)) == items
+}
+
+pub spec fn Item.shows(self, ruling: Ruling) -> Bool {
+  @product_line_id == ruling.slot.product_line_id
+    and @site_ids.has(ruling.slot.site_id)
+    and @keeper == ruling.keeper
+    and @basis == ruling.basis
+    and @others == ruling.others
 }

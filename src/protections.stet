@@ -5,6 +5,7 @@ import server/db { Tx }
 import server/http { MaybeStaff }
 import ./access { AccountId, ClaimId, Protections, Reseller, SiteId }
 import ./scopes { Slot }
+import ./seniority { Party }
 
 // The slots at these sites that anyone protects today or later.
 pub fn taken(edit tx: Tx, site_ids: [SiteId], today: Date) -> Set<Slot> {
@@ -24,6 +25,15 @@ pub data NewProtection is Row {
   reseller_id: AccountId,
   first_day: Date,
   last_day: Date,
+}
+
+// Whether this protects the slot for the keeper, from today until the keeper's claim ends.
+pub spec fn NewProtection.gives(self, slot: Slot, keeper: Party, today: Date) -> Bool {
+  @slot == slot
+    and @claim_id == keeper.claim_id
+    and @reseller_id == keeper.reseller_id
+    and @first_day == today
+    and @last_day == keeper.last_day
 }
 
 // The database refuses a slot that's already protected on one of the days.
