@@ -3,7 +3,7 @@ import sql
 import tasks
 import server/access_test { Customer }
 import server/db { Schema }
-import server/scenarios { TestClient, anonymous, host, wait }
+import server/scenarios { Reply, TestClient, anonymous, day, host, move_clock, wait }
 import server/test_db
 import server/two_worlds
 import ./helpers {
@@ -501,16 +501,49 @@ test "a circle that was stored before that rule fails its own family's requests,
 
 // ## Keeping rivals apart
 
-test "a refused or trimmed reseller can't tell who its rival is, or what the deal is worth" {
+// Ways for rivals to come to protect both product lines at site 2, and nothing else. Each takes ten
+// days.
+type RivalStory = one_early_claim | several_late_claims | withdrawn_today
+
+fn RivalStory.play(self, ann: TestClient, cy: TestClient) -> Reply {
+  match self {
+    :one_early_claim => {
+      registered = register(ann, site(2), lines: [1, 2], value_cents: 11_111_111)
+      move_clock(day * 10)
+      registered
+    }
+    :several_late_claims => {
+      move_clock(day * 10)
+      _ = register(ann, site(2), lines: [2])
+      register(
+        cy,
+        company(1),
+        lines: [1, 2],
+        carve_outs: [site(1), company(3)],
+        value_cents: 99_999_999,
+      )
+    }
+    :withdrawn_today => {
+      _ = ann.post("{claim_path(register(ann, company(1)))}/withdraw", "")
+      move_clock(day * 5)
+      registered = register(cy, company(2), lines: [1, 2], carve_outs: [site(3)], value_cents: 0)
+      move_clock(day * 5)
+      cy.post("{claim_path(registered)}/withdraw", "")
+    }
+  }
+}
+
+test "a refused or trimmed reseller learns nothing of its rivals, but that a slot is taken" {
   set_time_limit(5m)
+  other_story = each(RivalStory.several_late_claims, RivalStory.withdrawn_today)
   two_worlds.run(with_server, worlds => {
     add_customers()
     (ann, bo, cy) = (add_reseller("ann"), add_reseller("bo"), add_reseller("cy"))
     _ = worlds.secretly_either(
       owner: ann,
       outsiders: [bo, anonymous()],
-      () => register(ann, site(2), value_cents: 11_111_111),
-      () => register(cy, site(2), value_cents: 99_999_999),
+      () => RivalStory.one_early_claim.play(ann, cy),
+      () => other_story.play(ann, cy),
     )
     expect refusal(register(bo, site(2))) == "409 already_protected"
     expect register(bo, company(2)).text_at("outcome") == "trimmed"
@@ -519,6 +552,9 @@ test "a refused or trimmed reseller can't tell who its rival is, or what the dea
     expect accept(acquire(1, acquirer_id: 4)).status() == 200
     expect protected(bo.get(buyer)) == [1, 4, 5]
     worlds.also_get(["/sites/2/protections"])
+    worlds.also_get(
+      ["2027-03-01", "2027-03-12", "2027-05-30"].map(on => "/sites/2/protections?on={on}")
+    )
   })
 }
 
