@@ -11,3 +11,7 @@ limits src/main.stet
 
   // Only a withdrawal ends protection early, and an acquisition never does.
   only src/claim_routes may use src/protections.end
+
+  // Only a registration asks which slots a reseller's rivals have taken.
+  only src/protections may use src/access.taken_slots
+  only src/registration may use src/protections.taken

@@ -3,15 +3,15 @@ import error
 import json { Json }
 import time
 import uuid
-import server/db { Tx }
+import server/db { Db, Tx }
 import server/http { Created }
 import server/row
 import server/verbs { Verbs }
 import ./access { LineId, Reseller }
 import ./claims { Claim, Detail }
-import ./grants { Refusal }
+import ./grants { Grant, Outcome, Refusal }
 import ./protections { NewProtection }
-import ./scopes { Scope, Unit }
+import ./scopes { Scope, Slot, Unit }
 import ./tree
 import ./turns
 
@@ -34,10 +34,64 @@ data NewClaim is Json {
   value_cents: Cents,
 }
 
+fn NewClaim.scope(self) -> Scope {
+  claim result.target == @target
+    and result.carve_outs == @carve_outs
+    and result.product_lines == @product_lines
+
+  Scope { target: @target, carve_outs: @carve_outs, product_lines: @product_lines }
+}
+
 fn register(reseller: Reseller, edit tx: Tx, new: NewClaim) -> Created<Detail> {
+  // Of these, only `protections.taken` reads a rival's rows.
+  claim never uses Db except [
+    turns.wait,
+    tree.units_under,
+    tree.places,
+    check_lines,
+    protections.taken,
+    save_claim,
+    protections.add,
+  ]
+
+  // The decision is about what was asked for, and what was found to be taken.
+  claim before grant_or_refuse(asked, held) {
+    (last tree.places returned places and asked == new.scope().slots(places))
+      and last protections.taken returned found
+      and identical(held, found)
+  }
+
+  // Once it has looked at its rivals, it only fails with that decision's refusal, or if it can't
+  // save.
+  claim if fails {
+    after protections.taken(_, _, _) returned _ {
+      grant_or_refuse failed _ or save_claim failed _ or protections.add failed _
+    }
+  }
+
+  claim every grant_or_refuse failed refusal {
+    fails error.Error(sent) and identical(sent, refusal)
+  }
+
+  // It protects the granted slots, and replies with nothing but those and the reseller's own claim.
+  claim before protections.add(_, _, added) {
+    last grant_or_refuse returned granted
+      and added.map(each => each.slot) == granted.slots
+      and last save_claim returned saved
+      and every each in added { each.claim_id == saved.id }
+  }
+
+  claim if succeeds {
+    protections.add returned _
+      and last turns.wait returned began
+      and last grant_or_refuse(asked, _) returned granted
+      and last save_claim returned saved
+      and identical(result.value, saved.detail(time.date(began), asked, granted.slots))
+  }
+
   now = turns.wait(edit tx)
   today = time.date(now)
-  scope = Scope { target: new.target, carve_outs: new.carve_outs, product_lines: new.product_lines }
+  scope = new.scope()
   units = tree.units_under(edit tx, scope.target)
   check_units(scope, units)
   check_lines(edit tx, scope.product_lines)
@@ -45,29 +99,61 @@ fn register(reseller: Reseller, edit tx: Tx, new: NewClaim) -> Created<Detail> {
   check_size(site_ids.size * scope.product_lines.size)
 
   wanted = scope.slots(tree.places(edit tx, site_ids))
-  taken = protections.taken(edit tx, site_ids, today)
-  grant = grants.decide(wanted, taken) catch refusal { fail refusal_error(refusal) }
-
-  last_day = today.plus_days(term_days - 1) else panic("the calendar has ended")
-  deal = row.required(tx.execute_one<Claim>("""
-    insert into {access.own_claims(reseller)} (id, scope, value_cents, outcome, registered_at, last_day)
-    values (
-      {uuid.v4(Random.bytes(16))}, {json.AsText(scope)}, {new.value_cents}, {grant.outcome},
-      {now}, {last_day})
-    returning *
-    """))
+  grant = grant_or_refuse(wanted, protections.taken(edit tx, site_ids, today))
+  deal = save_claim(edit tx, reseller, new, grant.outcome, now)
   new_protections = grant.slots.map(slot => {
     NewProtection {
       slot,
       claim_id: deal.id,
       reseller_id: deal.reseller_id,
       first_day: today,
-      last_day,
+      last_day: deal.last_day,
     }
   })
 
   protections.add(edit tx, access.own_protections(reseller), new_protections)
   Created(deal.detail(today, covered: wanted, protected: grant.slots))
+}
+
+fn save_claim(
+  edit tx: Tx,
+  reseller: Reseller,
+  new: NewClaim,
+  outcome: Outcome,
+  now: Moment,
+) -> Claim {
+  last_day = time.date(now).plus_days(term_days - 1) else panic("the calendar has ended")
+  row.required(tx.execute_one<Claim>("""
+    insert into {access.own_claims(reseller)} (id, scope, value_cents, outcome, registered_at, last_day)
+    values (
+      {uuid.v4(Random.bytes(16))}, {json.AsText(new.scope())}, {new.value_cents}, {outcome},
+      {now}, {last_day})
+    returning *
+    """))
+}
+
+fn grant_or_refuse(wanted: [Slot], taken: Set<Slot>) -> Grant {
+  grants.decide(wanted, taken) catch refusal { fail refusal_error(refusal) }
+}
+
+type Answer = granted(Grant) | refused(error.Error)
+
+fn answer(wanted: [Slot], taken: Set<Slot>) -> Answer {
+  :granted(grant_or_refuse(wanted, taken) catch refusal { return :refused(refusal) })
+}
+
+// A grant, and every word of a refusal, depends only on which of the wanted slots are taken.
+// Nothing calls this. It's here to be proved.
+pub fn answer_keeps_rivals_secret(
+  wanted: [Slot],
+  taken: Set<Slot>,
+  otherwise: Set<Slot>,
+) -> ProofOnly<Bool> fails nothing {
+  claim result
+
+  if wanted.any(slot => taken.has(slot) != otherwise.has(slot)) { return proof_only(true) }
+  (one, other) = (answer(wanted, taken), answer(wanted, otherwise))
+  proof_only(identical(one, other))
 }
 
 // A refusal's words are fixed, so they say nothing of a rival.
