@@ -20,12 +20,30 @@ import ./registration
 import ./tree
 import ./turns
 
-// No change checks a company's owners, looks for free slots, or adds or ends protection before it
-// has waited for its turn.
+// No change checks or sets a company's owners, looks for free slots, adds or ends protection, or
+// settles an acquisition before it has waited for its turn.
 claim before tree.lineage(_, _) inside db.change { turns.wait returned _ }
 claim before protections.taken(_, _, _) inside db.change { turns.wait returned _ }
 claim before protections.add(_, _, _) inside db.change { turns.wait returned _ }
 claim before protections.end(_, _, _, _) inside db.change { turns.wait returned _ }
+claim before access.editable_companies(_) inside db.change { turns.wait returned _ }
+claim before acquisitions.settle(_, _, _, _, _, _) inside db.change { turns.wait returned _ }
+
+// None of them acts on something that it read before its turn.
+claim before turns.wait(_) inside registration.register,
+    claim_routes.withdraw,
+    customers.add_company,
+    customers.add_site,
+    acquisitions.record,
+    acquisitions.accept,
+    acquisitions.decline {
+  not (access.companies called
+    or access.sites called
+    or access.own_claims called
+    or access.all_claims called
+    or access.all_protections called
+    or access.acquisitions called)
+}
 
 // A company is only moved under a parent that it doesn't own, which makes no circle
 // (`ownership.a_move_makes_no_circle`). A new company owns nothing.
