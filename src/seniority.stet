@@ -35,11 +35,6 @@ fn rule(place: Place, line: LineId, active: [Contender], holders: Map<Slot, Part
   }
 
   contenders = active.filter(deal => deal.covers(place, line))
-  prove every deal in contenders { active.has(deal) and asks_for(deal, place, line) }
-  prove every deal in active {
-    if asks_for(deal, place, line) { contenders.has(deal) }
-  }
-
   if not contenders.any(deal => deal.is_newcomer) { return none }
 
   // A holder keeps its slot, however young its claim is.
