@@ -133,6 +133,9 @@ fn save_claim(
 }
 
 fn grant_or_refuse(wanted: [Slot], taken: Set<Slot>) -> Grant {
+  claim fails == every slot in wanted { taken.has(slot) }
+  claim if succeeds { result == grants.decide(wanted, taken) }
+
   grants.decide(wanted, taken) catch refusal { fail refusal_error(refusal) }
 }
 
