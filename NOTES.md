@@ -17,16 +17,19 @@ SPEC.md leaves these open. Each has the answer that the program gives today.
 4. If I'm first, I get all that I asked for, and never anything that I carved out or didn't ask for.
 5. Settling an acquisition never gives a free site to a younger claim when my older one covers it too.
 6. No company ever owns itself, directly or through others.
+7. My protection stays within my claim's days and product lines, and who held a site on a past day never changes.
+8. Accepting a proposal hands out exactly what the manager read, and a settlement is final.
 
 ## Other rules
 - A refused claim isn't saved, and earns no seniority.
+- A reseller who is refused or trimmed learns which sites and product lines are taken, but not until when.
 - A reseller's own protection trims or refuses its next claim, just as a rival's does.
 - A trimmed claim doesn't pick up a site by itself when the holder's claim ends. Anyone may then claim that site.
 - What a claim gains from an acquisition or a new site ends when the claim does. A withdrawn claim gains nothing.
 - A claim keeps a site that's sold out of the family that it named, or moved under one of its carve-outs.
 - A carve-out has to be below the target at registration. A carved-out company takes with it all that it owns or later buys.
 - A proposal is only about the sites that changed hands, and the product lines of the claims that newly covered them. If there are none, the acquisition's status is `nothing_to_settle`.
-- A pending proposal follows the claims and the tree as they change. A settled one is kept as it was.
+- A pending proposal follows the claims and the tree as they change.
 - A family has at most 100 levels. A claim's product lines times its target's sites, counting any that are carved out, can't exceed 200,000.
 - Changes to claims and trees run one at a time, so the largest claim holds the others up for about ten seconds.
 - A change to claims or trees is dated by the database's clock, whichever copy of the server makes it.

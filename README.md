@@ -53,19 +53,25 @@ Each item of a proposal has a product line, some sites, their `keeper`, the `oth
 
 ## What's proved, and what isn't
 
-Proved, of the sites and claims that were loaded from the database:
-- A claim covers exactly its product lines at the sites under its target, less its carve-outs.
-- A new claim is given all that it covers that's free, and nothing else. It's refused only if nothing is free.
-- A proposal leaves every protected site and product line with the claim that protects it.
-- A free site and product line is proposed for the oldest of the claims that were found to cover it. Finding those claims, and every overlap, is only tested.
+The numbers are those of the rules in NOTES.md. Each proof is about the rows that were loaded, and the values that are handed over to be saved. None can see what a SQL statement does.
 
-It's also proved that no request adds or ends protection until it has waited for its turn.
+Proved:
+- **Claims (1, 4).** A claim covers exactly its product lines at the sites under its target, less its carve-outs. A new one is given all of those that are free, and nothing else. Rivals only get it refused if nothing is free. Finding the sites under a target, and checking that a request is valid, are only tested.
+- **Refusals (3).** A registration's grant, and every word of its refusal, depend on rivals only through which of the sites and product lines that it asked for were found to be taken. Its reply is made from those and its own claim. That its queries read no more than that, and that other routes reveal nothing, is only tested.
+- **Proposals (2, 5).** A proposal has each site and product line that a newly arrived claim covers, and no others. A protected one stays with its holder, a free one goes to the oldest of all the active claims that cover it, and the rest of those claims are its `others`. Loading the active claims, and deciding which are newly arrived, are only tested.
+- **Settling (2, 8).** Accepting a proposal protects exactly its free sites, each for its keeper, from that day until the keeper's claim ends. That proposal has the version that the manager sent, which is a SHA-256 hash of everything in it. Recording or declining an acquisition adds no protection, and the compiler lets only the module that withdraws claims end any.
+- **Owners (6).** A company is only moved under a parent that wasn't found to be itself or below it, and such a move makes no circle. The walk up through the loaded owners always ends.
+- **Turns.** No request adds or ends protection, adds or moves a company, or settles an acquisition until it has waited for its turn. Nor does its handler read the trees, the claims or the acquisitions before that.
 
-Checked by the database on every write:
-- A site and product line has at most one holder on any day.
-- Protection is never deleted, and is only changed if its claim was withdrawn.
+Checked by the database on every write, though not of rows that were stored before a check was added:
+- A site and product line has at most one holder on any day (1).
+- Protection is never deleted or moved, and only ends early if its claim is withdrawn (2).
+- Protection is for one of its claim's product lines, never starts in the past or before the claim, and ends when the claim does (7). The database doesn't check that the claim covers the site.
+- A claim is withdrawn at most once, and that neither adds days nor takes away any that have passed (7).
+- A settled acquisition isn't changed (8).
+- No company owns itself (6).
 
 Only tested:
-- The SQL that walks the trees, takes turns, and loads and saves claims. Random histories are compared with a plain model of the rules, and two real copies of the server are raced.
-- That no company comes to own itself.
-- That a reseller learns nothing of a rival's name or deal. One scene is played with two different rivals and values, and the reseller's replies have to match byte for byte.
+- The SQL that walks the trees, takes turns, and loads and saves claims, and that valid requests succeed. Random histories are compared with a plain model of the rules, including each proposal in full and who held each site on past days. Two real copies of the server are raced.
+- That the SQL walks end on a circle of owners.
+- That no route tells a reseller more about its rivals than which sites and product lines are taken. A scene is played with different rivals, values, dates, targets, carve-outs and numbers of claims, and the reseller's replies have to match byte for byte. Nothing checks how long a reply takes.
