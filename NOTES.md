@@ -32,4 +32,4 @@ SPEC.md leaves these open. Each has the answer that the program gives today.
 - A pending proposal follows the claims and the tree as they change.
 - A family has at most 100 levels. A claim's product lines times its target's sites, counting any that are carved out, can't exceed 200,000.
 - Changes to claims and trees run one at a time, so the largest claim holds the others up for about ten seconds.
-- A change to claims or trees is dated by the database's clock, whichever copy of the server makes it.
+- The date comes from the database's clock, whichever copy of the server answers.

@@ -113,7 +113,7 @@ fn list_acquisitions(manager: Staff<Text>, filter: Filter, paging: Paging) -> Pa
 fn show_acquisition(manager: Staff<Text>, edit tx: Tx, id: AcquisitionId) -> WithProposal {
   stored = error.found(tx.find<Stored>(access.acquisitions(manager), id))
   proposal = stored.settled_proposal?.value
-    else Proposal.of(stored.rulings(edit tx, manager, time.date(Clock.now())))
+    else Proposal.of(stored.rulings(edit tx, manager, turns.today(edit tx)))
   stored.acquisition.with_proposal(proposal)
 }
 

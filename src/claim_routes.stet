@@ -16,20 +16,20 @@ import ./tree
 import ./turns
 
 pub fn add_routes(edit router: http.Router<Text>) {
-  router.read("GET /claims", list_claims)
+  router.query("GET /claims", list_claims)
   router.query("GET /claims/:id", show_claim)
   router.change("POST /claims/:id/withdraw", withdraw)
   router.query("GET /sites/:id/protections", list_protections)
 }
 
-fn list_claims(user: MaybeStaff<Text>, paging: Paging) -> Page<Summary> {
-  today = time.date(Clock.now())
-  page = db.page<Claim>(access.visible_claims(user), "registered_at desc, id desc", paging.page())
+fn list_claims(user: MaybeStaff<Text>, edit tx: Tx, paging: Paging) -> Page<Summary> {
+  today = turns.today(edit tx)
+  page = tx.page<Claim>(access.visible_claims(user), "registered_at desc, id desc", paging.page())
   Page { items: page.items.map(deal => deal.summary(today)), next: page.next }
 }
 
 fn show_claim(user: MaybeStaff<Text>, edit tx: Tx, id: ClaimId) -> Detail {
-  today = time.date(Clock.now())
+  today = turns.today(edit tx)
   deal = error.found(tx.find<Claim>(access.visible_claims(user), id))
   scope = deal.scope.value
   places = tree.places(edit tx, scopes.site_ids(tree.units_under(edit tx, scope.target)))
@@ -71,7 +71,7 @@ fn list_protections(
   paging: Paging,
 ) -> Page<Protection> {
   site = error.found(tx.find<Site>(access.sites(), id))
-  day = query.on else time.date(Clock.now())
+  day = query.on else turns.today(edit tx)
   rows = access.visible_protections(user)
     .where("site_id = {site.id} and first_day <= {day} and last_day >= {day}")
   tx.page<Protection>(rows, "product_line_id, claim_id", paging.page())

@@ -2,6 +2,7 @@
 // change has read is still true when it commits, and a claim's seniority is its place in the queue.
 //
 // Serializable transactions wouldn't do: a claim on a large family would lose to every small one.
+import time { Date }
 import server/db { Tx }
 import server/row
 
@@ -15,4 +16,9 @@ pub fn wait(edit tx: Tx) -> Moment {
   row.required(
     tx.execute_one<Moment>("select clock_timestamp() from pg_advisory_xact_lock({lock_key})")
   )
+}
+
+// The date for a request that only reads, and so takes no turn. It's by the same clock.
+pub fn today(edit tx: Tx) -> Date {
+  time.date(row.required(tx.one<Moment>("select clock_timestamp()")))
 }
