@@ -1,16 +1,9 @@
 #!/usr/bin/env python3
 """Claims and buys families whose sites have many owners, product lines or claims over them."""
+import itertools
+
 from support.customers import add_family, add_lines
-from support.service import ADMIN, add_reseller, ok, protected, running
-
-
-def register(reseller, company, lines, without=()):
-    return ok(reseller, "/claims", {
-        "target": {"company": company},
-        "carve_outs": [{"site": site} for site in without],
-        "product_lines": lines,
-        "value_cents": 1,
-    })
+from support.service import ADMIN, add_reseller, ok, protected, register, running
 
 
 def buy(reseller, sites, levels, lines, claims):
@@ -28,11 +21,19 @@ def buy(reseller, sites, levels, lines, claims):
         assert item["site_ids"] == site_ids and item["keeper"]["claim_id"] == oldest
         assert [other["claim_id"] for other in item["others"]] == younger
 
+    path = f"/acquisitions/{recorded['id']}"
+    assert ok(ADMIN, path) == recorded
+    assert ok(ADMIN, f"{path}/decline", {})["proposal"] == recorded["proposal"]
+    unprotected = ok(reseller, f"/claims/{oldest}")["unprotected"]
+    assert unprotected == [{"product_line_id": line, "site_ids": site_ids} for line in lines]
+
 
 with running():
     ann, lines = add_reseller("Ann"), add_lines(100)
-    buy(ann, sites=10_000, levels=1, lines=lines[:20], claims=10)
-    buy(ann, sites=10_000, levels=1, lines=lines, claims=1)
+    sizes = [(200_000, 1), (10_000, 20), (10_000, 100)]
+    for (sites, line_count), levels, claims in itertools.product(sizes, [1, 99], [1, 10]):
+        buy(ann, sites, levels, lines[:line_count], claims)
+    buy(ann, sites=1_000, levels=1, lines=lines, claims=100)
 
     deepest, site_ids = add_family(200_000, levels=100)
     assert protected(register(ann, deepest, lines[:1])) == [(site, lines[0]) for site in site_ids]

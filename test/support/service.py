@@ -36,6 +36,15 @@ def add_reseller(name):
     return ok(ADMIN, f"/accounts/{account['id']}/token", {})["token"]
 
 
+def register(reseller, company, lines, without=()):
+    return ok(reseller, "/claims", {
+        "target": {"company": company},
+        "carve_outs": [{"site": site} for site in without],
+        "product_lines": lines,
+        "value_cents": 1,
+    })
+
+
 def protected(claim):
     return [(site, group["product_line_id"]) for group in claim["protected"] for site in group["site_ids"]]
 
