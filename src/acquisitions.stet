@@ -13,9 +13,8 @@ import ./access { AccountId, AcquisitionId, ClaimId, CompanyId, SiteId }
 import ./contests
 import ./inputs { Paging }
 import ./proposals { Proposal }
-import ./protections { NewProtection }
-import ./scopes { Slot }
-import ./seniority { Ruling }
+import ./protections
+import ./scopes
 import ./tree { Move }
 import ./turns
 
@@ -52,8 +51,8 @@ data Stored is Row {
   settled_proposal: json.AsText<Proposal>?,
 }
 
-fn Stored.rulings(self, edit tx: Tx, manager: Staff<Text>, today: Date) -> List<Ruling> {
-  contests.rulings(edit tx, manager, @site_ids, today, is_newcomer: id => @newcomer_ids.has(id))
+fn Stored.proposal(self, edit tx: Tx, manager: Staff<Text>, today: Date) -> Proposal {
+  contests.proposal(edit tx, manager, @site_ids, today, is_newcomer: id => @newcomer_ids.has(id))
 }
 
 data WithProposal is Json { acquisition: format.Flat<Acquisition>, proposal: Proposal }
@@ -85,7 +84,7 @@ fn record(manager: Staff<Text>, edit tx: Tx, new: NewAcquisition) -> Created<Wit
     returning *
     """))
 
-  proposal = Proposal.of(stored.rulings(edit tx, manager, today))
+  proposal = stored.proposal(edit tx, manager, today)
   if proposal.items.is_empty() {
     id = stored.acquisition.id
     return Created(settle(edit tx, manager, id, :nothing_to_settle, proposal, now))
@@ -112,8 +111,8 @@ fn list_acquisitions(manager: Staff<Text>, filter: Filter, paging: Paging) -> Pa
 
 fn show_acquisition(manager: Staff<Text>, edit tx: Tx, id: AcquisitionId) -> WithProposal {
   stored = error.found(tx.find<Stored>(access.acquisitions(manager), id))
-  proposal = stored.settled_proposal?.value
-    else Proposal.of(stored.rulings(edit tx, manager, turns.today(edit tx)))
+  proposal =
+    stored.settled_proposal?.value else stored.proposal(edit tx, manager, turns.today(edit tx))
   stored.acquisition.with_proposal(proposal)
 }
 
@@ -125,7 +124,7 @@ fn accept(manager: Staff<Text>, edit tx: Tx, id: AcquisitionId, seen: Acceptance
     last Proposal.of returned shown
       and shown.version == seen.version
       and last turns.wait returned began
-      and hands_out(shown, new, time.date(began))
+      and contests.hands_out(shown, new, time.date(began))
   }
 
   claim before settle(_, _, settled_id, status, kept, _) {
@@ -140,32 +139,13 @@ fn accept(manager: Staff<Text>, edit tx: Tx, id: AcquisitionId, seen: Acceptance
 
   now = turns.wait(edit tx)
   today = time.date(now)
-  rulings = find_pending(edit tx, manager, id).rulings(edit tx, manager, today)
-  proposal = Proposal.of(rulings)
+  proposal = find_pending(edit tx, manager, id).proposal(edit tx, manager, today)
   if proposal.version != seen.version {
     fail error.conflict("The proposal has changed, so read it again.", code: "proposal_changed")
   }
 
-  contests.award(edit tx, manager, rulings, today)
+  contests.award(edit tx, manager, proposal, today)
   settle(edit tx, manager, id, :accepted, proposal, now)
-}
-
-// Whether `new` gives each of the proposal's free slots to its keeper, and does nothing else.
-spec fn hands_out(proposal: Proposal, new: [NewProtection], today: Date) -> Bool {
-  (every item in proposal.items {
-    item.basis == :already_protected or every site_id in item.site_ids {
-      any gain in new {
-        gain.gives(Slot { site_id, product_line_id: item.product_line_id }, item.keeper, today)
-      }
-    }
-  })
-    and every gain in new {
-      any item in proposal.items {
-        item.basis != :already_protected and any site_id in item.site_ids {
-          gain.gives(Slot { site_id, product_line_id: item.product_line_id }, item.keeper, today)
-        }
-      }
-    }
 }
 
 // Every claim keeps what it has, and gains nothing.
@@ -174,8 +154,8 @@ fn decline(manager: Staff<Text>, edit tx: Tx, id: AcquisitionId) -> WithProposal
 
   now = turns.wait(edit tx)
   today = time.date(now)
-  rulings = find_pending(edit tx, manager, id).rulings(edit tx, manager, today)
-  settle(edit tx, manager, id, :declined, Proposal.of(rulings), now)
+  proposal = find_pending(edit tx, manager, id).proposal(edit tx, manager, today)
+  settle(edit tx, manager, id, :declined, proposal, now)
 }
 
 fn find_pending(edit tx: Tx, manager: Staff<Text>, id: AcquisitionId) -> Stored {

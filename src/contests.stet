@@ -5,9 +5,10 @@ import time { Date }
 import server/db { Tx }
 import server/http { Staff }
 import ./access { ClaimId, SiteId }
+import ./proposals { Proposal }
 import ./protections { NewProtection }
 import ./scopes { Scope, Slot, Unit }
-import ./seniority { Contender, Party, Ruling }
+import ./seniority { Contender, Party }
 import ./tree
 
 pub data ActiveClaim is Row { party: Party, seniority: Int, scope: json.AsText<Scope> }
@@ -38,13 +39,13 @@ fn holders(edit tx: Tx, manager: Staff<Text>, site_ids: [SiteId], today: Date) -
 }
 
 // Who would keep each slot that a newcomer covers at these sites, as things stand today.
-pub fn rulings(
+pub fn proposal(
   edit tx: Tx,
   manager: Staff<Text>,
   site_ids: [SiteId],
   today: Date,
   is_newcomer: fn(ClaimId) -> Bool,
-) -> List<Ruling> {
+) -> Proposal {
   places = tree.places(edit tx, site_ids)
   var units = Set<Unit>()
   for place in places { units.extend(place.path) }
@@ -56,31 +57,42 @@ pub fn rulings(
     is_newcomer: is_newcomer(deal.party.claim_id),
   })
 
-  seniority.propose(places, contenders, holders(edit tx, manager, site_ids, today))
+  Proposal.of(seniority.propose(places, contenders, holders(edit tx, manager, site_ids, today)))
 }
 
 // Protects each free slot for its keeper, from today until that claim ends.
-pub fn award(edit tx: Tx, manager: Staff<Text>, rulings: [Ruling], today: Date) {
-  protections.add(edit tx, access.all_protections(manager), gains(rulings, today))
+pub fn award(edit tx: Tx, manager: Staff<Text>, proposal: Proposal, today: Date) {
+  protections.add(edit tx, access.all_protections(manager), gains(proposal, today))
 }
 
-fn gains(rulings: [Ruling], today: Date) -> List<NewProtection> {
-  claim every ruling in rulings {
-    ruling.basis == :already_protected
-      or any gain in result { gain.gives(ruling.slot, ruling.keeper, today) }
-  }
+fn gains(proposal: Proposal, today: Date) -> List<NewProtection> {
+  claim hands_out(proposal, result, today)
 
-  claim every gain in result {
-    any ruling in rulings {
-      ruling.basis != :already_protected and gain.gives(ruling.slot, ruling.keeper, today)
-    }
-  }
-
-  rulings.filter(ruling => ruling.basis != :already_protected).map(ruling => NewProtection {
-    slot: ruling.slot,
-    claim_id: ruling.keeper.claim_id,
-    reseller_id: ruling.keeper.reseller_id,
-    first_day: today,
-    last_day: ruling.keeper.last_day,
+  proposal.items.filter(item => item.basis != :already_protected).flat_map(item => {
+    item.site_ids.map(site_id => NewProtection {
+      slot: Slot { site_id, product_line_id: item.product_line_id },
+      claim_id: item.keeper.claim_id,
+      reseller_id: item.keeper.reseller_id,
+      first_day: today,
+      last_day: item.keeper.last_day,
+    })
   })
+}
+
+// Whether `new` gives each of the proposal's free slots to its keeper, and does nothing else.
+pub spec fn hands_out(proposal: Proposal, new: [NewProtection], today: Date) -> Bool {
+  (every item in proposal.items {
+    item.basis == :already_protected or every site_id in item.site_ids {
+      any gain in new {
+        gain.gives(Slot { site_id, product_line_id: item.product_line_id }, item.keeper, today)
+      }
+    }
+  })
+    and every gain in new {
+      any item in proposal.items {
+        item.basis != :already_protected and any site_id in item.site_ids {
+          gain.gives(Slot { site_id, product_line_id: item.product_line_id }, item.keeper, today)
+        }
+      }
+    }
 }

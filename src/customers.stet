@@ -74,7 +74,7 @@ fn add_site(manager: Staff<Text>, edit tx: Tx, id: CompanyId, new: NewSite) -> C
     values ({company.id}, {new.name}) returning *
     """))
 
-  rulings = contests.rulings(edit tx, manager, [site.id], today, is_newcomer: _ => true)
-  contests.award(edit tx, manager, rulings, today)
+  proposal = contests.proposal(edit tx, manager, [site.id], today, is_newcomer: _ => true)
+  contests.award(edit tx, manager, proposal, today)
   Created(site)
 }

@@ -3,7 +3,7 @@ import codec
 import json { Json }
 import sha256
 import ./access { LineId, SiteId }
-import ./seniority { Basis, Party, Ruling }
+import ./seniority { Basis, Party, Ruling, Rulings }
 
 pub data Item is Json {
   product_line_id: LineId,
@@ -17,32 +17,22 @@ pub data Item is Json {
 pub data Proposal { version: Text, items: List<Item> }
 pub Proposal is Json { is_saved = true }
 
-pub fn Proposal.of(rulings: [Ruling]) -> Proposal {
+pub fn Proposal.of(rulings: Rulings) -> Proposal {
   // It shows every ruling, and nothing else.
-  claim every ruling in rulings {
-    any item in result.items { item.shows(ruling) }
+  claim every ruling: Ruling {
+    rulings.has(ruling) == any item in result.items { item.shows(ruling) }
   }
 
-  claim every item in result.items {
-    every site_id in item.site_ids {
-      any ruling in rulings { ruling.slot.site_id == site_id and item.shows(ruling) }
-    }
-  }
-
-  claim result.items.is_empty() == rulings.is_empty()
+  claim result.items.is_empty() == rulings.sites.is_empty()
   claim result.version == codec.hex(sha256.sha256(json.encode(result.items)))
 
-  items = rulings
-    .group_by(ruling => (ruling.slot.product_line_id, ruling.keeper, ruling.basis, ruling.others))
-    .map(((product_line_id, keeper, basis, others), alike) => {
-      Item {
-        product_line_id,
-        site_ids: alike.map(ruling => ruling.slot.site_id),
-        keeper,
-        basis,
-        others,
-      }
-    })
+  items = rulings.sites.map((terms, site_ids) => Item {
+    product_line_id: terms.product_line_id,
+    site_ids,
+    keeper: terms.keeper,
+    basis: terms.basis,
+    others: terms.others,
+  })
 
   Proposal { version: codec.hex(sha256.sha256(json.encode(items))), items }
 }

@@ -2,7 +2,7 @@
 import json { Json }
 import sql { Row }
 import time { Date }
-import ./access { AccountId, ClaimId, LineId }
+import ./access { AccountId, ClaimId, LineId, SiteId }
 import ./scopes { Place, Scope, Slot, Unit }
 
 // A claim, as a ruling names it.
@@ -21,20 +21,42 @@ pub Basis is Json
 
 pub data Ruling { slot: Slot, keeper: Party, basis: Basis, others: List<Party> }
 
-fn Contender.covers(self, place: Place, line: LineId) -> Bool {
-  claim result == asks_for(self, place, line)
+// All that a ruling says, apart from its site.
+pub data Terms { product_line_id: LineId, keeper: Party, basis: Basis, others: List<Party> }
 
-  @scope.product_lines.has(line) and @scope.reaches(place.path)
+pub fn Ruling.terms(self) -> Terms {
+  Terms { product_line_id: @slot.product_line_id, keeper: @keeper, basis: @basis, others: @others }
+}
+
+// A set of rulings. An acquisition can bring millions, so those with the same terms share them.
+pub type Rulings { pub readonly sites: Map<Terms, List<SiteId>> = Map() }
+  claim every _, site_ids in @sites { not site_ids.is_empty() }
+
+pub spec fn Rulings.has(self, ruling: Ruling) -> Bool {
+  @sites.get(ruling.terms()) is some(site_ids) and site_ids.has(ruling.slot.site_id)
+}
+
+fn Rulings.add_all(edit self, new: [Ruling]) {
+  claim every ruling: Ruling { @has(ruling) == ((old self).has(ruling) or new.has(ruling)) }
+
+  for at, added in new {
+    invariant every ruling: Ruling {
+      @has(ruling) == ((old self).has(ruling) or new[..at].has(ruling))
+    }
+
+    @sites.get_or_insert(added.terms(), []).push(added.slot.site_id)
+  }
 }
 
 // Rules on one product line at one site. There's nothing to rule on unless a newcomer covers it.
 fn rule(place: Place, line: LineId, active: [Contender], holders: Map<Slot, Party>) -> Ruling? {
+  proved require every deal in active { deal.scope.reaches(place.path) }
   claim (result is not none) == is_at_stake(place, line, active)
   claim if result is some(ruling) {
     ruling.slot.product_line_id == line and is_fair(ruling, place, active, holders)
   }
 
-  contenders = active.filter(deal => deal.covers(place, line))
+  contenders = active.filter(deal => deal.scope.product_lines.has(line))
   if not contenders.any(deal => deal.is_newcomer) { return none }
 
   // A holder keeps its slot, however young its claim is.
@@ -69,26 +91,32 @@ table basis(is_held: Bool, is_contested: Bool) -> Basis {
 }
 
 // Rules on every slot that a newcomer covers at these places.
-pub fn propose(places: [Place], active: [Contender], holders: Map<Slot, Party>) -> List<Ruling> {
+pub fn propose(places: [Place], active: [Contender], holders: Map<Slot, Party>) -> Rulings {
   // Nobody loses a slot that they protect.
-  claim every ruling in result { respects_holder(ruling, holders) }
+  claim every ruling: Ruling {
+    if result.has(ruling) { respects_holder(ruling, holders) }
+  }
 
   // No overlap is missed, and nor is any claim that has a part in one, such as an older claim.
-  claim every place in places { misses_nothing(result, place, active) }
-  claim every ruling in result {
-    any place in places { is_fair(ruling, place, active, holders) }
+  claim every place in places { settles(result, place, active) }
+  claim every ruling: Ruling {
+    if result.has(ruling) {
+      any place in places { is_fair(ruling, place, active, holders) }
+    }
   }
 
   by_target = active.group_by(deal => deal.scope.target)
-  var rulings = List<Ruling>()
+  var rulings = Rulings {}
   for at, place in places {
-    invariant every done in 0..at { misses_nothing(rulings, places[done], active) }
-    invariant every ruling in rulings {
-      any each in places { is_fair(ruling, each, active, holders) }
+    invariant every done in 0..at { settles(rulings, places[done], active) }
+    invariant every ruling: Ruling {
+      if rulings.has(ruling) {
+        any each in places { is_fair(ruling, each, active, holders) }
+      }
     }
 
-    nearby = on_path(place, by_target)
-    prove every deal in nearby { active.has(deal) }
+    named = on_path(place, by_target)
+    prove every deal in named { active.has(deal) }
     prove every deal in active {
       by_target.get(deal.scope.target) is some(deals) and deals.has(deal)
     }
@@ -97,9 +125,14 @@ pub fn propose(places: [Place], active: [Contender], holders: Map<Slot, Party>) 
       if deal.scope.reaches(place.path) { place.path.has(deal.scope.target) }
     }
 
+    prove every deal in active {
+      if deal.scope.reaches(place.path) { named.has(deal) }
+    }
+
+    nearby = reaching(place, named)
     here = rule_on_site(place, nearby, holders)
     proof nearby_claims_are_enough(here, place, nearby, active, holders)
-    rulings.append(here)
+    rulings.add_all(here)
   }
 
   rulings
@@ -125,8 +158,9 @@ pub proof fn no_younger_claim_gets_my_site(
     if deal.party.claim_id == younger.party.claim_id { identical(deal, younger) }
   }
 
-  claim every ruling in propose(places, active, holders) {
-    if ruling.slot.site_id == place.site_id
+  claim every ruling: Ruling {
+    if propose(places, active, holders).has(ruling)
+        and ruling.slot.site_id == place.site_id
         and not holders.has(ruling.slot)
         and asks_for(mine, place, ruling.slot.product_line_id) {
       ruling.keeper.claim_id != younger.party.claim_id
@@ -135,10 +169,26 @@ pub proof fn no_younger_claim_gets_my_site(
 }
 
 fn rule_on_site(place: Place, nearby: [Contender], holders: Map<Slot, Party>) -> List<Ruling> {
+  proved require every deal in nearby { deal.scope.reaches(place.path) }
   claim misses_nothing(result, place, nearby)
   claim every ruling in result { is_fair(ruling, place, nearby, holders) }
 
-  lines_of(nearby).filter_map(line => rule(place, line, nearby, holders))
+  lines = lines_of(nearby)
+  var rulings = List<Ruling>()
+  for at, line in lines {
+    invariant every ruling in rulings { is_fair(ruling, place, nearby, holders) }
+    invariant every done in 0..at {
+      if is_at_stake(place, lines[done], nearby) {
+        any ruling in rulings {
+          ruling.slot == Slot { site_id: place.site_id, product_line_id: lines[done] }
+        }
+      }
+    }
+
+    if rule(place, line, nearby, holders) is some(ruling) { rulings.push(ruling) }
+  }
+
+  rulings
 }
 
 // The claims that name the site or one of its owners, oldest first. No other can cover it.
@@ -159,6 +209,15 @@ fn on_path(place: Place, by_target: Map<Unit, List<Contender>>) -> List<Contende
   }
 
   found.sorted_by(deal => deal.seniority)
+}
+
+fn reaching(place: Place, deals: [Contender]) -> List<Contender> {
+  claim every deal in result { deals.has(deal) and deal.scope.reaches(place.path) }
+  claim every deal in deals {
+    if deal.scope.reaches(place.path) { result.has(deal) }
+  }
+
+  deals.filter(deal => deal.scope.reaches(place.path))
 }
 
 fn lines_of(deals: [Contender]) -> List<LineId> {
@@ -231,6 +290,17 @@ spec fn misses_nothing(rulings: [Ruling], place: Place, active: [Contender]) -> 
     if is_at_stake(place, line, active) {
       any ruling in rulings {
         ruling.slot == Slot { site_id: place.site_id, product_line_id: line }
+      }
+    }
+  }
+}
+
+spec fn settles(rulings: Rulings, place: Place, active: [Contender]) -> Bool {
+  every line: LineId {
+    if is_at_stake(place, line, active) {
+      any ruling: Ruling {
+        rulings.has(ruling)
+          and ruling.slot == Slot { site_id: place.site_id, product_line_id: line }
       }
     }
   }

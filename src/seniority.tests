@@ -25,9 +25,21 @@ fn contender(seniority: u8, target: Unit, carve_outs: [Unit] = []) -> Contender 
   }
 }
 
+fn rule_on_plant(active: [Contender], holders: Map<Slot, Party>) -> List<Ruling> {
+  propose([plant], active, holders).sites.entry_list().flat_map(entry => {
+    Terms { product_line_id, keeper, basis, others } = entry.key
+    entry.value.map(site_id => Ruling {
+      slot: Slot { site_id, product_line_id },
+      keeper,
+      basis,
+      others,
+    })
+  })
+}
+
 test "a young claim keeps what it protects against an older newcomer" {
   holders = Map.of_pairs([(pumps, party_of(2))])
-  rulings = propose([plant], [contender(1, buyer), contender(2, site)], holders)
+  rulings = rule_on_plant([contender(1, buyer), contender(2, site)], holders)
   expect rulings == [
     Ruling { slot: pumps, keeper: party_of(2), basis: :already_protected, others: [party_of(1)] },
   ]
@@ -35,28 +47,28 @@ test "a young claim keeps what it protects against an older newcomer" {
 
 test "a free slot goes to the oldest claim that covers it, newcomer or not" {
   active = [contender(3, buyer), contender(1, buyer, [site]), contender(2, site)]
-  expect propose([plant], active, Map())
+  expect rule_on_plant(active, Map())
     == [Ruling { slot: pumps, keeper: party_of(2), basis: :seniority, others: [party_of(3)] }]
 }
 
 test "a newcomer with no rival gets a free slot" {
-  rulings = propose([plant], [contender(1, buyer)], Map())
+  rulings = rule_on_plant([contender(1, buyer)], Map())
   expect rulings == [Ruling { slot: pumps, keeper: party_of(1), basis: :uncontested, others: [] }]
 }
 
 test "a slot that no newcomer covers is left alone" {
-  expect propose([plant], [contender(1, site), contender(2, buyer, [site])], Map()).is_empty()
-  expect propose([plant], [], Map()).is_empty()
+  expect rule_on_plant([contender(1, site), contender(2, buyer, [site])], Map()).is_empty()
+  expect rule_on_plant([], Map()).is_empty()
 }
 
 test "a tie in seniority still has just one keeper" {
   twin = Contender { ..contender(2, buyer), seniority: 1 }
-  expect propose([plant], [contender(1, buyer), twin], Map())
+  expect rule_on_plant([contender(1, buyer), twin], Map())
     == [Ruling { slot: pumps, keeper: party_of(1), basis: :seniority, others: [party_of(2)] }]
 }
 
 test "a claim that was withdrawn today keeps its slot, though it's no longer active" {
-  expect propose([plant], [contender(1, buyer)], Map.of_pairs([(pumps, party_of(2))])) == [
+  expect rule_on_plant([contender(1, buyer)], Map.of_pairs([(pumps, party_of(2))])) == [
     Ruling { slot: pumps, keeper: party_of(2), basis: :already_protected, others: [party_of(1)] },
   ]
 }
