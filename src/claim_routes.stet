@@ -32,9 +32,9 @@ fn show_claim(user: MaybeStaff<Text>, edit tx: Tx, id: ClaimId) -> Detail {
   today = turns.today(edit tx)
   deal = error.found(tx.find<Claim>(access.visible_claims(user), id))
   scope = deal.scope.value
-  places = tree.places(edit tx, scopes.site_ids(tree.units_under(edit tx, scope.target)))
+  site_ids = scopes.site_ids(tree.units_under(edit tx, scope.target))
   protected = protections.of_claim(edit tx, user, id, today)
-  deal.detail(today, covered: scope.slots(places), protected: protected)
+  deal.detail(today, covered: tree.covered_slots(edit tx, scope, site_ids), protected: protected)
 }
 
 // The claim's protection lasts to the end of today, so that no day has two holders.

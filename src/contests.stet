@@ -8,7 +8,7 @@ import ./access { ClaimId, SiteId }
 import ./proposals { Proposal }
 import ./protections { NewProtection }
 import ./scopes { Scope, Slot, Unit }
-import ./seniority { Contender, Party }
+import ./seniority { Contender, Party, Ruling, Rulings }
 import ./tree
 
 pub data ActiveClaim is Row { party: Party, seniority: Int, scope: json.AsText<Scope> }
@@ -46,6 +46,28 @@ pub fn proposal(
   today: Date,
   is_newcomer: fn(ClaimId) -> Bool,
 ) -> Proposal {
+  // It has what the seniority rules say of each batch, and nothing else.
+  claim before Proposal.of(shown) {
+    every ruling: Ruling {
+      shown.has(ruling) == any seniority.propose returned part { part.has(ruling) }
+    }
+  }
+
+  var rulings = Rulings()
+  for batch in tree.batches(site_ids) {
+    rulings.merge(rule_on(edit tx, manager, batch, today, is_newcomer))
+  }
+
+  Proposal.of(rulings)
+}
+
+fn rule_on(
+  edit tx: Tx,
+  manager: Staff<Text>,
+  site_ids: [SiteId],
+  today: Date,
+  is_newcomer: fn(ClaimId) -> Bool,
+) -> Rulings {
   places = tree.places(edit tx, site_ids)
   var units = Set<Unit>()
   for place in places { units.extend(place.path) }
@@ -57,7 +79,7 @@ pub fn proposal(
     is_newcomer: is_newcomer(deal.party.claim_id),
   })
 
-  Proposal.of(seniority.propose(places, contenders, holders(edit tx, manager, site_ids, today)))
+  seniority.propose(places, contenders, holders(edit tx, manager, site_ids, today))
 }
 
 // Protects each free slot for its keeper, from today until that claim ends.

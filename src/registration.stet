@@ -47,7 +47,7 @@ fn register(reseller: Reseller, edit tx: Tx, new: NewClaim) -> Created<Detail> {
   claim never uses Db except [
     turns.wait,
     tree.units_under,
-    tree.places,
+    tree.covered_slots,
     check_lines,
     protections.taken,
     save_claim,
@@ -56,7 +56,9 @@ fn register(reseller: Reseller, edit tx: Tx, new: NewClaim) -> Created<Detail> {
 
   // The decision is about what was asked for, and what was found to be taken.
   claim before grant_or_refuse(asked, held) {
-    (last tree.places returned places and asked == new.scope().slots(places))
+    (last tree.covered_slots(_, whose, _) returned covered
+        and identical(whose, new.scope())
+        and asked == covered)
       and last protections.taken returned found
       and identical(held, found)
   }
@@ -98,7 +100,7 @@ fn register(reseller: Reseller, edit tx: Tx, new: NewClaim) -> Created<Detail> {
   site_ids = scopes.site_ids(units)
   check_size(site_ids.size * scope.product_lines.size)
 
-  wanted = scope.slots(tree.places(edit tx, site_ids))
+  wanted = tree.covered_slots(edit tx, scope, site_ids)
   grant = grant_or_refuse(wanted, protections.taken(edit tx, site_ids, today))
   deal = save_claim(edit tx, reseller, new, grant.outcome, now)
   new_protections = grant.slots.map(slot => {

@@ -36,6 +36,23 @@ pub spec fn Rulings.has(self, ruling: Ruling) -> Bool {
   @sites.get(ruling.terms()) is some(site_ids) and site_ids.has(ruling.slot.site_id)
 }
 
+pub fn Rulings.new() -> Rulings { Rulings {} }
+
+pub fn Rulings.merge(edit self, other: Rulings) {
+  claim every ruling: Ruling {
+    @has(ruling) == ((old self).has(ruling) or other.has(ruling))
+  }
+
+  for terms, site_ids in other.sites {
+    invariant every ruling: Ruling {
+      @has(ruling)
+        == ((old self).has(ruling) or (other.has(ruling) and not _rest.has(ruling.terms())))
+    }
+
+    @sites.get_or_insert(terms, []).extend(site_ids)
+  }
+}
+
 fn Rulings.add_all(edit self, new: [Ruling]) {
   claim every ruling: Ruling { @has(ruling) == ((old self).has(ruling) or new.has(ruling)) }
 
@@ -106,7 +123,7 @@ pub fn propose(places: [Place], active: [Contender], holders: Map<Slot, Party>) 
   }
 
   by_target = active.group_by(deal => deal.scope.target)
-  var rulings = Rulings {}
+  var rulings = Rulings()
   for at, place in places {
     invariant every done in 0..at { settles(rulings, places[done], active) }
     invariant every ruling: Ruling {

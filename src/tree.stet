@@ -5,7 +5,7 @@ import server/db { Tx }
 import server/http { Staff }
 import ./access { Company, CompanyId, Site, SiteId }
 import ./ownership { Parents }
-import ./scopes { Place, Unit }
+import ./scopes { Place, Scope, Slot, Unit }
 
 // The most levels that a family may have, which bounds the cost of each walk. No walk goes further,
 // so each would end even if the stored owners went round in a circle.
@@ -93,6 +93,30 @@ pub fn places(edit tx: Tx, site_ids: [SiteId]) -> List<Place> {
     owners = lineage_among(parents, site.company_id)
     Place { site_id: site.id, path: [Unit.site(site.id)] + as_units(owners) }
   })
+}
+
+// What's known about a site can be large: its path, and its holder for each product line. So that's
+// loaded for this many sites at a time.
+const batch_size = 1000
+
+// Splits the sites into batches, in order of id.
+pub fn batches(site_ids: [SiteId]) -> List<List<SiteId>> {
+  claim result.flat_map(batch => batch) == site_ids.sorted()
+
+  site_ids.sorted().chunks(batch_size).map(batch => copy batch)
+}
+
+// The slots that the scope covers among these sites.
+pub fn covered_slots(edit tx: Tx, scope: Scope, site_ids: [SiteId]) -> List<Slot> {
+  claim if succeeds {
+    every slot: Slot {
+      result.has(slot) == any places returned found { scope.slots(found).has(slot) }
+    }
+  }
+
+  var slots = List<Slot>()
+  for batch in batches(site_ids) { slots.append(scope.slots(places(edit tx, batch))) }
+  slots
 }
 
 // Each path starts at the company that moved, and goes up through its owners.
