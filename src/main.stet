@@ -23,7 +23,7 @@ import ./turns
 // No change checks or sets a company's owners, looks for free slots, adds or ends protection, or
 // settles an acquisition before it has waited for its turn.
 claim before tree.lineage(_, _) inside db.change { turns.wait returned _ }
-claim before protections.taken(_, _, _) inside db.change { turns.wait returned _ }
+claim before protections.taken(_, _, _, _) inside db.change { turns.wait returned _ }
 claim before protections.add(_, _, _) inside db.change { turns.wait returned _ }
 claim before protections.end(_, _, _, _) inside db.change { turns.wait returned _ }
 claim before access.editable_companies(_) inside db.change { turns.wait returned _ }

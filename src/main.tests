@@ -6,12 +6,14 @@ import server/db { Schema }
 import server/scenarios { Reply, TestClient, anonymous, day, host, move_clock, wait }
 import server/test_db
 import server/two_worlds
+import ./access { LineId, SiteId }
 import ./helpers {
   accept, acquire, add_account, add_company, add_customers, add_line, add_reseller, add_site, admin,
   admin_token, claim_path, company, decline, proposed, protected, refusal, register, site,
   skip_days,
 }
 import ./random_play
+import ./scopes { Slot }
 
 with scenarios
 
@@ -575,6 +577,20 @@ test "a refused or trimmed reseller learns nothing of its rivals, but that a slo
     worlds.also_get(
       ["2027-03-01", "2027-03-12", "2027-05-30"].map(on => "/sites/2/protections?on={on}")
     )
+  })
+}
+
+test "a registration doesn't load what rivals hold at other sites or on other product lines" {
+  with_resellers((ann, _, _) => {
+    _ = register(ann, company(1), lines: [1, 2])
+    (site_id, product_line_id) = (SiteId(2), LineId(1))
+    with db.Pool = db.new_pool(), db.Db = test_db.of_scene() {
+      taken = db.snapshot(tx => {
+        protections.taken(edit tx, [site_id], Set.of([product_line_id]), turns.today(edit tx))
+      })
+
+      expect taken.keys() == [Slot { site_id, product_line_id }]
+    }
   })
 }
 

@@ -3,13 +3,16 @@ import sql { Row }
 import time { Date }
 import server/db { Tx }
 import server/http { MaybeStaff }
-import ./access { AccountId, ClaimId, Protections, Reseller, SiteId }
+import ./access { AccountId, ClaimId, LineId, Protections, Reseller, SiteId }
 import ./scopes { Slot }
 import ./seniority { Party }
 
-// The slots at these sites that anyone protects today or later.
-pub fn taken(edit tx: Tx, site_ids: [SiteId], today: Date) -> Set<Slot> {
-  Set.of(tx.all<Slot>("select * from {access.taken_slots(today)} where site_id = any({site_ids})"))
+// The slots at these sites and on these product lines that anyone protects today or later.
+pub fn taken(edit tx: Tx, site_ids: [SiteId], lines: Set<LineId>, today: Date) -> Set<Slot> {
+  Set.of(tx.all<Slot>("""
+    select * from {access.taken_slots(today)}
+    where site_id = any({site_ids}) and product_line_id = any({lines})
+    """))
 }
 
 pub fn of_claim(edit tx: Tx, user: MaybeStaff<Text>, id: ClaimId, today: Date) -> List<Slot> {

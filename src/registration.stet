@@ -54,6 +54,15 @@ fn register(reseller: Reseller, edit tx: Tx, new: NewClaim) -> Created<Detail> {
     protections.add,
   ]
 
+  // It only asks about its own sites and product lines, as they stand today.
+  claim before protections.taken(_, at_sites, lines, day) {
+    identical(lines, new.product_lines)
+      and last tree.covered_slots(_, _, among) returned _
+      and at_sites == among
+      and last turns.wait returned began
+      and day == time.date(began)
+  }
+
   // The decision is about what was asked for, and what was found to be taken.
   claim before grant_or_refuse(asked, held) {
     (last tree.covered_slots(_, whose, _) returned covered
@@ -66,7 +75,7 @@ fn register(reseller: Reseller, edit tx: Tx, new: NewClaim) -> Created<Detail> {
   // Once it has looked at its rivals, it only fails with that decision's refusal, or if it can't
   // save.
   claim if fails {
-    after protections.taken(_, _, _) returned _ {
+    after protections.taken(_, _, _, _) returned _ {
       grant_or_refuse failed _ or save_claim failed _ or protections.add failed _
     }
   }
@@ -101,7 +110,8 @@ fn register(reseller: Reseller, edit tx: Tx, new: NewClaim) -> Created<Detail> {
   check_size(site_ids.size * scope.product_lines.size)
 
   wanted = tree.covered_slots(edit tx, scope, site_ids)
-  grant = grant_or_refuse(wanted, protections.taken(edit tx, site_ids, today))
+  taken = protections.taken(edit tx, site_ids, scope.product_lines, today)
+  grant = grant_or_refuse(wanted, taken)
   deal = save_claim(edit tx, reseller, new, grant.outcome, now)
   new_protections = grant.slots.map(slot => {
     NewProtection {
