@@ -127,6 +127,10 @@ fn accept(manager: Staff<Text>, edit tx: Tx, id: AcquisitionId, seen: Acceptance
       and contests.hands_out(shown, new, time.date(began))
   }
 
+  claim before Stored.proposal(stored, _, _, _) {
+    last find_pending(_, _, asked) returned found and asked == id and identical(stored, found)
+  }
+
   claim before settle(_, _, settled_id, status, kept, _) {
     settled_id == id
       and status == :accepted

@@ -20,13 +20,14 @@ import ./registration
 import ./tree
 import ./turns
 
-// No change checks or sets a company's owners, looks for free slots, adds or ends protection, or
-// settles an acquisition before it has waited for its turn.
+// No change checks or sets a company's owners, adds a site, looks for free slots, adds or ends
+// protection, or settles an acquisition before it has waited for its turn.
 claim before tree.lineage(_, _) inside db.change { turns.wait returned _ }
 claim before protections.taken(_, _, _, _) inside db.change { turns.wait returned _ }
 claim before protections.add(_, _, _) inside db.change { turns.wait returned _ }
 claim before protections.end(_, _, _, _) inside db.change { turns.wait returned _ }
 claim before access.editable_companies(_) inside db.change { turns.wait returned _ }
+claim before access.editable_sites(_) inside db.change { turns.wait returned _ }
 claim before acquisitions.settle(_, _, _, _, _, _) inside db.change { turns.wait returned _ }
 
 // None of them acts on something that it read before its turn.
@@ -39,9 +40,13 @@ claim before turns.wait(_) inside registration.register,
     acquisitions.decline {
   not (access.companies called
     or access.sites called
+    or access.editable_sites called
     or access.own_claims called
     or access.all_claims called
+    or access.visible_claims called
+    or access.own_protections called
     or access.all_protections called
+    or access.visible_protections called
     or access.acquisitions called)
 }
 

@@ -84,12 +84,23 @@ fn register(reseller: Reseller, edit tx: Tx, new: NewClaim) -> Created<Detail> {
     fails error.Error(sent) and identical(sent, refusal)
   }
 
-  // It protects the granted slots, and replies with nothing but those and the reseller's own claim.
+  claim before save_claim(_, _, request, outcome, _) {
+    identical(request, new) and last grant_or_refuse returned granted and outcome == granted.outcome
+  }
+
+  // It protects the granted slots from today until the claim ends, and replies with nothing but
+  // those and the reseller's own claim.
   claim before protections.add(_, _, added) {
     last grant_or_refuse returned granted
       and added.map(each => each.slot) == granted.slots
       and last save_claim returned saved
-      and every each in added { each.claim_id == saved.id }
+      and last turns.wait returned began
+      and every each in added {
+        each.claim_id == saved.id
+          and each.reseller_id == saved.reseller_id
+          and each.first_day == time.date(began)
+          and each.last_day == saved.last_day
+      }
   }
 
   claim if succeeds {
