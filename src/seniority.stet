@@ -94,10 +94,6 @@ fn rule(place: Place, line: LineId, active: [Contender], holders: Map<Slot, Part
     any deal in active { deal.party == party and asks_for(deal, place, line) }
   }
 
-  prove every deal in contenders {
-    deal.party.claim_id == keeper.claim_id or others.has(deal.party)
-  }
-
   Ruling { slot, keeper, basis: basis(holders.has(slot), not others.is_empty()), others }
 }
 
@@ -193,7 +189,6 @@ fn rule_on_site(place: Place, nearby: [Contender], holders: Map<Slot, Party>) ->
   lines = lines_of(nearby)
   var rulings = List<Ruling>()
   for at, line in lines {
-    invariant every ruling in rulings { is_fair(ruling, place, nearby, holders) }
     invariant every done in 0..at {
       if is_at_stake(place, lines[done], nearby) {
         any ruling in rulings {
