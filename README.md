@@ -38,7 +38,7 @@ It listens on `HOST` and `PORT`, by default 127.0.0.1:8080, and `HOSTS` lists an
 | Route | Who | What it does |
 |-|-|-|
 | `GET`, `POST /accounts` | Managers | Lists accounts, or adds one from a `name` and a `role`, which is `reseller` or `manager` |
-| `POST /accounts/:id/token` | Managers | Issues a token, and ends the last one |
+| `POST /accounts/:id/token` | Managers | Issues a token, and ends the last one. `ADMIN_TOKEN` works until the setting is changed |
 | `POST /product-lines`, `/companies`, `/companies/:id/sites` | Managers | Adds one from a `name`. A company may have a `parent_id` |
 | `GET /product-lines`, `/companies`, `/companies/:id`, `/sites`, `/sites/:id` | Any account | Filter companies by `?name=` or `?parent_id=`, and sites by `?company_id=` |
 | `POST /claims` | Resellers | Answers 201 with the `outcome` `granted` or `trimmed`, or refuses with 409. The target and each carve-out is `{"site": id}` or `{"company": id}` |
@@ -56,12 +56,12 @@ Each item of a proposal has a product line, some sites, their `keeper`, the `oth
 The numbers are those of the rules in NOTES.md. Each proof is about the rows that were loaded, and the values that are handed over to be saved. None can see what a SQL statement does.
 
 Proved:
-- **Claims (1, 4).** A claim covers exactly its product lines at the sites under its target, less its carve-outs. A new one is given all of those that are free, and nothing else. Rivals only get it refused if nothing is free. Finding the sites under a target, and checking that a request is valid, are only tested.
+- **Claims (1, 4).** A claim covers exactly its product lines at the sites under its target, less its carve-outs. A new one is given all of those that are free, from that day until it ends, and nothing else. Rivals only get it refused if nothing is free. Finding the sites under a target, and checking that a request is valid, are only tested.
 - **Refusals (3).** A registration's grant, and every word of its refusal, depend on rivals only through which of the sites and product lines that it asked for were found to be taken. Its reply is made from those and its own claim. That its queries read no more than that, and that other routes reveal nothing, is only tested.
-- **Proposals (2, 5).** A proposal has each site and product line that a newly arrived claim covers, and no others. A protected one stays with its holder, a free one goes to the oldest of all the active claims that cover it, and the rest of those claims are its `others`. Loading the active claims, and deciding which are newly arrived, are only tested.
+- **Proposals (2, 5).** A proposal has each site and product line that a newly arrived claim covers, and no others. A protected one stays with its holder, a free one goes to the oldest of all the active claims that cover it, and the rest of those claims are its `others`. Loading the sites, their holders and the active claims, and deciding which claims are newly arrived, are only tested.
 - **Settling (2, 8).** Accepting a proposal protects exactly its free sites, each for its keeper, from that day until the keeper's claim ends. That proposal has the version that the manager sent, which is a SHA-256 hash of everything in it. Recording or declining an acquisition adds no protection, and the compiler lets only the module that withdraws claims end any.
 - **Owners (6).** A company is only moved under a parent that wasn't found to be itself or below it, and such a move makes no circle. The walk up through the loaded owners always ends.
-- **Turns.** No request adds or ends protection, adds or moves a company, or settles an acquisition until it has waited for its turn. Nor does its handler read the trees, the claims or the acquisitions before that.
+- **Turns.** No request adds or ends protection, adds a site, adds or moves a company, or settles an acquisition until it has waited for its turn. Nor do the seven handlers that do those read the trees, the claims or the acquisitions before that. The compiler lets none of them, or any other route, read its own machine's clock.
 
 Checked by the database on every write, though not of rows that were stored before a check was added:
 - A site and product line has at most one holder on any day (1).
@@ -73,5 +73,7 @@ Checked by the database on every write, though not of rows that were stored befo
 
 Only tested:
 - The SQL that walks the trees, takes turns, and loads and saves claims, and that valid requests succeed. Random histories are compared with a plain model of the rules, including each proposal in full and who held each site on past days. Two real copies of the server are raced.
+- That large families fit in a request's memory: up to 200,000 sites, 100 levels, 100 product lines or 100 overlapping claims, and a million sites times product lines. slow/held.py, which is run by hand, tries that many that are already protected.
+- That a new site goes to the oldest claim that covers it.
 - That the SQL walks end on a circle of owners.
-- That no route tells a reseller more about its rivals than which sites and product lines are taken. A scene is played with different rivals, values, dates, targets, carve-outs and numbers of claims, and the reseller's replies have to match byte for byte. Nothing checks how long a reply takes.
+- That no route tells a reseller more about its rivals than which sites and product lines are taken. A scene is played with different rivals, values, dates, targets, carve-outs and numbers of claims, and the reseller's replies have to match byte for byte. Nothing checks how long a reply takes, and a slow one can show that someone is making a large change.
