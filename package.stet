@@ -14,6 +14,8 @@ limits src/main.stet
 
   // Only a registration asks which slots a reseller's rivals have taken.
   only src/protections may use src/access.taken_slots
+  only src/reservations may use src/access.pending_newcomers
+  only src/protections may use src/reservations.in_proposals
   only src/registration may use src/protections.taken
 
   // A copy's own clock may be wrong, so every date comes from the database's (src/turns.stet).

@@ -12,6 +12,7 @@ import server/http { MaybeStaff, SignedIn, Staff }
 import server/row_ids { Id }
 import server/tables
 import server/verbs
+import ./scopes { Scope }
 
 // ## Callers
 // A handler that takes a Staff is for channel managers alone.
@@ -197,13 +198,13 @@ pub fn visible_protections(user: MaybeStaff<Text>) -> sql.Rows<Protections> {
 
 pub data TakenSlot is Row { site_id: SiteId, product_line_id: LineId }
 
-// These two columns are all that a reseller's request can read of its rivals' rows.
+// These two columns are all that a reseller's request can read of its rivals' protections.
 pub fn taken_slots(today: Date) -> sql.Rows<TakenSlot> {
   "select site_id, product_line_id from {Protections.rows()} where last_day >= {today}"
 }
 
 // ## Acquisitions
-// Their proposals name rival resellers, so only managers reach them.
+// Their proposals name rival resellers, so only managers reach whole rows.
 
 pub type Acquisitions {}
 pub type AcquisitionId = Id<Acquisitions>
@@ -217,4 +218,27 @@ pub Acquisitions is row_ids.Table {
 
 pub fn acquisitions(_manager: Staff<Text>) -> sql.Writable<Acquisitions, sql.Everyone> {
   Acquisitions.rows()
+}
+
+type AcquiredSites {}
+AcquiredSites is tables.Shared { name = "acquired_site" }
+
+data ClaimScope is Row { id: ClaimId, scope: json.AsText<Scope> }
+
+// An active claim that a pending acquisition newly brought over some sites.
+pub data Newcomer is Row { scope: json.AsText<Scope>, site_ids: Set<SiteId> }
+
+// The newcomers at these sites. A reseller's request reads what each one covers, and never whose it
+// is, when it ends or what it's worth.
+pub fn pending_newcomers(site_ids: [SiteId], today: Date) -> sql.Rows<Newcomer> {
+  active = Claims.whole().any_owner_read<ClaimScope>("last_day >= {today} and withdrawn_at is null")
+  """
+    select active.scope, acquired.site_ids
+    from (
+      select acquisition_id, array_agg(site_id) as site_ids from {AcquiredSites.rows()}
+      where site_id = any({site_ids}) group by acquisition_id) acquired
+    join {Acquisitions.rows()} on acquisition.id = acquired.acquisition_id
+    join {active} active on active.id = any(acquisition.newcomer_ids)
+    where acquisition.status = 'pending'
+    """
 }

@@ -168,5 +168,25 @@ pub Migrations is db.Schema {
     db_rules.on_update("settlement_is_final", "acquisition", "old.status = 'pending'"),
     db_rules.on_insert("new_company_has_a_top", "company", has_a_top),
     db_rules.on_update("moved_company_has_a_top", "company", has_a_top),
+    // An index of `acquisition.site_ids`, so that a claim on one site needn't read a whole family.
+    // A trigger fills it, which also covers what an older build records during an upgrade.
+    db.step(
+      "create_acquired_site",
+      """
+        create table acquired_site (
+          site_id bigint not null,
+          acquisition_id bigint not null,
+          primary key (site_id, acquisition_id));
+        create function index_acquired_sites() returns trigger language plpgsql as $$
+          begin
+            insert into acquired_site select unnest(new.site_ids), new.id;
+            return null;
+          end $$;
+        create trigger index_acquired_sites after insert on acquisition
+          for each row when (cardinality(new.newcomer_ids) > 0)
+          execute function index_acquired_sites();
+        insert into acquired_site select unnest(site_ids), id from acquisition where status = 'pending'
+        """,
+    ),
   ]
 }

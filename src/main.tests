@@ -10,7 +10,7 @@ import ./access { LineId, SiteId }
 import ./helpers {
   accept, acquire, add_account, add_company, add_customers, add_line, add_reseller, add_site, admin,
   admin_token, claim_path, company, decline, proposed, protected, refusal, register, site,
-  skip_days,
+  skip_days, unprotected,
 }
 import ./random_play
 import ./scopes { Slot }
@@ -353,12 +353,13 @@ test "a proposal that has changed has to be read again" {
   with_resellers((ann, bo, _) => {
     older = claim_path(register(ann, company(1)))
     recorded = acquire(4, acquirer_id: 1)
-    younger = claim_path(register(bo, site(5)))
+    younger = claim_path(register(bo, site(5), lines: [1, 2]))
     expect refusal(accept(recorded)) == "409 proposal_changed"
     expect protected(ann.get(older)) == [1, 2, 3]
 
     expect accept(admin().get("/acquisitions/1")).status() == 200
-    expect protected(ann.get(older)) == [1, 2, 3, 4] and protected(bo.get(younger)) == [5]
+    expect protected(ann.get(older)) == [1, 2, 3, 4, 5]
+    expect protected(bo.get(younger)) == [] and protected(bo.get(younger), line: 2) == [5]
   })
 }
 
@@ -379,14 +380,130 @@ test "an acquisition that touches no claim doesn't wait for a manager" {
   })
 }
 
-test "when a settlement and a new claim race for a site, exactly one gets it" {
+test "when a settlement and a new claim race for a site, the keeper gets it" {
   with_resellers((ann, bo, _) => {
     _ = register(ann, company(1))
     recorded = acquire(6, acquirer_id: 1)
     replies = tasks.map_index(2, i => if i == 0 { accept(recorded) } else { register(bo, site(6)) })
-    holder = admin().get("/sites/6/protections").int_at("items.0.reseller_id")
-    (loser, why) = if holder == 2 { (1, "already_protected") } else { (0, "proposal_changed") }
-    expect refusal(replies[loser]) == "409 {why}" and replies[1 - loser].status() < 300
+    expect replies[0].status() == 200 and refusal(replies[1]) == "409 already_protected"
+    expect admin().get("/sites/6/protections").int_at("items.0.reseller_id") == 2
+  })
+}
+
+// ## Reservations
+// In most of these Ann claims Acme for line 1, and then Acme buys Bolt, which has sites 4 and 5.
+
+test "a reserved slot is refused like a protected one, even to the keeper's reseller" {
+  with_resellers((ann, _, cy) => {
+    path = claim_path(register(ann, company(1)))
+    recorded = acquire(4, acquirer_id: 1)
+    refused = register(cy, site(1))
+    expect refusal(refused) == "409 already_protected"
+    for reseller in [cy, ann] {
+      reply = register(reseller, site(4))
+      expect reply.status() == 409 and reply.body == refused.body
+    }
+
+    expect unprotected(ann.get(path)) == [4, 5]
+    expect accept(recorded).status() == 200
+    expect protected(ann.get(path)) == [1, 2, 3, 4, 5]
+  })
+}
+
+test "a claim is trimmed of reserved slots, and the proposal then lists it as an overlap" {
+  with_resellers((ann, _, cy) => {
+    _ = (register(ann, company(1)), acquire(4, acquirer_id: 1))
+    trimmed = register(cy, company(4), lines: [1, 2])
+    expect trimmed.status() == 201 and trimmed.text_at("outcome") == "trimmed"
+    expect trimmed.json_at("protected") == `[{"product_line_id":2,"site_ids":[4,5]}]`
+    expect trimmed.json_at("unprotected") == `[{"product_line_id":1,"site_ids":[4,5]}]`
+
+    listed = admin().get("/sites/4/protections")
+    expect listed.int_at("items.size") == 1 and listed.int_at("items.0.product_line_id") == 2
+    expect listed.text_at("items.0.claim_id") == trimmed.text_at("id")
+    expect proposed(admin().get("/acquisitions/1")) == ["line 1 at [4, 5]: ann over cy, seniority"]
+  })
+}
+
+test "declining a proposal releases its slots" {
+  with_resellers((ann, _, cy) => {
+    _ = register(ann, company(1))
+    expect decline(acquire(4, acquirer_id: 1)).status() == 200
+    expect register(cy, site(4)).text_at("outcome") == "granted"
+  })
+}
+
+test "a withdrawal releases reserved slots at once, and protected ones when the day ends" {
+  with_resellers((ann, _, cy) => {
+    path = claim_path(register(ann, company(1)))
+    _ = (acquire(4, acquirer_id: 1), ann.post("{path}/withdraw", ""))
+    expect register(cy, site(4)).text_at("outcome") == "granted"
+    expect refusal(register(cy, site(1))) == "409 already_protected"
+  })
+}
+
+test "a reservation lasts through the last day of the claim that it's for" {
+  with_resellers((ann, _, cy) => {
+    _ = (register(ann, company(1)), acquire(4, acquirer_id: 1))
+    skip_days(89)
+    expect refusal(register(cy, site(4))) == "409 already_protected"
+    skip_days(1)
+    expect register(cy, site(4)).text_at("outcome") == "granted"
+  })
+}
+
+test "a held slot in a proposal is reserved once its protection ends" {
+  with_resellers((ann, bo, cy) => {
+    (older, holder) = (register(ann, company(1)), register(bo, site(4)))
+    _ = (acquire(4, acquirer_id: 1), bo.post("{claim_path(holder)}/withdraw", ""))
+    skip_days(1)
+    expect refusal(register(cy, site(4))) == "409 already_protected"
+
+    expect accept(admin().get("/acquisitions/1")).status() == 200
+    gained = ann.get("/sites/4/protections")
+    expect gained.text_at("items.0.first_day") == "2027-03-02"
+    expect gained.text_at("items.0.last_day") == older.text_at("last_day")
+  })
+}
+
+test "a site that's sold on, or moved under a carve-out, is released" {
+  new_owner = each(6, 3)
+  with_resellers((ann, _, cy) => {
+    _ = (register(ann, company(1), carve_outs: [company(3)]), acquire(4, acquirer_id: 1))
+    _ = acquire(5, acquirer_id: new_owner)
+    expect refusal(register(cy, site(4))) == "409 already_protected"
+    expect register(cy, site(5)).text_at("outcome") == "granted"
+  })
+}
+
+test "a pending proposal doesn't reserve the sites of a later one that was declined" {
+  with_resellers((ann, _, cy) => {
+    _ = (register(ann, company(1)), acquire(4, acquirer_id: 1), decline(acquire(6, acquirer_id: 4)))
+    expect protected(register(cy, company(4))) == [6]
+  })
+}
+
+test "a proposal from before there were reservations has them, and granted claims are kept" {
+  // Ann claimed Acme, Acme bought Bolt, and then Bo took site 2 of Bolt's sites 1 and 2.
+  earlier: Sql = """
+    insert into account (name, role) values ('ann', 'reseller'), ('bo', 'reseller');
+    insert into product_line (name) values ('Pumps');
+    insert into company (name, parent_id) values ('Acme', null), ('Bolt', 1);
+    insert into site (name, company_id) values ('Boise', 2), ('Butte', 2);
+    insert into claim (id, reseller_id, scope, value_cents, outcome, registered_at, last_day)
+      select gen_random_uuid(), reseller_id,
+        jsonb_build_object(
+          'target', jsonb_build_object(kind, id), 'carve_outs', '[]'::jsonb, 'product_lines', '[1]'::jsonb),
+        1, 'granted', now(), '2027-05-29'
+      from (values (2, 'company', 1), (3, 'site', 2)) asked (reseller_id, kind, id);
+    insert into protection select id, 3, 2, 1, '2027-03-01', last_day from claim where reseller_id = 3;
+    insert into acquisition (company_id, acquirer_id, recorded_by, recorded_at, site_ids, newcomer_ids)
+      select 2, 1, 1, now(), array[1, 2], array[id] from claim where reseller_id = 2
+    """
+  test_db.run(main, database.Migrations.steps[..20], inserts: [earlier], () => {
+    expect refusal(register(add_reseller("cy"), site(1))) == "409 already_protected"
+    expect proposed(accept(admin().get("/acquisitions/1")))
+      == ["line 1 at [1]: ann, uncontested", "line 1 at [2]: bo over ann, already_protected"]
   })
 }
 

@@ -86,17 +86,26 @@ pub fn Model.unprotected(self, number: Int, line: Int) -> List<Int> {
   @covered(ask).filter(site => not @protected(number, line).has(site))
 }
 
-pub fn Model.register(edit self, reseller: Int, ask: Ask) -> Text {
-  sites = @covered(ask)
-  free = sites.sum(site => ask.lines.count(line => not @holders.has((site, line, @today))))
-  if free == 0 { return "refused" }
+// The free sites and lines that these purchases' proposals would give to a keeper.
+fn Model.reserved(self, pending: [Purchase]) -> List<(Int, Int)> {
+  pending
+    .flat_map(purchase => @proposal(purchase))
+    .filter(verdict => verdict.basis != "already_protected")
+    .map(verdict => (verdict.site, verdict.line))
+}
+
+pub fn Model.register(edit self, reseller: Int, ask: Ask, pending: [Purchase]) -> Text {
+  (sites, reserved) = (@covered(ask), @reserved(pending))
+  free = sites
+    .flat_map(site => ask.lines.map(line => (site, line)))
+    .filter(((site, line)) => not @holders.has((site, line, @today)))
+    .filter(slot => not reserved.has(slot))
+  if free.is_empty() { return "refused" }
 
   @deals.push(Deal { reseller, ask, last_day: @today + 89 })
-  for site in sites {
-    for line in ask.lines { @give_if_free(site, line, @deals.size - 1) }
-  }
+  for (site, line) in free { @give_if_free(site, line, @deals.size - 1) }
 
-  if free == sites.size * ask.lines.size { "granted" } else { "trimmed" }
+  if free.size == sites.size * ask.lines.size { "granted" } else { "trimmed" }
 }
 
 pub fn Model.withdraw(edit self, number: Int) -> Bool {

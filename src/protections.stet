@@ -4,15 +4,18 @@ import time { Date }
 import server/db { Tx }
 import server/http { MaybeStaff }
 import ./access { AccountId, ClaimId, LineId, Protections, Reseller, SiteId }
+import ./reservations
 import ./scopes { Slot }
 import ./seniority { Party }
 
-// The slots at these sites and on these product lines that anyone protects today or later.
+// The slots at these sites and on these product lines that anyone protects today or later, or that
+// are reserved. It doesn't say which.
 pub fn taken(edit tx: Tx, site_ids: [SiteId], lines: Set<LineId>, today: Date) -> Set<Slot> {
-  Set.of(tx.all<Slot>("""
+  protected = tx.all<Slot>("""
     select * from {access.taken_slots(today)}
     where site_id = any({site_ids}) and product_line_id = any({lines})
-    """))
+    """)
+  Set.of(protected).union(reservations.in_proposals(edit tx, site_ids, lines, today))
 }
 
 pub fn of_claim(edit tx: Tx, user: MaybeStaff<Text>, id: ClaimId, today: Date) -> List<Slot> {

@@ -152,7 +152,7 @@ fn Play.register(edit self) {
   carve_outs = ask.carved_sites.map(site) + ask.carved_companies.map(company)
   reply = register(@resellers[reseller], target, ask.lines, carve_outs)
   outcome: Text = if reply.status() == 409 { "refused" } else { reply.text_at("outcome") }
-  expect outcome == @model.register(reseller, ask)
+  expect outcome == @model.register(reseller, ask, @pending.map(waiting => waiting.purchase))
   if outcome == "refused" { return }
 
   @claim_ids.push(reply.text_at("id"))
