@@ -34,7 +34,8 @@ fn show_claim(user: MaybeStaff<Text>, edit tx: Tx, id: ClaimId) -> Detail {
   scope = deal.scope.value
   site_ids = scopes.site_ids(tree.units_under(edit tx, scope.target))
   protected = protections.of_claim(edit tx, user, id, today)
-  deal.detail(today, covered: tree.covered_slots(edit tx, scope, site_ids), protected: protected)
+  covered = scopes.slots(tree.covered_sites(edit tx, scope, site_ids), scope.product_lines)
+  deal.detail(today, covered, protected)
 }
 
 // The claim's protection lasts to the end of today, so that no day has two holders.

@@ -47,7 +47,7 @@ fn register(reseller: Reseller, edit tx: Tx, new: NewClaim) -> Created<Detail> {
   claim never uses Db except [
     turns.wait,
     tree.units_under,
-    tree.covered_slots,
+    tree.covered_sites,
     check_lines,
     protections.taken,
     save_claim,
@@ -57,7 +57,7 @@ fn register(reseller: Reseller, edit tx: Tx, new: NewClaim) -> Created<Detail> {
   // It only asks about its own sites and product lines, as they stand today.
   claim before protections.taken(_, at_sites, lines, day) {
     identical(lines, new.product_lines)
-      and last tree.covered_slots(_, _, among) returned _
+      and last tree.covered_sites(_, _, among) returned _
       and at_sites == among
       and last turns.wait returned began
       and day == time.date(began)
@@ -65,9 +65,9 @@ fn register(reseller: Reseller, edit tx: Tx, new: NewClaim) -> Created<Detail> {
 
   // The decision is about what was asked for, and what was found to be taken.
   claim before grant_or_refuse(asked, held) {
-    (last tree.covered_slots(_, whose, _) returned covered
+    (last tree.covered_sites(_, whose, _) returned covered
         and identical(whose, new.scope())
-        and asked == covered)
+        and asked == scopes.slots(covered, new.product_lines))
       and last protections.taken returned found
       and identical(held, found)
   }
@@ -120,7 +120,8 @@ fn register(reseller: Reseller, edit tx: Tx, new: NewClaim) -> Created<Detail> {
   site_ids = scopes.site_ids(units)
   check_size(site_ids.size * scope.product_lines.size)
 
-  wanted = tree.covered_slots(edit tx, scope, site_ids)
+  covered = tree.covered_sites(edit tx, scope, site_ids)
+  wanted = scopes.slots(covered, scope.product_lines)
   taken = protections.taken(edit tx, site_ids, scope.product_lines, today)
   grant = grant_or_refuse(wanted, taken)
   deal = save_claim(edit tx, reseller, new, grant.outcome, now)

@@ -24,14 +24,8 @@ fn at_stake(places: [Place], newcomers: [Newcomer], lines: Set<LineId>) -> Set<S
   var slots = Set<Slot>()
   for newcomer in newcomers {
     scope = newcomer.scope.value
-    shared_lines = lines.intersection(scope.product_lines)
-    for place in places {
-      if newcomer.site_ids.has(place.site_id) and scope.reaches(place.path) {
-        for product_line_id in shared_lines {
-          slots.add(Slot { site_id: place.site_id, product_line_id })
-        }
-      }
-    }
+    covered = scope.sites(places).filter(id => newcomer.site_ids.has(id))
+    slots.extend(scopes.slots(covered, lines.intersection(scope.product_lines)))
   }
 
   slots

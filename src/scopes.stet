@@ -39,23 +39,20 @@ pub fn Scope.reaches(self, path: [Unit]) -> Bool {
   false
 }
 
-// The slots that the scope covers among these places.
-pub fn Scope.slots(self, places: [Place]) -> List<Slot> {
-  claim every slot in result {
-    @product_lines.has(slot.product_line_id)
-      and any place in places { place.site_id == slot.site_id and @reaches(place.path) }
+// The sites that the scope covers among these places.
+pub fn Scope.sites(self, places: [Place]) -> List<SiteId> {
+  claim every id: SiteId {
+    result.has(id) == any place in places { place.site_id == id and @reaches(place.path) }
   }
 
-  claim every place in places {
-    every product_line_id in @product_lines {
-      if @reaches(place.path) { result.has(Slot { site_id: place.site_id, product_line_id }) }
-    }
+  places.filter(place => @reaches(place.path)).map(place => place.site_id)
+}
+
+// Each of these product lines at each of these sites.
+pub fn slots(at_sites: [SiteId], lines: Set<LineId>) -> List<Slot> {
+  claim every slot: Slot {
+    result.has(slot) == (at_sites.has(slot.site_id) and lines.has(slot.product_line_id))
   }
 
-  places
-    .filter(place => @reaches(place.path))
-    .flat_map(place => @product_lines.map(product_line_id => Slot {
-      site_id: place.site_id,
-      product_line_id,
-    }))
+  at_sites.flat_map(site_id => lines.map(product_line_id => Slot { site_id, product_line_id }))
 }

@@ -5,7 +5,7 @@ import server/db { Tx }
 import server/http { Staff }
 import ./access { Company, CompanyId, Site, SiteId }
 import ./ownership { Parents }
-import ./scopes { Place, Scope, Slot, Unit }
+import ./scopes { Place, Scope, Unit }
 
 // The most levels that a family may have, which bounds the cost of each walk. No walk goes further,
 // so each would end even if the stored owners went round in a circle.
@@ -106,17 +106,17 @@ pub fn batches(site_ids: [SiteId]) -> List<List<SiteId>> {
   site_ids.sorted().chunks(batch_size).map(batch => copy batch)
 }
 
-// The slots that the scope covers among these sites.
-pub fn covered_slots(edit tx: Tx, scope: Scope, site_ids: [SiteId]) -> List<Slot> {
+// Those of these sites that the scope covers, in order of id.
+pub fn covered_sites(edit tx: Tx, scope: Scope, site_ids: [SiteId]) -> List<SiteId> {
   claim if succeeds {
-    every slot: Slot {
-      result.has(slot) == any places returned found { scope.slots(found).has(slot) }
+    every id: SiteId {
+      result.has(id) == any places returned found { scope.sites(found).has(id) }
     }
   }
 
-  var slots = List<Slot>()
-  for batch in batches(site_ids) { slots.append(scope.slots(places(edit tx, batch))) }
-  slots
+  var covered = List<SiteId>()
+  for batch in batches(site_ids) { covered.append(scope.sites(places(edit tx, batch))) }
+  covered
 }
 
 // Each path starts at the company that moved, and goes up through its owners.
