@@ -697,6 +697,32 @@ test "a refused or trimmed reseller learns nothing of its rivals, but that a slo
   })
 }
 
+// Ann's claim on Acme comes to cover site 6. She either protects it, or has it reserved.
+fn bring_under_claim(ann: TestClient, value_cents: Int, is_accepted: Bool) -> Reply {
+  registered = register(ann, company(1), value_cents: value_cents)
+  recorded = acquire(6, acquirer_id: 1)
+  if is_accepted { expect accept(recorded).status() == 200 }
+  registered
+}
+
+test "a refused or trimmed reseller can't tell a reserved slot from a protected one" {
+  set_time_limit(5m)
+  two_worlds.run(with_server, worlds => {
+    add_customers()
+    (ann, bo) = (add_reseller("ann"), add_reseller("bo"))
+    _ = worlds.secretly_either(
+      owner: ann,
+      outsiders: [bo, anonymous()],
+      () => bring_under_claim(ann, value_cents: 11_111_111, is_accepted: true),
+      () => bring_under_claim(ann, value_cents: 99_999_999, is_accepted: false),
+    )
+    expect refusal(register(bo, site(6))) == "409 already_protected"
+    trimmed = register(bo, company(6), lines: [1, 2])
+    expect unprotected(bo.get(claim_path(trimmed))) == [6]
+    worlds.also_get(["/sites/6/protections"])
+  })
+}
+
 test "a registration doesn't load what rivals hold at other sites or on other product lines" {
   with_resellers((ann, _, _) => {
     _ = register(ann, company(1), lines: [1, 2])

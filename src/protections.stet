@@ -11,6 +11,14 @@ import ./seniority { Party }
 // The slots at these sites and on these product lines that anyone protects today or later, or that
 // are reserved. It doesn't say which.
 pub fn taken(edit tx: Tx, site_ids: [SiteId], lines: Set<LineId>, today: Date) -> Set<Slot> {
+  claim before reservations.in_proposals(_, at_sites, on_lines, day) {
+    at_sites == site_ids and identical(on_lines, lines) and day == today
+  }
+
+  claim if succeeds {
+    last reservations.in_proposals returned offered and result.has_all(offered)
+  }
+
   protected = tx.all<Slot>("""
     select * from {access.taken_slots(today)}
     where site_id = any({site_ids}) and product_line_id = any({lines})

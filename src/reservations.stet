@@ -4,11 +4,20 @@ import time { Date }
 import server/db { Tx }
 import ./access { LineId, Newcomer, SiteId }
 import ./scopes { Place, Slot }
+import ./seniority { Contender, Party, Ruling }
 import ./tree
 
 // The slots at these sites and on these product lines that a pending proposal has today. Each is
 // either protected or reserved.
 pub fn in_proposals(edit tx: Tx, site_ids: [SiteId], lines: Set<LineId>, today: Date) -> Set<Slot> {
+  claim if succeeds {
+    every slot: Slot {
+      result.has(slot) == any at_stake returned part { part.has(slot) }
+    }
+  }
+
+  claim before at_stake(_, _, asked) { identical(asked, lines) }
+
   var slots = Set<Slot>()
   for batch in tree.batches(site_ids) {
     newcomers = tx.all<Newcomer>("select * from {access.pending_newcomers(batch, today)}")
@@ -21,6 +30,13 @@ pub fn in_proposals(edit tx: Tx, site_ids: [SiteId], lines: Set<LineId>, today: 
 
 // A proposal has the slots that its newcomers cover, whoever would keep them.
 fn at_stake(places: [Place], newcomers: [Newcomer], lines: Set<LineId>) -> Set<Slot> {
+  claim every slot: Slot {
+    result.has(slot)
+      == (lines.has(slot.product_line_id) and any newcomer in newcomers {
+        any place in places { covers(newcomer, place, slot) }
+      })
+  }
+
   var slots = Set<Slot>()
   for newcomer in newcomers {
     scope = newcomer.scope.value
@@ -29,4 +45,41 @@ fn at_stake(places: [Place], newcomers: [Newcomer], lines: Set<LineId>) -> Set<S
   }
 
   slots
+}
+
+spec fn covers(newcomer: Newcomer, place: Place, slot: Slot) -> Bool {
+  place.site_id == slot.site_id
+    and newcomer.site_ids.has(slot.site_id)
+    and newcomer.scope.value.reaches(place.path)
+    and newcomer.scope.value.product_lines.has(slot.product_line_id)
+}
+
+// Whether a registration and an acquisition's proposal loaded the same newcomers for these places.
+spec fn agree(places: [Place], newcomers: [Newcomer], active: [Contender]) -> Bool {
+  (every deal in active {
+    if deal.is_newcomer {
+      any newcomer in newcomers { identical(newcomer.scope.value, deal.scope.value) }
+    }
+  })
+    and every newcomer in newcomers {
+      (every place in places { newcomer.site_ids.has(place.site_id) }) and any deal in active {
+        deal.is_newcomer and identical(newcomer.scope.value, deal.scope.value)
+      }
+    }
+}
+
+// A new claim is kept from each slot that the proposal has, and from no other.
+pub proof fn reservations_match_the_proposal(
+  places: [Place],
+  newcomers: [Newcomer],
+  active: [Contender],
+  holders: Map<Slot, Party>,
+  lines: Set<LineId>,
+  slot: Slot,
+) {
+  require agree(places, newcomers, active) and lines.has(slot.product_line_id)
+  claim if at_stake(places, newcomers, lines) returns reserved
+      and seniority.propose(places, active, holders) returns proposed {
+    reserved.has(slot) == any ruling: Ruling { proposed.has(ruling) and ruling.slot == slot }
+  }
 }
