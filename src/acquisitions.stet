@@ -127,6 +127,9 @@ fn accept(manager: Staff<Text>, edit tx: Tx, id: AcquisitionId, seen: Acceptance
       and contests.hands_out(shown, new, time.date(began))
   }
 
+  // It never has more to save than the limit, however the proposal is made up.
+  claim before protections.add(_, _, new) { new.size <= 1_000_000 }
+
   claim before Stored.proposal(stored, _, _, _) {
     last find_pending(_, _, asked) returned found and asked == id and identical(stored, found)
   }
