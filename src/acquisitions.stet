@@ -127,8 +127,12 @@ fn accept(manager: Staff<Text>, edit tx: Tx, id: AcquisitionId, seen: Acceptance
       and contests.hands_out(shown, new, time.date(began))
   }
 
-  // It never has more to save than the limit, however the proposal is made up.
+  // It never has more to save than the limit, however the proposal is made up. Size only counts
+  // once the version is known to be right.
   claim before protections.add(_, _, new) { new.size <= 1_000_000 }
+  claim before check_size(measured) {
+    last Proposal.of returned shown and measured == shown and shown.version == seen.version
+  }
 
   claim before Stored.proposal(stored, _, _, _) {
     last find_pending(_, _, asked) returned found and asked == id and identical(stored, found)
@@ -151,8 +155,23 @@ fn accept(manager: Staff<Text>, edit tx: Tx, id: AcquisitionId, seen: Acceptance
     fail error.conflict("The proposal has changed, so read it again.", code: "proposal_changed")
   }
 
+  check_size(proposal)
   contests.award(edit tx, manager, proposal, today)
   settle(edit tx, manager, id, :accepted, proposal, now)
+}
+
+// The most slots that one acceptance may newly protect. Other changes wait while they're saved.
+const max_new_slots = 1_000_000
+
+fn check_size(proposal: Proposal) {
+  claim fails == (proposal.free_slot_count() > 1_000_000)
+
+  if proposal.free_slot_count() > max_new_slots {
+    fail error.conflict(
+      "A proposal that would newly protect more than {max_new_slots} slots can't be accepted.",
+      code: "too_large",
+    )
+  }
 }
 
 // Every claim keeps what it has, and gains nothing.

@@ -89,16 +89,22 @@ pub fn award(edit tx: Tx, manager: Staff<Text>, proposal: Proposal, today: Date)
 
 fn gains(proposal: Proposal, today: Date) -> List<NewProtection> {
   claim hands_out(proposal, result, today)
+  claim result.size == proposal.free_slot_count()
 
-  proposal.items.filter(item => item.basis != :already_protected).flat_map(item => {
-    item.site_ids.map(site_id => NewProtection {
+  var new = List<NewProtection>()
+  for at, item in proposal.items {
+    invariant new.size == proposal.items[..at].sum(done => done.free_sites().size)
+
+    new.append(item.free_sites().map(site_id => NewProtection {
       slot: Slot { site_id, product_line_id: item.product_line_id },
       claim_id: item.keeper.claim_id,
       reseller_id: item.keeper.reseller_id,
       first_day: today,
       last_day: item.keeper.last_day,
-    })
-  })
+    }))
+  }
+
+  new
 }
 
 // Whether `new` gives each of the proposal's free slots to its keeper, and does nothing else.

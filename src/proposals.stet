@@ -13,6 +13,10 @@ pub data Item is Json {
   others: List<Party>,  // The claims that overlap with the keeper here.
 }
 
+pub fn Item.free_sites(self) -> [SiteId] {
+  if @basis == :already_protected { [] } else { @site_ids }
+}
+
 // The version is a hash of the items, so that a manager accepts exactly what they read.
 pub data Proposal { version: Text, items: List<Item> }
 pub Proposal is Json { is_saved = true }
@@ -36,6 +40,9 @@ pub fn Proposal.of(rulings: Rulings) -> Proposal {
 
   Proposal { version: codec.hex(sha256.sha256(json.encode(items))), items }
 }
+
+// How many slots accepting it would newly protect.
+pub fn Proposal.free_slot_count(self) -> Int { @items.sum(item => item.free_sites().size) }
 
 // The text that's hashed leaves nothing out, so only a collision gives other items the same
 // version.
