@@ -49,6 +49,11 @@ def protected(claim):
     return [(site, group["product_line_id"]) for group in claim["protected"] for site in group["site_ids"]]
 
 
+def on_each_line(lines, site_ids):
+    """A claim's `protected` or `unprotected`, if it has the same sites for each product line."""
+    return [{"product_line_id": line, "site_ids": site_ids} for line in lines if site_ids]
+
+
 @contextlib.contextmanager
 def running(port=PORT):
     settings = {**os.environ, "ADMIN_TOKEN": ADMIN, "PORT": str(port)}
