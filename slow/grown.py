@@ -1,5 +1,5 @@
 #!/usr/bin/env python3
-"""Grows a claim by the largest acquisitions that can be accepted. It takes a few minutes.
+"""Grows claims to three million slots, by the largest acquisitions. It takes a quarter of an hour.
 
     PROGRAM=tmp/main PORT=8080 DATA=$(mktemp -d) kit/bin/with-database slow/grown.py
 """
@@ -22,20 +22,26 @@ def expect_claim(reseller, path, lines, protected, unprotected):
     assert shown["unprotected"] == on_each_line(lines, unprotected)
 
 
-with running():
-    ann, bo, lines = add_reseller("Ann"), add_reseller("Bo"), add_lines(100)
+def grow(ann, bo, lines):
+    sites = 1_000_000 // len(lines)
     acme, owned = add_family(1)
     path = f"/claims/{register(ann, acme, lines)['id']}"
 
     # Bo's site doesn't count, which leaves exactly a million slots.
-    bought, (bos, *free) = add_family(10_001)
+    bought, (bos, *free) = add_family(sites + 1)
     ok(bo, "/claims", {"target": {"site": bos}, "product_lines": lines, "value_cents": 1})
     acquire(bought, acme)
     owned += free
     expect_claim(ann, path, lines, owned, [bos])
 
-    bought, free = add_family(10_000)
-    acquire(bought, acme)
-    owned += free
-    assert len(owned) == 20_001
-    expect_claim(ann, path, lines, owned, [bos])
+    for _ in range(2):
+        bought, free = add_family(sites)
+        acquire(bought, acme)
+        owned += free
+        expect_claim(ann, path, lines, owned, [bos])
+
+
+with running():
+    ann, bo, lines = add_reseller("Ann"), add_reseller("Bo"), add_lines(100)
+    grow(ann, bo, lines)
+    grow(ann, bo, lines[:1])
