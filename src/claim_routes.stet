@@ -17,7 +17,9 @@ import ./turns
 
 pub fn add_routes(edit router: http.Router<Text>) {
   router.query("GET /claims", list_claims)
-  router.query("GET /claims/:id", show_claim)
+
+  // A grown claim may have millions of sites, and as many companies, whose rows are all loaded.
+  router.with(http.Options { memory: 1 << 30 }, group => group.query("GET /claims/:id", show_claim))
   router.change("POST /claims/:id/withdraw", withdraw)
   router.query("GET /sites/:id/protections", list_protections)
 }
@@ -33,9 +35,8 @@ fn show_claim(user: MaybeStaff<Text>, edit tx: Tx, id: ClaimId) -> Detail {
   deal = error.found(tx.find<Claim>(access.visible_claims(user), id))
   scope = deal.scope.value
   site_ids = scopes.site_ids(tree.units_under(edit tx, scope.target))
-  protected = protections.of_claim(edit tx, user, id, today)
-  covered = scopes.slots(tree.covered_sites(edit tx, scope, site_ids), scope.product_lines)
-  deal.detail(today, covered, protected)
+  covered = tree.covered_sites(edit tx, scope, site_ids)
+  deal.detail(today, covered, protected: protections.of_claim(edit tx, user, id, today))
 }
 
 // The claim's protection lasts to the end of today, so that no day has two holders.

@@ -5,9 +5,9 @@ import json { Json }
 import sql { Row }
 import time { Date }
 import server/row_ids
-import ./access { AccountId, ClaimId, LineId, SiteId }
+import ./access { AccountId, ClaimId, SiteId }
 import ./grants { Outcome }
-import ./scopes { Scope, Slot }
+import ./scopes { LineAtSites, Scope }
 
 pub data Claim is Row {
   id: ClaimId,
@@ -56,18 +56,6 @@ pub fn Claim.summary(self, today: Date) -> Summary {
   }
 }
 
-data LineAtSites { product_line_id: LineId, site_ids: List<SiteId> }
-
-fn by_line(slots: [Slot]) -> List<LineAtSites> {
-  slots
-    .sorted_by(slot => (slot.product_line_id, slot.site_id))
-    .group_by(slot => slot.product_line_id)
-    .map((product_line_id, group) => LineAtSites {
-      product_line_id,
-      site_ids: group.map(slot => slot.site_id),
-    })
-}
-
 pub data Detail is Json {
   summary: format.Flat<Summary>,
   protected: List<LineAtSites>,
@@ -80,11 +68,22 @@ pub Detail is row_ids.Searchable {
   skip unprotected
 }
 
-pub fn Claim.detail(self, today: Date, covered: [Slot], protected: [Slot]) -> Detail {
-  held = Set.of(protected)
+// `covered` and `protected` are in order of id, which is how they're shown.
+pub fn Claim.detail(
+  self,
+  today: Date,
+  covered: [SiteId],
+  take protected: List<LineAtSites>,
+) -> Detail {
+  held = Map.of(protected, group => (group.product_line_id, Set.of(group.site_ids)))
+  unprotected = @scope.value.product_lines.keys().sorted().map(line => LineAtSites {
+    product_line_id: line,
+    site_ids: covered.filter(id => not (held.get(line) is some(ids) and ids.has(id))),
+  })
+
   Detail {
     summary: format.Flat(@summary(today)),
-    protected: by_line(protected),
-    unprotected: by_line(covered.filter(slot => not held.has(slot))),
+    protected,
+    unprotected: unprotected.filter(group => not group.site_ids.is_empty()),
   }
 }

@@ -5,7 +5,7 @@ import server/db { Tx }
 import server/http { MaybeStaff }
 import ./access { AccountId, ClaimId, LineId, Protections, Reseller, SiteId }
 import ./reservations
-import ./scopes { Slot }
+import ./scopes { LineAtSites, Slot }
 import ./seniority { Party }
 
 // The slots at these sites and on these product lines that anyone protects today or later, or that
@@ -26,10 +26,16 @@ pub fn taken(edit tx: Tx, site_ids: [SiteId], lines: Set<LineId>, today: Date) -
   Set.of(protected).union(reservations.in_proposals(edit tx, site_ids, lines, today))
 }
 
-pub fn of_claim(edit tx: Tx, user: MaybeStaff<Text>, id: ClaimId, today: Date) -> List<Slot> {
-  tx.all<Slot>("""
-    select site_id, product_line_id from {access.visible_protections(user)}
-    where claim_id = {id} and last_day >= {today}
+pub fn of_claim(
+  edit tx: Tx,
+  user: MaybeStaff<Text>,
+  id: ClaimId,
+  today: Date,
+) -> List<LineAtSites> {
+  tx.all<LineAtSites>("""
+    select product_line_id, array_agg(site_id order by site_id) as site_ids
+    from {access.visible_protections(user)} where claim_id = {id} and last_day >= {today}
+    group by product_line_id order by product_line_id
     """)
 }
 

@@ -106,9 +106,13 @@ fn register(reseller: Reseller, edit tx: Tx, new: NewClaim) -> Created<Detail> {
   claim if succeeds {
     protections.add returned _
       and last turns.wait returned began
-      and last grant_or_refuse(asked, _) returned granted
+      and last tree.covered_sites returned asked
+      and last grant_or_refuse returned granted
       and last save_claim returned saved
-      and identical(result.value, saved.detail(time.date(began), asked, granted.slots))
+      and identical(
+        result.value,
+        saved.detail(time.date(began), asked, scopes.by_line(granted.slots)),
+      )
   }
 
   now = turns.wait(edit tx)
@@ -136,7 +140,7 @@ fn register(reseller: Reseller, edit tx: Tx, new: NewClaim) -> Created<Detail> {
   })
 
   protections.add(edit tx, access.own_protections(reseller), new_protections)
-  Created(deal.detail(today, covered: wanted, protected: grant.slots))
+  Created(deal.detail(today, covered, protected: scopes.by_line(grant.slots)))
 }
 
 fn save_claim(

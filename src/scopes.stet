@@ -24,6 +24,19 @@ pub data Place { site_id: SiteId, path: List<Unit> }
 // One product line at one site. This is what a claim protects.
 pub data Slot is Row { site_id: SiteId, product_line_id: LineId }
 
+// One product line's slots. A claim can have millions, and they take far less memory this way.
+pub data LineAtSites is Json, Row { product_line_id: LineId, site_ids: List<SiteId> }
+
+pub fn by_line(listed: [Slot]) -> List<LineAtSites> {
+  listed
+    .sorted_by(slot => (slot.product_line_id, slot.site_id))
+    .group_by(slot => slot.product_line_id)
+    .map((product_line_id, group) => LineAtSites {
+      product_line_id,
+      site_ids: group.map(slot => slot.site_id),
+    })
+}
+
 // Whether a walk up the path comes to the target before any carve-out. A carve-out that has since
 // become the target's owner is never reached, so it doesn't empty the scope.
 pub fn Scope.reaches(self, path: [Unit]) -> Bool {
