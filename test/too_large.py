@@ -29,6 +29,7 @@ def offer(ann, cy, sites, lines):
 
 with running():
     ann, cy, lines = add_reseller("Ann"), add_reseller("Cy"), add_lines(101)
+    offer(ann, cy, 60_000, lines[:100])
     offer(ann, cy, 30_000, lines[:100])
     offer(ann, cy, 10_001, lines[:100])
     offer(ann, cy, 9_901, lines)  # That's 1,000,001 slots.
