@@ -1,0 +1,38 @@
+#!/usr/bin/env python3
+"""Whatever can be recorded can be read and declined. It takes a few minutes.
+
+    PROGRAM=tmp/main PORT=8080 DATA=$(mktemp -d) kit/bin/with-database slow/declined.py
+"""
+import os
+import sys
+
+sys.path.append(os.path.join(os.path.dirname(__file__), "..", "test"))
+from support.customers import add_family, add_lines
+from support.service import ADMIN, add_reseller, call, ok, register, running
+
+
+def answer_ever_larger(reseller, lines):
+    """Returns the most slots that were recorded, before a proposal was too large for that."""
+    slots, largest = 1_500_000, 0
+    while True:
+        (buyer, _), (bought, _) = add_family(1), add_family(slots // len(lines))
+        register(reseller, buyer, lines)
+        status, recorded = call(ADMIN, "/acquisitions", {"company_id": bought, "acquirer_id": buyer})
+        if status != 201:
+            assert "parent_id" not in ok(ADMIN, f"/companies/{bought}")
+            return largest
+
+        path, proposal = f"/acquisitions/{recorded['id']}", recorded["proposal"]
+        assert ok(ADMIN, path) == recorded
+        assert call(ADMIN, f"{path}/accept", {"version": proposal["version"]})[1]["code"] == "too_large"
+        assert ok(ADMIN, f"{path}/decline", {})["proposal"] == proposal
+        assert ok(ADMIN, path)["proposal"] == proposal
+        slots, largest = slots * 4 // 3, slots
+
+
+with running():
+    ann, lines = add_reseller("Ann"), add_lines(10_000)
+    for line_count, at_least in [(10_000, 8_000_000), (100, 8_000_000), (1, 1_500_000)]:
+        largest = answer_ever_larger(ann, lines[:line_count])
+        print(f"{line_count} product lines: {largest} slots")
+        assert largest >= at_least
