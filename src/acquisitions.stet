@@ -21,9 +21,14 @@ import ./turns
 pub fn add_routes(edit router: http.Router<Text>) {
   router.change("POST /acquisitions", record)
   router.read("GET /acquisitions", list_acquisitions)
-  router.query("GET /acquisitions/:id", show_acquisition)
-  router.change("POST /acquisitions/:id/accept", accept)
-  router.change("POST /acquisitions/:id/decline", decline)
+
+  // Whatever was recorded has to be answerable, or its slots would stay reserved. Saving a proposal
+  // takes more memory than making it, so these routes get four times what recording does.
+  router.with(http.Options { memory: 1 << 30 }, group => {
+    group.query("GET /acquisitions/:id", show_acquisition)
+    group.change("POST /acquisitions/:id/accept", accept)
+    group.change("POST /acquisitions/:id/decline", decline)
+  })
 }
 
 type Status = pending | accepted | declined | nothing_to_settle
