@@ -40,6 +40,10 @@ def grow(ann, bo, lines):
         owned += free
         expect_claim(ann, path, lines, owned, [bos])
 
+    withdrawn = ok(ann, f"{path}/withdraw", {})
+    held = ok(ann, f"/sites/{owned[-1]}/protections?on={withdrawn['last_day']}")["items"]
+    assert {protection["last_day"] for protection in held} == {withdrawn["last_day"]}
+
 
 with running():
     ann, bo, lines = add_reseller("Ann"), add_reseller("Bo"), add_lines(100)
