@@ -20,7 +20,12 @@ pub fn add_routes(edit router: http.Router<Text>) {
 
   // A grown claim may have millions of sites, and as many companies, whose rows are all loaded.
   router.with(http.Options { memory: 1 << 30 }, group => group.query("GET /claims/:id", show_claim))
-  router.change("POST /claims/:id/withdraw", withdraw)
+
+  // A withdrawal updates every slot that the claim protects, at about a million in 45 seconds.
+  router.with(http.Options { time_limit: 10m }, group => {
+    group.change("POST /claims/:id/withdraw", withdraw)
+  })
+
   router.query("GET /sites/:id/protections", list_protections)
 }
 
