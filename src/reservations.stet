@@ -40,7 +40,7 @@ fn at_stake(places: [Place], newcomers: [Newcomer], lines: Set<LineId>) -> Set<S
   var slots = Set<Slot>()
   for newcomer in newcomers {
     scope = newcomer.scope.value
-    covered = scope.sites(places).filter(id => newcomer.site_ids.has(id))
+    covered = scope.sites(places.filter(place => newcomer.site_ids.has(place.site_id)))
     slots.extend(scopes.slots(covered, lines.intersection(scope.product_lines)))
   }
 

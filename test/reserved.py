@@ -4,7 +4,7 @@ import statistics
 import time
 
 from support.customers import add_family, add_lines
-from support.service import ADMIN, add_reseller, call, ok, protected, register, running
+from support.service import ADMIN, add_reseller, call, ok, on_each_line, protected, register, running
 
 
 def time_claim(reseller, site, line, status):
@@ -32,4 +32,4 @@ with running():
 
     trimmed = register(cy, bought, lines[:5] + [other_spare])
     assert protected(trimmed) == [(site, other_spare) for site in inside]
-    assert trimmed["unprotected"] == [{"product_line_id": line, "site_ids": inside} for line in lines[:5]]
+    assert trimmed["unprotected"] == on_each_line(lines[:5], inside)
