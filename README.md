@@ -1,6 +1,6 @@
 # Reseller Deal Claims
 
-An HTTP service on Postgres that gives 90 days of exclusivity to the first reseller who registers a deal. A reseller claims one site, or a company with its subsidiaries, for some product lines. The service walks the customer's family tree and grants, trims or refuses the claim. When a channel manager records an acquisition, it finds the new overlaps and proposes who keeps what. NOTES.md has the rules.
+An HTTP service on Postgres that gives 90 days of exclusivity to the first reseller who registers a deal. A reseller claims one site, or a company with its subsidiaries, for some product lines. The service walks the customer's family tree and grants, trims or refuses the claim. When a channel manager records an acquisition, it finds the new overlaps and proposes who keeps what, and the free slots that it offers are reserved until a manager answers. A slot is one product line at one site. NOTES.md has the rules.
 
 ## Running it
 
@@ -47,19 +47,27 @@ It listens on `HOST` and `PORT`, by default 127.0.0.1:8080, and `HOSTS` lists an
 | `GET /sites/:id/protections` | Any account | Who protects the site today, or `?on=2027-03-01`. A reseller sees only itself |
 | `POST /acquisitions` | Managers | Moves the company under its acquirer, and returns a proposal |
 | `GET /acquisitions`, `/acquisitions/:id` | Managers | `?status=pending` lists those that wait for an answer |
-| `POST /acquisitions/:id/accept`, `/acquisitions/:id/decline` | Managers | Settles it. Accepting takes the proposal's `version`, and gets 409 if that has changed |
+| `POST /acquisitions/:id/accept`, `/acquisitions/:id/decline` | Managers | Settles it. Accepting takes the proposal's `version`, and gets 409 `proposal_changed` if that has changed, or else 409 `too_large` if it's over the limit below |
 
 Each item of a proposal has a product line, some sites, their `keeper`, the `others` that overlap there, and a `basis`: `already_protected`, `seniority` or `uncontested`. A list has up to 100 `items`, and a `next` to pass as `?after=`. A write can be retried under an `Idempotency-Key` header.
+
+## Limits
+
+- **Registering.** The target's sites times the product lines can't exceed 200,000. A claim may grow past that afterwards.
+- **Accepting.** A proposal may newly protect at most 1,000,000 slots. Those that are already protected don't count. A larger one stays pending and keeps its reservations, and can be read and declined.
+- **Reading.** A claim is shown in full up to at least 3,000,000 slots, protected and unprotected together. Withdrawing one that protects that many holds up other changes for over two minutes.
+- **Memory.** Reading a claim, or reading or answering an acquisition, may use 1 GiB, and other requests 256 MiB. That's enough to record an acquisition of two million sites, or a proposal of eight million slots. Recording one that doesn't fit gets 500, and changes nothing.
 
 ## What's proved, and what isn't
 
 The numbers are those of the rules in NOTES.md. Each proof is about the rows that were loaded, and the values that are handed over to be saved. None can see what a SQL statement does.
 
 Proved:
-- **Claims (1, 4).** A claim covers exactly its product lines at the sites under its target, less its carve-outs. A new one is given all of those that are free, from that day until it ends, and nothing else. Rivals only get it refused if nothing is free. Finding the sites under a target, and checking that a request is valid, are only tested.
-- **Refusals (3).** A registration's grant, and every word of its refusal, depend on rivals only through which of the sites and product lines that it asked for were found to be taken. Its reply is made from those and its own claim. That its queries read no more than that, and that other routes reveal nothing, is only tested.
+- **Claims (1, 4).** A claim covers exactly its product lines at the sites under its target, less its carve-outs. A new one is given all of those that weren't found to be taken, which means protected or reserved, from that day until it ends, and nothing else. Rivals only get it refused if they're all taken. Finding the sites under a target, and checking that a request is valid, are only tested.
+- **Refusals (3).** A registration's grant, and every word of its refusal, depend on rivals only through which of the sites and product lines that it asked for were found to be taken, and not on whether they're protected or reserved. Its reply is made from those and its own claim. That its queries pass on no more than that, and that other routes reveal nothing, is only tested. To find reservations, they read what a pending acquisition's newly arrived claims cover, but not whose they are or what they're worth.
 - **Proposals (2, 5).** A proposal has each site and product line that a newly arrived claim covers, and no others. A protected one stays with its holder, a free one goes to the oldest of all the active claims that cover it, and the rest of those claims are its `others`. Loading the sites, their holders and the active claims, and deciding which claims are newly arrived, are only tested.
-- **Settling (2, 8).** Accepting a proposal protects exactly its free sites, each for its keeper, from that day until the keeper's claim ends. That proposal has the version that the manager sent, which is a SHA-256 hash of everything in it. Recording or declining an acquisition adds no protection, and the compiler lets only the module that withdraws claims end any.
+- **Reservations (9).** Given the same sites and newly arrived claims, a registration works out exactly the slots that a proposal has on its product lines, and counts them all as taken. That it loads the same ones as each pending proposal does is only tested.
+- **Settling (2, 8).** Accepting a proposal protects exactly its free sites, each for its keeper, from that day until the keeper's claim ends. That proposal has the version that the manager sent, which is a SHA-256 hash of everything in it. Accepting never saves more than 1,000,000 slots, and its size check only refuses a proposal that has the right version and more free slots than that. Recording or declining an acquisition adds no protection, and the compiler lets only the module that withdraws claims end any.
 - **Owners (6).** A company is only moved under a parent that wasn't found to be itself or below it, and such a move makes no circle. The walk up through the loaded owners always ends.
 - **Turns.** No request adds or ends protection, adds a site, adds or moves a company, or settles an acquisition until it has waited for its turn. Nor do the seven handlers that do those read the trees, the claims or the acquisitions before that. The compiler lets none of them, or any other route, read its own machine's clock.
 
@@ -72,8 +80,10 @@ Checked by the database on every write, though not of rows that were stored befo
 - No company owns itself (6).
 
 Only tested:
-- The SQL that walks the trees, takes turns, and loads and saves claims, and that valid requests succeed. Random histories are compared with a plain model of the rules, including each proposal in full and who held each site on past days. Two real copies of the server are raced.
+- The SQL that walks the trees, takes turns, and loads and saves claims, and that valid requests succeed. Random histories are compared with a plain model of the rules, including reservations, each proposal in full and who held each site on past days. Two real copies of the server are raced.
 - That large families fit in a request's memory: up to 200,000 sites, 100 levels, 100 product lines or 100 overlapping claims, and a million sites times product lines. slow/held.py, which is run by hand, tries that many that are already protected.
+- The limits above. The gate refuses and declines proposals of up to six million slots, and reads claims of three million that are mostly unprotected. By hand, slow/grown.py accepts exactly a million at a time, and reads and withdraws three million that are protected. slow/declined.py declines ever larger proposals, until one can't be recorded.
+- That a claim on one site is about as quick inside a pending acquisition of 30,000 sites as outside it.
 - That a new site goes to the oldest claim that covers it.
 - That the SQL walks end on a circle of owners.
-- That no route tells a reseller more about its rivals than which sites and product lines are taken. A scene is played with different rivals, values, dates, targets, carve-outs and numbers of claims, and the reseller's replies have to match byte for byte. Nothing checks how long a reply takes, and a slow one can show that someone is making a large change.
+- That no route tells a reseller more about its rivals than which sites and product lines are taken. A scene is played with different rivals, values, dates, targets, carve-outs and numbers of claims, and the reseller's replies have to match byte for byte. They also have to match whether a slot is reserved or protected. Nothing checks how long a reply takes, and a slow one can show that someone is making a large change.
