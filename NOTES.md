@@ -1,21 +1,27 @@
 # Notes
 
+## Open questions
+- Should a reseller be able to hold a slot for good by registering and withdrawing every day? A claim that's withdrawn on its first day protects until midnight and doesn't cool off, as the ticket asks, so today it can. A rival can only get in by asking first after midnight.
+
 ## Rules that must always hold
 1. A site and product line is never protected for two resellers on the same day.
 2. An acquisition never takes away a site that my active claim already protected.
 3. A rival who is refused or trimmed never learns who I am or what my deal is worth, and can't tell from that answer whether a slot is reserved or protected.
-4. If I'm first, I get all that I asked for, and never anything that I carved out or didn't ask for.
+4. If I'm first, I get all that I asked for that isn't cooling off for me, and never anything that I carved out or didn't ask for.
 5. Settling an acquisition never gives a free site to a younger claim when my older one covers it too.
 6. No company ever owns itself, directly or through others.
 7. My protection stays within my claim's days and product lines, and who held a site on a past day never changes.
 8. Accepting a proposal hands out exactly what the manager read, or changes nothing and says why. A settlement is final.
 9. While a proposal waits, no newly registered claim takes a slot that it offers to my claim.
+10. A claim only lasts beyond 90 days by the days that a manager approved, each approval counted once, and never beyond 270.
+11. An extension keeps all that my claim protects without a gap, and takes nothing that another claim protects.
+12. A rival learns nothing of my requests or their answers, except that slots are still taken.
 
 A slot is one product line at one site.
 
 ## Other rules
 ### Claims
-- A claim lasts 90 days, counting the day of registration, in UTC. There's no renewal, but a reseller may register the same claim again once it has ended, and only it knows that day.
+- A claim lasts 90 days, counting the day of registration, in UTC, unless a manager extends it. No other reseller is told its last day.
 - There's no limit on what one reseller may claim in all, or how often.
 - A manager can't revoke a claim. Only its reseller can end it early. But any manager can issue a token for any account, and so act as that reseller.
 - A claim on a company covers a site that's added later, at once and by seniority. That goes by the tree as it stands, whatever became of earlier proposals.
@@ -27,6 +33,22 @@ A slot is one product line at one site.
 - A claim keeps a site that's sold out of the family that it named, or moved under one of its carve-outs.
 - A carve-out has to be below the target at registration. A carved-out company takes with it all that it owns or later buys.
 - A carve-out doesn't follow a subsidiary that leaves it. If the carved-out company's subsidiary moves elsewhere under the target, its sites are proposed for the claim.
+
+### Extensions
+- A claim's reseller may ask for 1 to 90 more days, with a reason, once the claim has at most 30 days left, counting today. The 270 days in all count the day of registration.
+- A claim has at most one pending request. Asking protects nothing, and the request lapses as soon as the claim expires or is withdrawn.
+- An answer is final, and stays as it is when the claim ends. The reseller may then ask again, any number of times.
+- Approving moves the last day of the claim and of all that it then protects. The claim keeps its id and seniority, and gains no slot.
+- Approving changes the version of each pending proposal that names the claim. Settled proposals stay as recorded.
+- A pending request's `waiting` goes by the claims and the tree as they stand. It leaves out claims that only overlap on a slot that's reserved or unprotected. A request that isn't pending has no such field.
+- A request's `answered_by` and `answered_at` are null until it's answered, and stay null if it lapses.
+- An empty filter on `GET /claims` or `GET /extensions` is malformed, and gets 400. A `claim_id` that's unknown or a rival's lists nothing.
+
+### Cooling off
+- For the 14 days after a claim's last day, each slot that it protected counts as taken for that reseller's new claims. That goes for claims from before there was cooling off, but not for one that was withdrawn on the day it was registered.
+- A claim whose slots are all cooling off is refused with `cooling_off`, whoever holds them now. If only some are, and the rest are taken, it's `already_protected`. So is a claim on the day of the withdrawal, when the slots are still protected.
+- Other resellers, proposals and new sites are unaffected. So a proposal can give a slot to a reseller for whom it's cooling off.
+- A claim that was trimmed of a slot doesn't pick it up when the cooling off ends.
 
 ### Acquisitions
 - A company can't be spun off, or a site closed. A subsidiary can only be acquired by another company, so a mistaken acquisition of an independent company can't be undone.
@@ -46,5 +68,5 @@ A slot is one product line at one site.
 - A family has at most 100 levels. A claim's product lines times its target's sites, counting any that are carved out, can't exceed 200,000 when it's registered. It may grow past that afterwards.
 - Accepting a proposal that would newly protect more than 1,000,000 slots gets 409 `too_large`, unless its version is stale. Slots that are already protected don't count. The acquisition stays pending, with its reservations, and can be read and declined.
 - A claim is shown in full up to at least 3,000,000 slots, protected and unprotected together.
-- Changes to claims and trees run one at a time, so the largest registration holds the others up for about ten seconds, and accepting or withdrawing a million slots for about 45. A request gets 503 if it isn't done in two minutes, or ten for a withdrawal. If 14 or more are in progress on one copy of the server, most of its reads wait too.
+- Changes to claims and trees run one at a time, so the largest registration holds the others up for about ten seconds, and accepting, extending or withdrawing a million slots for about 45. A request gets 503 if it isn't done in two minutes, or ten for a withdrawal and twenty for an approval. If 14 or more are in progress on one copy of the server, most of its reads wait too.
 - The date comes from the database's clock, whichever copy of the server answers. If that's set back over midnight, new claims get the earlier date, and changes to claims from the later day fail until it catches up.
