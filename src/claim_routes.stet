@@ -8,7 +8,7 @@ import server/db { Page, Tx }
 import server/http { MaybeStaff }
 import server/verbs { Verbs }
 import ./access { AccountId, ClaimId, LineId, Reseller, Site, SiteId }
-import ./claims { Claim, Detail, Summary }
+import ./claims { Claim, Detail, Status, Summary }
 import ./inputs { Paging }
 import ./protections
 import ./scopes
@@ -29,9 +29,27 @@ pub fn add_routes(edit router: http.Router<Text>) {
   router.query("GET /sites/:id/protections", list_protections)
 }
 
-fn list_claims(user: MaybeStaff<Text>, edit tx: Tx, paging: Paging) -> Page<Summary> {
+data Filter { status: Status? = none, ends_by: Date? = none }
+Filter is http.Query { null_is_none = false }
+
+fn list_claims(
+  user: MaybeStaff<Text>,
+  edit tx: Tx,
+  filter: Filter,
+  paging: Paging,
+) -> Page<Summary> {
   today = turns.today(edit tx)
-  page = tx.page<Claim>(access.visible_claims(user), "registered_at desc, id desc", paging.page())
+  var rows = access.visible_claims(user)
+  if filter.ends_by is some(day) { rows = rows.where("last_day <= {day}") }
+  if filter.status is some(status) {
+    rows = rows.where(match status {
+      :active => "withdrawn_at is null and last_day >= {today}"
+      :expired => "withdrawn_at is null and last_day < {today}"
+      :withdrawn => "withdrawn_at is not null"
+    })
+  }
+
+  page = tx.page<Claim>(rows, "registered_at desc, id desc", paging.page())
   Page { items: page.items.map(deal => deal.summary(today)), next: page.next }
 }
 

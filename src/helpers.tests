@@ -92,6 +92,11 @@ fn sites_in(reply: Reply, field: Str, line: Int) -> List<Int> {
 // The path of the claim that a registration made.
 pub fn claim_path(registered: Reply) -> Text { "/claims/{registered.text_at("id")}" }
 
+// One field of each item in a list.
+pub fn in_list(page: Reply, field: Str = "id") -> List<Text> {
+  List.filled_by(page.int_at("items.size"), at => page.text_at("items.{at}.{field}"))
+}
+
 pub fn acquire(company_id: Int, acquirer_id: Int) -> Reply {
   body = json.object().put("company_id", company_id).put("acquirer_id", acquirer_id).finish()
   admin().post("/acquisitions", body)

@@ -9,7 +9,7 @@ import server/two_worlds
 import ./access { LineId, SiteId }
 import ./helpers {
   accept, acquire, add_account, add_company, add_customers, add_line, add_reseller, add_site, admin,
-  admin_token, claim_path, company, decline, proposed, protected, refusal, register, site,
+  admin_token, claim_path, company, decline, in_list, proposed, protected, refusal, register, site,
   skip_days, unprotected,
 }
 import ./random_play
@@ -206,6 +206,39 @@ test "a claim can be withdrawn on its last day" {
     path = claim_path(register(ann, site(1)))
     skip_days(89)
     expect ann.post("{path}/withdraw", "").text_at("last_day") == "2027-05-29"
+  })
+}
+
+test "claims are filtered by status and by last day" {
+  with_resellers((ann, bo, _) => {
+    expired = register(ann, site(1)).text_at("id")
+    skip_days(1)
+    ending = register(ann, site(2)).text_at("id")
+    skip_days(89)  // It's 2027-05-30.
+    (withdrawn, rivals) =
+      (register(ann, site(3)).text_at("id"), register(bo, site(4)).text_at("id"))
+    _ = ann.post("/claims/{withdrawn}/withdraw", "")
+
+    expect in_list(admin().get("/claims?status=active")) == [rivals, ending]
+    expect in_list(ann.get("/claims?status=active")) == [ending]
+    expect in_list(ann.get("/claims?status=expired")) == [expired]
+    expect in_list(ann.get("/claims?status=withdrawn")) == [withdrawn]
+    expect in_list(admin().get("/claims?ends_by=2027-05-29")) == [expired]
+    expect in_list(admin().get("/claims?ends_by=2027-05-30&status=active")) == [ending]
+    expect in_list(bo.get("/claims?ends_by=9999-12-31")) == [rivals]
+    expect in_list(bo.get("/claims?ends_by=0001-01-01")) == []
+
+    path = "/claims?ends_by=2027-05-30&limit=2"
+    first = admin().get(path)
+    expect in_list(first) == [withdrawn, ending]
+    expect in_list(admin().get("{path}&after={first.text_at("next")}")) == [expired]
+
+    skip_days(1)
+    expect in_list(ann.get("/claims?status=expired")) == [ending, expired]
+    for status in ["pending", ""] { expect ann.get("/claims?status={status}").status() == 400 }
+    for date in ["2027-02-30", "0000-01-01", "soon", ""] {
+      expect ann.get("/claims?ends_by={date}").status() == 400
+    }
   })
 }
 
