@@ -10,7 +10,7 @@ pub data Ask {
   lines: List<Int>,
 }
 
-pub data Deal { reseller: Int, ask: Ask, last_day: Int, is_withdrawn: Bool = false }
+pub data Deal { reseller: Int, ask: Ask, first_day: Int, last_day: Int, is_withdrawn: Bool = false }
 
 // The sites that changed hands, and the deals that newly covered them.
 pub data Purchase { sites: List<Int>, deals: List<Int> }
@@ -94,15 +94,34 @@ fn Model.reserved(self, pending: [Purchase]) -> List<(Int, Int)> {
     .map(verdict => (verdict.site, verdict.line))
 }
 
+fn Model.is_cooling_off(self, reseller: Int, site: Int, line: Int) -> Bool {
+  for number, deal in @deals {
+    if deal.reseller != reseller or (deal.is_withdrawn and deal.last_day == deal.first_day) {
+      continue
+    }
+
+    if 1 <= @today - deal.last_day <= 14 and @holders.get((site, line, deal.last_day)) == number {
+      return true
+    }
+  }
+
+  false
+}
+
+// Returns the outcome, or the code of the refusal.
 pub fn Model.register(edit self, reseller: Int, ask: Ask, pending: [Purchase]) -> Text {
   (sites, reserved) = (@covered(ask), @reserved(pending))
-  free = sites
+  if sites.is_empty() { return "no_sites" }
+  allowed = sites
     .flat_map(site => ask.lines.map(line => (site, line)))
+    .filter(((site, line)) => not @is_cooling_off(reseller, site, line))
+  if allowed.is_empty() { return "cooling_off" }
+  free = allowed
     .filter(((site, line)) => not @holders.has((site, line, @today)))
     .filter(slot => not reserved.has(slot))
-  if free.is_empty() { return "refused" }
+  if free.is_empty() { return "already_protected" }
 
-  @deals.push(Deal { reseller, ask, last_day: @today + 89 })
+  @deals.push(Deal { reseller, ask, first_day: @today, last_day: @today + 89 })
   for (site, line) in free { @give_if_free(site, line, @deals.size - 1) }
 
   if free.size == sites.size * ask.lines.size { "granted" } else { "trimmed" }

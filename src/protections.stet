@@ -26,6 +26,27 @@ pub fn taken(edit tx: Tx, site_ids: [SiteId], lines: Set<LineId>, today: Date) -
   Set.of(protected).union(reservations.in_proposals(edit tx, site_ids, lines, today))
 }
 
+const cooling_off_days = 14
+
+// The slots at these sites and on these product lines that the reseller's own claims have just
+// stopped protecting. A claim that was withdrawn on the day it was registered doesn't count.
+pub fn cooling_off(
+  edit tx: Tx,
+  reseller: Reseller,
+  site_ids: [SiteId],
+  lines: Set<LineId>,
+  today: Date,
+) -> Set<Slot> {
+  Set.of(tx.all<Slot>("""
+    select distinct site_id, product_line_id from {access.own_protections(reseller)}
+    where site_id = any({site_ids}) and product_line_id = any({lines})
+      and last_day < {today} and last_day >= {today}::date - {cooling_off_days}::int
+      and last_day > (
+        select (registered_at at time zone 'UTC')::date from {access.own_claims(reseller)}
+        where claim.id = protection.claim_id)
+    """))
+}
+
 pub fn of_claim(
   edit tx: Tx,
   user: MaybeStaff<Text>,

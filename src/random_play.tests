@@ -151,9 +151,9 @@ fn Play.register(edit self) {
   target = if ask.site is none { company(id) } else { site(id) }
   carve_outs = ask.carved_sites.map(site) + ask.carved_companies.map(company)
   reply = register(@resellers[reseller], target, ask.lines, carve_outs)
-  outcome: Text = if reply.status() == 409 { "refused" } else { reply.text_at("outcome") }
+  outcome = reply.text_at(if reply.status() == 409 { "code" } else { "outcome" })
   expect outcome == @model.register(reseller, ask, @pending.map(waiting => waiting.purchase))
-  if outcome == "refused" { return }
+  if reply.status() == 409 { return }
 
   @claim_ids.push(reply.text_at("id"))
   @compare_claim(@claim_ids.size - 1, reply)
@@ -219,7 +219,7 @@ fn Play.add_site(edit self) {
 
 fn Play.skip_days(edit self) {
   @compare_claims()
-  days = [1, 44, 45][@rng.below(3)]
+  days = [1, 14, 44, 45][@rng.below(4)]
   skip_days(days)
   @model.today += days
 }

@@ -49,6 +49,7 @@ fn register(reseller: Reseller, edit tx: Tx, new: NewClaim) -> Created<Detail> {
     tree.units_under,
     tree.covered_sites,
     check_lines,
+    protections.cooling_off,
     protections.taken,
     save_claim,
     protections.add,
@@ -63,13 +64,24 @@ fn register(reseller: Reseller, edit tx: Tx, new: NewClaim) -> Created<Detail> {
       and day == time.date(began)
   }
 
-  // The decision is about what was asked for, and what was found to be taken.
-  claim before grant_or_refuse(asked, held) {
+  claim before protections.cooling_off(_, whose, at_sites, lines, day) {
+    identical(whose, reseller)
+      and identical(lines, new.product_lines)
+      and last tree.covered_sites returned asked
+      and at_sites == asked
+      and last turns.wait returned began
+      and day == time.date(began)
+  }
+
+  // The decision is about what was asked for, and what was found to be taken or cooling off.
+  claim before grant_or_refuse(asked, held, cooled) {
     (last tree.covered_sites(_, whose, _) returned covered
         and identical(whose, new.scope())
         and asked == scopes.slots(covered, new.product_lines))
       and last protections.taken returned found
       and identical(held, found)
+      and last protections.cooling_off returned ended
+      and identical(cooled, ended)
   }
 
   // Once it has looked at its rivals, it only fails with that decision's refusal, or if it can't
@@ -126,8 +138,9 @@ fn register(reseller: Reseller, edit tx: Tx, new: NewClaim) -> Created<Detail> {
 
   covered = tree.covered_sites(edit tx, scope, site_ids)
   wanted = scopes.slots(covered, scope.product_lines)
+  cooling = protections.cooling_off(edit tx, reseller, covered, scope.product_lines, today)
   taken = protections.taken(edit tx, site_ids, scope.product_lines, today)
-  grant = grant_or_refuse(wanted, taken)
+  grant = grant_or_refuse(wanted, taken, cooling)
   deal = save_claim(edit tx, reseller, new, grant.outcome, now)
   new_protections = grant.slots.map(slot => {
     NewProtection {
@@ -160,30 +173,31 @@ fn save_claim(
     """))
 }
 
-fn grant_or_refuse(wanted: [Slot], taken: Set<Slot>) -> Grant {
-  claim fails == every slot in wanted { taken.has(slot) }
-  claim if succeeds { result == grants.decide(wanted, taken) }
+fn grant_or_refuse(wanted: [Slot], taken: Set<Slot>, cooling: Set<Slot>) -> Grant {
+  claim fails == every slot in wanted { taken.has(slot) or cooling.has(slot) }
+  claim if succeeds { result == grants.decide(wanted, taken, cooling) }
 
-  grants.decide(wanted, taken) catch refusal { fail refusal_error(refusal) }
+  grants.decide(wanted, taken, cooling) catch refusal { fail refusal_error(refusal) }
 }
 
 type Answer = granted(Grant) | refused(error.Error)
 
-fn answer(wanted: [Slot], taken: Set<Slot>) -> Answer {
-  :granted(grant_or_refuse(wanted, taken) catch refusal { return :refused(refusal) })
+fn answer(wanted: [Slot], taken: Set<Slot>, cooling: Set<Slot>) -> Answer {
+  :granted(grant_or_refuse(wanted, taken, cooling) catch refusal { return :refused(refusal) })
 }
 
-// A grant, and every word of a refusal, depends only on which of the wanted slots are taken.
-// Nothing calls this. It's here to be proved.
+// A grant, and every word of a refusal, depends on rivals only through which of the wanted slots
+// are taken. Nothing calls this. It's here to be proved.
 pub fn answer_keeps_rivals_secret(
   wanted: [Slot],
   taken: Set<Slot>,
   otherwise: Set<Slot>,
+  cooling: Set<Slot>,
 ) -> ProofOnly<Bool> fails nothing {
   claim result
 
   if wanted.any(slot => taken.has(slot) != otherwise.has(slot)) { return proof_only(true) }
-  (one, other) = (answer(wanted, taken), answer(wanted, otherwise))
+  (one, other) = (answer(wanted, taken, cooling), answer(wanted, otherwise, cooling))
   proof_only(identical(one, other))
 }
 
@@ -191,6 +205,10 @@ pub fn answer_keeps_rivals_secret(
 fn refusal_error(refusal: Refusal) -> error.Error {
   match refusal {
     :no_sites => error.conflict("The claim covers no site.", code: "no_sites")
+    :cooling_off => error.conflict(
+      "All that the claim covers is cooling off after your earlier claims.",
+      code: "cooling_off",
+    )
     :already_protected =>
       error.conflict("All that the claim covers is already protected.", code: "already_protected")
   }
