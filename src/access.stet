@@ -203,6 +203,37 @@ pub fn taken_slots(today: Date) -> sql.Rows<TakenSlot> {
   "select site_id, product_line_id from {Protections.rows()} where last_day >= {today}"
 }
 
+// ## Requests to extend a claim
+// Each belongs to its claim's reseller.
+
+pub type Extensions {}
+pub type ExtensionId = Id<Extensions>
+
+// It's Shared, since a row also names the manager who answered it.
+Extensions is tables.Shared {
+  name = "extension"
+  fixed = ["claim_id", "reseller_id", "days", "reason", "new_last_day", "requested_at"]
+}
+
+// The ids are random, since gaps in a sequence would count a rival's requests.
+pub Extensions is row_ids.Table {
+  Key = Uuid
+  fn column() -> row_ids.Column { Extensions.whole().ids_in("id") }
+}
+
+fn extensions_of(owner: auth.Owner) -> sql.Writable<Extensions, sql.Everyone> {
+  Extensions.rows().restrict_to("reseller_id = {owner.id}::bigint")
+}
+
+pub fn own_extensions(reseller: Reseller) -> sql.Writable<Extensions, sql.Everyone> {
+  extensions_of(reseller.owner)
+}
+
+pub fn visible_extensions(user: MaybeStaff<Text>) -> sql.Rows<Extensions> {
+  if user.staff is not none { return Extensions.rows().read_only() }
+  extensions_of(user.caller.owner()).read_only()
+}
+
 // ## Acquisitions
 // Their proposals name rival resellers, so only managers reach whole rows.
 

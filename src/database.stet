@@ -188,5 +188,29 @@ pub Migrations is db.Schema {
         insert into acquired_site select unnest(site_ids), id from acquisition where status = 'pending'
         """,
     ),
+    // A request that has lapsed is still stored as pending (`extensions.as_of`).
+    db.step(
+      "create_extension",
+      """
+        create table extension (
+          id uuid primary key,
+          claim_id uuid not null,
+          reseller_id bigint not null,
+          days integer not null check (days between 1 and 90),
+          reason text not null,
+          new_last_day date not null,
+          requested_at timestamptz not null,
+          status text not null default 'pending' check (status in ('pending', 'approved', 'denied')),
+          answered_by bigint references account,
+          answered_at timestamptz,
+          check ((status = 'pending') = (answered_by is null)),
+          check ((status = 'pending') = (answered_at is null)),
+          foreign key (reseller_id, claim_id) references claim (reseller_id, id));
+        create unique index one_pending_request on extension (claim_id) where status = 'pending';
+        create index extension_by_claim on extension (claim_id, requested_at, id);
+        create index extension_by_reseller on extension (reseller_id, requested_at, id);
+        create index extension_by_time on extension (requested_at, id)
+        """,
+    ),
   ]
 }

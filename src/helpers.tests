@@ -136,6 +136,23 @@ pub fn decline(shown: Reply) -> Reply {
   admin().post("/acquisitions/{shown.int_at("id")}/decline", "")
 }
 
+// Asks for more days on the claim at this path.
+pub fn ask(
+  reseller: TestClient,
+  path: Str,
+  days: Int,
+  reason: Str = "The tender is late",
+) -> Reply {
+  reseller.post("{path}/extensions", json.object().put("days", days).put("reason", reason).finish())
+}
+
+pub fn request_path(asked: Reply) -> Text { "/extensions/{asked.text_at("id")}" }
+
+// A scene begins on day 1.
+pub fn on_day(number: Int) -> Text {
+  "{Date { year: 2027, month: 3, day: 1 }.plus_days(number - 1) else panic("a scene is short")}"
+}
+
 // Time passes quickest while the server is off.
 pub fn skip_days(days: Int) {
   kill()

@@ -14,6 +14,7 @@ import ./acquisitions
 import ./claim_routes
 import ./customers
 import ./database
+import ./extension_routes
 import ./product_lines
 import ./protections
 import ./registration
@@ -33,6 +34,7 @@ claim before acquisitions.settle(_, _, _, _, _, _) inside db.change { turns.wait
 // None of them acts on something that it read before its turn.
 claim before turns.wait(_) inside registration.register,
     claim_routes.withdraw,
+    extension_routes.ask,
     customers.add_company,
     customers.add_site,
     acquisitions.record,
@@ -47,6 +49,8 @@ claim before turns.wait(_) inside registration.register,
     or access.own_protections called
     or access.all_protections called
     or access.visible_protections called
+    or access.own_extensions called
+    or access.visible_extensions called
     or access.acquisitions called)
 }
 
@@ -67,6 +71,7 @@ fn add_routes(edit router: http.Router<Text>) {
   customers.add_routes(edit router)
   registration.add_routes(edit router)
   claim_routes.add_routes(edit router)
+  extension_routes.add_routes(edit router)
   acquisitions.add_routes(edit router)
   router.health("/healthz", () => true)
 }

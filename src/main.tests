@@ -9,8 +9,8 @@ import server/two_worlds
 import ./access { LineId, SiteId }
 import ./helpers {
   accept, acquire, add_account, add_company, add_customers, add_line, add_reseller, add_site, admin,
-  admin_token, claim_path, company, decline, in_list, proposed, protected, refusal, register, site,
-  skip_days, unprotected,
+  admin_token, ask, claim_path, company, decline, in_list, on_day, proposed, protected, refusal,
+  register, request_path, site, skip_days, unprotected,
 }
 import ./random_play
 import ./scopes { Slot }
@@ -540,6 +540,80 @@ test "a proposal from before there were reservations has them, and granted claim
   })
 }
 
+// ## Asking for more days
+
+test "only a claim's reseller asks, with good input, in its last 30 days and once at a time" {
+  with_resellers((ann, bo, _) => {
+    registered = register(ann, company(1))
+    path = claim_path(registered)
+    skip_days(59)
+    expect refusal(ask(ann, path, 30)) == "409 too_early"
+
+    skip_days(1)
+    for days in [-1, 0, 91] { expect ask(ann, path, days).status() == 400 }
+    for reason in ["", " \n", "a\u{0}", "é".repeat(501)] {
+      expect ask(ann, path, 30, reason).status() == 400
+    }
+
+    for body in [`{"days":30}`, `{"reason":"Late"}`, `{"days":1.5,"reason":"Late"}`] {
+      expect ann.post("{path}/extensions", body).status() == 400
+    }
+
+    asked = ask(ann, path, 30, "é".repeat(500))
+    expect asked.status() == 201 and asked.text_at("status") == "pending"
+    expect asked.text_at("claim_id") == registered.text_at("id")
+      and asked.int_at("reseller_id") == 2
+    expect asked.int_at("days") == 30 and asked.text_at("new_last_day") == on_day(120)
+    expect asked.text_at("reason") == "é".repeat(500)
+    expect asked.text_at("requested_at").starts_with(on_day(61))
+    expect asked.json_at("answered_by") == "null" and asked.json_at("answered_at") == "null"
+    expect ann.get(path).body == registered.body
+
+    expect refusal(ask(ann, path, 30)) == "409 already_pending"
+    expect ask(bo, path, 30).status() == 404 and ask(admin(), path, 30).status() == 403
+  })
+}
+
+test "a request protects nothing, and lapses when its claim expires" {
+  with_resellers((ann, bo, _) => {
+    path = claim_path(register(ann, company(1)))
+    skip_days(89)
+    asked = ask(ann, path, 30)
+    expect in_list(admin().get("/extensions?status=pending")) == [asked.text_at("id")]
+
+    skip_days(1)
+    expect ann.get(request_path(asked)).text_at("status") == "lapsed"
+    expect in_list(admin().get("/extensions?status=pending")) == []
+    expect in_list(admin().get("/extensions?status=lapsed")) == [asked.text_at("id")]
+    expect refusal(ask(ann, path, 30)) == "409 not_active"
+    expect refusal(register(ann, site(1))) == "409 cooling_off"
+    expect register(bo, site(1)).text_at("outcome") == "granted"
+  })
+}
+
+test "managers see every request, newest first, and a reseller only its own" {
+  with_resellers((ann, bo, cy) => {
+    (anns, bos) = (register(ann, site(1)), register(bo, site(2)))
+    skip_days(60)
+    (first, second) = (ask(ann, claim_path(anns), 1), ask(bo, claim_path(bos), 90))
+    (older, newer) = (first.text_at("id"), second.text_at("id"))
+
+    page = admin().get("/extensions?limit=1")
+    expect in_list(page) == [newer]
+    expect in_list(admin().get("/extensions?after={page.text_at("next")}")) == [older]
+    expect in_list(ann.get("/extensions")) == [older] and in_list(cy.get("/extensions")) == []
+    expect ann.get(request_path(first)).body == first.body
+    expect bo.get(request_path(first)).status() == 404
+
+    of_anns = "/extensions?claim_id={anns.text_at("id")}"
+    expect in_list(admin().get(of_anns)) == [older] and in_list(bo.get(of_anns)) == []
+    expect in_list(admin().get("{of_anns}&status=denied")) == []
+    for filter in ["status=active", "status=", "claim_id=1", "claim_id="] {
+      expect ann.get("/extensions?{filter}").status() == 400
+    }
+  })
+}
+
 // ## Cooling off
 
 test "an expired claim's slots cool off for 14 days" {
@@ -760,12 +834,13 @@ test "a refused or trimmed reseller learns nothing of its rivals, but that a slo
   two_worlds.run(with_server, worlds => {
     add_customers()
     (ann, bo, cy) = (add_reseller("ann"), add_reseller("bo"), add_reseller("cy"))
-    _ = worlds.secretly_either(
+    rivals = worlds.secretly_either(
       owner: ann,
       outsiders: [bo, anonymous()],
       () => RivalStory.one_early_claim.play(ann, cy),
       () => other_story.play(ann, cy),
     )
+    for outsider in [bo, anonymous()] { _ = ask(outsider, claim_path(rivals), 30) }
     expect refusal(register(bo, site(2))) == "409 already_protected"
     expect register(bo, company(2)).text_at("outcome") == "trimmed"
 
@@ -792,12 +867,13 @@ test "a refused or trimmed reseller can't tell a reserved slot from a protected 
   two_worlds.run(with_server, worlds => {
     add_customers()
     (ann, bo) = (add_reseller("ann"), add_reseller("bo"))
-    _ = worlds.secretly_either(
+    rivals = worlds.secretly_either(
       owner: ann,
       outsiders: [bo, anonymous()],
       () => bring_under_claim(ann, value_cents: 11_111_111, is_accepted: true),
       () => bring_under_claim(ann, value_cents: 99_999_999, is_accepted: false),
     )
+    for outsider in [bo, anonymous()] { _ = ask(outsider, claim_path(rivals), 30) }
     expect refusal(register(bo, site(6))) == "409 already_protected"
     trimmed = register(bo, company(6), lines: [1, 2])
     expect unprotected(bo.get(claim_path(trimmed))) == [6]
@@ -826,6 +902,18 @@ fn with_product_line(scene: fn()) {
   })
 }
 
+// Claims that are old enough to be extended. To wait for that would end the other reseller's.
+fn add_ending_claims(reseller_name: Str, company_id: Int, count: Int) {
+  scope = "\{\"target\": {company(company_id)}, \"carve_outs\": [], \"product_lines\": [1]\}"
+  expect attempt([
+    """
+      insert into claim (id, reseller_id, scope, value_cents, outcome, registered_at, last_day)
+      select md5(name || n)::uuid, id, {scope}::text::jsonb, 1, 'trimmed', '2026-12-31 09:00Z', '2027-03-30'
+      from account, generate_series(1, {count}::int) n where name = {reseller_name}
+      """,
+  ]) == "saved"
+}
+
 fn set_up_reseller(name: Str) -> Customer {
   reseller = add_reseller(name)
   (buyer, bought) = (add_company("Buyer"), add_company("Bought"))
@@ -836,7 +924,15 @@ fn set_up_reseller(name: Str) -> Customer {
   }
 
   _ = accept(acquire(bought, acquirer_id: buyer))
-  _ = reseller.get("/claims?after={reseller.get("/claims?limit=1").text_at("next")}")
+  add_ending_claims(name, buyer, count: 4)
+  for id in in_list(reseller.get("/claims?ends_by={on_day(30)}"))[1..] {
+    _ = ask(reseller, "/claims/{id}", 30, "{name} is close")
+  }
+
+  for path in ["/claims", "/extensions"] {
+    _ = reseller.get("{path}?after={reseller.get("{path}?limit=1").text_at("next")}")
+  }
+
   Customer {
     people: [reseller],
     staff: [admin()],

@@ -1,0 +1,93 @@
+// A reseller asks for more days on a claim.
+import error
+import json { Json }
+import sql
+import time { Date }
+import uuid
+import server/db { Page, Tx }
+import server/http { Created, MaybeStaff }
+import server/row
+import server/verbs { Verbs }
+import ./access { ClaimId, ExtensionId, Reseller }
+import ./claims { Claim }
+import ./extensions { Days, Extension, Refusal, Status }
+import ./inputs { Paging }
+import ./turns
+
+pub fn add_routes(edit router: http.Router<Text>) {
+  router.change("POST /claims/:id/extensions", ask)
+  router.query("GET /extensions", list_extensions)
+  router.query("GET /extensions/:id", show_extension)
+}
+
+// ## Asking
+
+type Reason = Text
+  where not it.is_blank() and it.char_count() <= 500,
+    "must have 1 to 500 characters, and not be blank"
+
+data NewExtension is Json { days: Days, reason: Reason }
+
+fn ask(reseller: Reseller, edit tx: Tx, id: ClaimId, new: NewExtension) -> Created<Extension> {
+  now = turns.wait(edit tx)
+  today = time.date(now)
+  (requests, deals) = (access.own_extensions(reseller), access.own_claims(reseller).read_only())
+  deal = error.found(tx.find<Claim>(deals, id))
+  pending = tx.one<ExtensionId>("""
+    select id from {extensions.as_of(today, requests.read_only(), deals)}
+    where claim_id = {id} and status = 'pending'
+    """)
+  new_last_day = extensions.new_last_day(deal, pending is not none, new.days, today) catch refusal {
+    fail refusal_error(refusal)
+  }
+
+  Created(row.required(tx.execute_one<Extension>("""
+    insert into {requests} (id, claim_id, reseller_id, days, reason, new_last_day, requested_at)
+    values (
+      {uuid.v4(Random.bytes(16))}, {id}, {deal.reseller_id}, {new.days}, {new.reason},
+      {new_last_day}, {now})
+    returning *
+    """)))
+}
+
+fn refusal_error(refusal: Refusal) -> error.Error {
+  match refusal {
+    :not_active => error.conflict("That claim has expired or been withdrawn.", code: "not_active")
+    :already_pending =>
+      error.conflict("That claim already has a pending request.", code: "already_pending")
+    :too_early => error.conflict(
+      "That claim has more than {extensions.window_days} days left.",
+      code: "too_early",
+    )
+    :too_long => error.conflict(
+      "A claim can't last more than {extensions.max_total_days} days.",
+      code: "too_long",
+    )
+  }
+}
+
+// ## Reading
+
+fn visible(user: MaybeStaff<Text>, today: Date) -> sql.Rows<Extension> {
+  extensions.as_of(today, access.visible_extensions(user), access.visible_claims(user))
+}
+
+data Filter { status: Status? = none, claim_id: ClaimId? = none }
+Filter is http.Query { null_is_none = false }
+
+fn list_extensions(
+  user: MaybeStaff<Text>,
+  edit tx: Tx,
+  filter: Filter,
+  paging: Paging,
+) -> Page<Extension> {
+  var rows = visible(user, turns.today(edit tx))
+  if filter.status is some(status) { rows = rows.where("status = {status}") }
+  if filter.claim_id is some(id) { rows = rows.where("claim_id = {id}") }
+  tx.page<Extension>(rows, "requested_at desc, id desc", paging.page())
+}
+
+fn show_extension(user: MaybeStaff<Text>, edit tx: Tx, id: ExtensionId) -> Extension {
+  today = turns.today(edit tx)
+  error.found(tx.find<Extension>(visible(user, today), id))
+}
