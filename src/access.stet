@@ -161,6 +161,10 @@ pub Claims is row_ids.Table {
 
 pub fn own_claims(reseller: Reseller) -> sql.Writable<Claims> { Claims.writable(reseller.owner) }
 
+pub fn editable_claims(manager: Staff<Text>) -> sql.Writable<Claims, sql.Everyone> {
+  Claims.whole().for_staff(manager)
+}
+
 pub fn all_claims(manager: Staff<Text>) -> sql.Rows<Claims> {
   Claims.whole().for_staff(manager).read_only()
 }
@@ -227,6 +231,10 @@ fn extensions_of(owner: auth.Owner) -> sql.Writable<Extensions, sql.Everyone> {
 
 pub fn own_extensions(reseller: Reseller) -> sql.Writable<Extensions, sql.Everyone> {
   extensions_of(reseller.owner)
+}
+
+pub fn all_extensions(_manager: Staff<Text>) -> sql.Writable<Extensions, sql.Everyone> {
+  Extensions.rows()
 }
 
 pub fn visible_extensions(user: MaybeStaff<Text>) -> sql.Rows<Extensions> {

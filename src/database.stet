@@ -212,5 +212,58 @@ pub Migrations is db.Schema {
         create index extension_by_time on extension (requested_at, id)
         """,
     ),
+    db_rules.on_insert("request_starts_pending", "extension", "new.status = 'pending'"),
+    db_rules.on_delete("request_is_kept", "extension", "false"),
+    db_rules.on_update(
+      "request_is_answered_once_by_a_manager",
+      "extension",
+      """
+        (new.id, new.claim_id, new.days, new.reason, new.new_last_day, new.requested_at)
+          = (old.id, old.claim_id, old.days, old.reason, old.new_last_day, old.requested_at)
+        and old.status = 'pending'
+        and exists (select 1 from account where account.id = new.answered_by and role = 'manager')
+        """,
+    ),
+    db_rules.on_update(
+      "approval_extends_its_claim",
+      "extension",
+      """
+        new.status <> 'approved' or exists (
+          select 1 from claim where claim.id = new.claim_id and last_day = new.new_last_day)
+        """,
+    ),
+    db_rules.on_update(
+      "only_withdrawal_shortens_protection",
+      "protection",
+      """
+        new.last_day > old.last_day
+          or exists (select 1 from claim where claim.id = old.claim_id and withdrawn_at is not null)
+        """,
+    ),
+    db_rules.drop("only_withdrawal_ends_protection"),
+    // An approval only fits the last day that it was asked from, so it can't be counted again.
+    db_rules.on_update(
+      "claim_is_only_withdrawn_or_extended",
+      "claim",
+      """
+        (new.id, new.reseller_id, new.seniority, new.scope, new.registered_at)
+          = (old.id, old.reseller_id, old.seniority, old.scope, old.registered_at)
+        and old.withdrawn_at is null
+        and case when new.withdrawn_at is not null then
+          new.last_day = (new.withdrawn_at at time zone 'UTC')::date
+          and new.last_day between (now() at time zone 'UTC')::date and old.last_day
+        else
+          old.last_day >= (now() at time zone 'UTC')::date
+          and new.last_day < (new.registered_at at time zone 'UTC')::date + 270
+          and exists (
+            select 1 from extension
+            where claim_id = new.id and status = 'approved'
+              and new_last_day = new.last_day and new_last_day = old.last_day + days)
+        end
+        and not exists (
+          select 1 from protection where claim_id = new.id and protection.last_day <> new.last_day)
+        """,
+    ),
+    db_rules.drop("claim_only_changes_by_withdrawal"),
   ]
 }

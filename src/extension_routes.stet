@@ -1,23 +1,31 @@
-// A reseller asks for more days on a claim.
+// A reseller asks for more days on a claim, and a manager approves or denies them.
 import error
 import json { Json }
 import sql
 import time { Date }
 import uuid
 import server/db { Page, Tx }
-import server/http { Created, MaybeStaff }
+import server/http { Created, MaybeStaff, Staff }
 import server/row
 import server/verbs { Verbs }
 import ./access { ClaimId, ExtensionId, Reseller }
 import ./claims { Claim }
 import ./extensions { Days, Extension, Refusal, Status }
 import ./inputs { Paging }
+import ./protections
 import ./turns
 
 pub fn add_routes(edit router: http.Router<Text>) {
   router.change("POST /claims/:id/extensions", ask)
   router.query("GET /extensions", list_extensions)
   router.query("GET /extensions/:id", show_extension)
+  router.change("POST /extensions/:id/deny", deny)
+
+  // An approval updates the same rows as a withdrawal. It gets twice as long, so that any claim
+  // that can be withdrawn can be extended.
+  router.with(http.Options { time_limit: 20m }, group => {
+    group.change("POST /extensions/:id/approve", approve)
+  })
 }
 
 // ## Asking
@@ -64,6 +72,43 @@ fn refusal_error(refusal: Refusal) -> error.Error {
       code: "too_long",
     )
   }
+}
+
+// ## Answering
+
+fn approve(manager: Staff<Text>, edit tx: Tx, id: ExtensionId) -> Extension {
+  claim never uses protections.add
+
+  approved = answer(edit tx, manager, id, :approved)
+  extend_claim(edit tx, manager, approved.claim_id, approved.new_last_day)
+  protections.extend(edit tx, manager, approved.claim_id, approved.new_last_day)
+  approved
+}
+
+fn deny(manager: Staff<Text>, edit tx: Tx, id: ExtensionId) -> Extension {
+  answer(edit tx, manager, id, :denied)
+}
+
+// Waits for a turn, and records the answer if the request is then pending.
+fn answer(edit tx: Tx, manager: Staff<Text>, id: ExtensionId, status: Status) -> Extension {
+  now = turns.wait(edit tx)
+  requests = access.all_extensions(manager)
+  current = extensions.as_of(time.date(now), requests.read_only(), access.all_claims(manager))
+  if error.found(tx.find<Extension>(current, id)).status != :pending {
+    fail error.conflict("That request has been answered, or has lapsed.", code: "not_pending")
+  }
+
+  row.required(tx.execute_one<Extension>("""
+    update {requests}
+    set status = {status}, answered_by = {access.account_id(manager)}, answered_at = {now}
+    where id = {id} returning *
+    """))
+}
+
+fn extend_claim(edit tx: Tx, manager: Staff<Text>, id: ClaimId, last_day: Date) {
+  tx.must_change(
+    "update {access.editable_claims(manager)} set last_day = {last_day} where id = {id}"
+  )
 }
 
 // ## Reading

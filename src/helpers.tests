@@ -148,6 +148,21 @@ pub fn ask(
 
 pub fn request_path(asked: Reply) -> Text { "/extensions/{asked.text_at("id")}" }
 
+pub fn approve(asked: Reply) -> Reply { admin().post("{request_path(asked)}/approve", "") }
+pub fn deny(asked: Reply) -> Reply { admin().post("{request_path(asked)}/deny", "") }
+
+// The reseller, the first day and the last day of each protection that a site has today.
+pub fn spans(site_id: Int) -> List<(Int, Text, Text)> {
+  page = admin().get("/sites/{site_id}/protections")
+  List.filled_by(page.int_at("items.size"), at => {
+    (
+      page.int_at("items.{at}.reseller_id"),
+      page.text_at("items.{at}.first_day"),
+      page.text_at("items.{at}.last_day"),
+    )
+  })
+}
+
 // A scene begins on day 1.
 pub fn on_day(number: Int) -> Text {
   "{Date { year: 2027, month: 3, day: 1 }.plus_days(number - 1) else panic("a scene is short")}"

@@ -21,12 +21,15 @@ import ./registration
 import ./tree
 import ./turns
 
-// No change checks or sets a company's owners, adds a site, looks for free slots, adds or ends
-// protection, or settles an acquisition before it has waited for its turn.
+// No change checks or sets a company's owners, adds a site, looks for free slots, adds, extends or
+// ends protection, or answers a request or an acquisition before it has waited for its turn.
 claim before tree.lineage(_, _) inside db.change { turns.wait returned _ }
 claim before protections.taken(_, _, _, _) inside db.change { turns.wait returned _ }
 claim before protections.add(_, _, _) inside db.change { turns.wait returned _ }
 claim before protections.end(_, _, _, _) inside db.change { turns.wait returned _ }
+claim before protections.extend(_, _, _, _) inside db.change { turns.wait returned _ }
+claim before access.editable_claims(_) inside db.change { turns.wait returned _ }
+claim before access.all_extensions(_) inside db.change { turns.wait returned _ }
 claim before access.editable_companies(_) inside db.change { turns.wait returned _ }
 claim before access.editable_sites(_) inside db.change { turns.wait returned _ }
 claim before acquisitions.settle(_, _, _, _, _, _) inside db.change { turns.wait returned _ }
@@ -35,6 +38,8 @@ claim before acquisitions.settle(_, _, _, _, _, _) inside db.change { turns.wait
 claim before turns.wait(_) inside registration.register,
     claim_routes.withdraw,
     extension_routes.ask,
+    extension_routes.approve,
+    extension_routes.deny,
     customers.add_company,
     customers.add_site,
     acquisitions.record,
@@ -45,11 +50,13 @@ claim before turns.wait(_) inside registration.register,
     or access.editable_sites called
     or access.own_claims called
     or access.all_claims called
+    or access.editable_claims called
     or access.visible_claims called
     or access.own_protections called
     or access.all_protections called
     or access.visible_protections called
     or access.own_extensions called
+    or access.all_extensions called
     or access.visible_extensions called
     or access.acquisitions called)
 }

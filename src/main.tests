@@ -9,8 +9,8 @@ import server/two_worlds
 import ./access { LineId, SiteId }
 import ./helpers {
   accept, acquire, add_account, add_company, add_customers, add_line, add_reseller, add_site, admin,
-  admin_token, ask, claim_path, company, decline, in_list, on_day, proposed, protected, refusal,
-  register, request_path, site, skip_days, unprotected,
+  admin_token, approve, ask, claim_path, company, decline, deny, in_list, on_day, proposed,
+  protected, refusal, register, request_path, site, skip_days, spans, unprotected,
 }
 import ./random_play
 import ./scopes { Slot }
@@ -585,6 +585,7 @@ test "a request protects nothing, and lapses when its claim expires" {
     expect ann.get(request_path(asked)).text_at("status") == "lapsed"
     expect in_list(admin().get("/extensions?status=pending")) == []
     expect in_list(admin().get("/extensions?status=lapsed")) == [asked.text_at("id")]
+    for reply in [approve(asked), deny(asked)] { expect refusal(reply) == "409 not_pending" }
     expect refusal(ask(ann, path, 30)) == "409 not_active"
     expect refusal(register(ann, site(1))) == "409 cooling_off"
     expect register(bo, site(1)).text_at("outcome") == "granted"
@@ -611,6 +612,158 @@ test "managers see every request, newest first, and a reseller only its own" {
     for filter in ["status=active", "status=", "claim_id=1", "claim_id="] {
       expect ann.get("/extensions?{filter}").status() == 400
     }
+  })
+}
+
+// ## Answering requests
+
+test "an approval moves the last day of a claim and its protection, and is final" {
+  with_resellers((ann, bo, _) => {
+    path = claim_path(register(ann, company(1)))
+    _ = register(ann, site(6))
+    skip_days(60)
+    asked = ask(ann, path, 30)
+    for verb in ["approve", "deny"] {
+      expect ann.post("{request_path(asked)}/{verb}", "").status() == 403
+    }
+
+    approved = approve(asked)
+    expect approved.status() == 200 and approved.text_at("status") == "approved"
+    expect approved.int_at("answered_by") == 1
+    expect approved.text_at("answered_at").starts_with(on_day(61))
+    for reply in [approve(asked), deny(asked)] { expect refusal(reply) == "409 not_pending" }
+    expect ann.get(path).text_at("last_day") == on_day(120)
+    expect spans(1) == [(2, on_day(1), on_day(120))] and spans(6) == [(2, on_day(1), on_day(90))]
+
+    skip_days(59)
+    expect refusal(register(bo, site(1))) == "409 already_protected"
+    skip_days(1)
+    expect register(bo, site(1)).text_at("outcome") == "granted"
+    expect ann.get(request_path(asked)).body == approved.body
+  })
+}
+
+test "a claim is extended again and again, up to 270 days" {
+  with_resellers((ann, _, _) => {
+    registered = register(ann, company(1))
+    path = claim_path(registered)
+    skip_days(60)
+    _ = approve(ask(ann, path, 90))
+    skip_days(90)
+    _ = approve(ask(ann, path, 60))
+    expect ann.get(path).text_at("last_day") == on_day(240)
+    expect refusal(ask(ann, path, 31)) == "409 too_early"
+
+    skip_days(60)
+    expect refusal(ask(ann, path, 31)) == "409 too_long"
+    last = ask(ann, path, 30)
+    expect refusal(ask(ann, path, 31)) == "409 already_pending"
+    expect in_list(ann.get("/extensions?claim_id={registered.text_at("id")}"), "new_last_day")
+      == [on_day(270), on_day(240), on_day(180)]
+    expect approve(last).status() == 200 and spans(1) == [(2, on_day(1), on_day(270))]
+  })
+}
+
+test "a denial leaves the claim as it was, and a withdrawal lapses the next request at once" {
+  with_resellers((ann, _, _) => {
+    registered = register(ann, company(1))
+    path = claim_path(registered)
+    skip_days(69)
+    denied = deny(ask(ann, path, 30))
+    expect denied.status() == 200 and refusal(approve(denied)) == "409 not_pending"
+    expect ann.get(path).body == registered.body and spans(1) == [(2, on_day(1), on_day(90))]
+
+    again = ask(ann, path, 30)
+    _ = ann.post("{path}/withdraw", "")
+    expect in_list(ann.get("/extensions"), "status") == ["lapsed", "denied"]
+    expect refusal(approve(again)) == "409 not_pending"
+    expect refusal(ask(ann, path, 30)) == "409 not_active"
+  })
+}
+
+test "proposals, reservations, new sites and withdrawal go by the new last day" {
+  with_resellers((ann, _, cy) => {
+    path = claim_path(register(ann, company(1)))
+    skip_days(69)
+    recorded = acquire(4, acquirer_id: 1)
+    _ = approve(ask(ann, path, 30))
+    expect refusal(accept(recorded)) == "409 proposal_changed"
+
+    skip_days(30)
+    expect refusal(register(cy, site(4))) == "409 already_protected"
+    expect accept(admin().get("/acquisitions/1")).status() == 200
+    for id in [4, add_site("Annex", 1)] { expect spans(id) == [(2, on_day(100), on_day(120))] }
+    expect ann.post("{path}/withdraw", "").status() == 200
+    expect spans(1) == [(2, on_day(1), on_day(100))]
+  })
+}
+
+test "an approval covers a site that was gained after the request, and adds none" {
+  with_resellers((ann, bo, _) => {
+    (rivals, path) = (claim_path(register(bo, site(2))), claim_path(register(ann, company(1))))
+    skip_days(60)
+    asked = ask(ann, path, 30)
+    skip_days(1)
+    annex = add_site("Annex", 1)
+    skip_days(1)
+    _ = (acquire(1, acquirer_id: 4), bo.post("{rivals}/withdraw", ""))
+    skip_days(1)
+    expect approve(asked).status() == 200
+    expect spans(1) == [(2, on_day(1), on_day(120))]
+    expect spans(annex) == [(2, on_day(62), on_day(120))]
+    expect protected(ann.get(path)) == [1, 3, annex] and spans(2) == []
+  })
+}
+
+test "a site that was sold is extended too, and then cools off" {
+  with_resellers((ann, _, _) => {
+    path = claim_path(register(ann, company(2)))
+    skip_days(1)
+    settled = accept(acquire(6, acquirer_id: 2))
+    skip_days(1)
+    _ = acquire(6, acquirer_id: 1)
+    skip_days(58)
+    _ = approve(ask(ann, path, 10))
+    expect spans(6) == [(2, on_day(2), on_day(100))]
+    expect admin().get("/acquisitions/1").body == settled.body
+
+    skip_days(53)
+    expect refusal(register(ann, site(6))) == "409 cooling_off"
+    skip_days(1)
+    expect register(ann, site(6)).text_at("outcome") == "granted"
+  })
+}
+
+test "of several requests or answers at once, just one counts" {
+  with_resellers((ann, _, _) => {
+    path = claim_path(register(ann, company(1)))
+    skip_days(80)
+    replies = tasks.map_index(3, _ => ask(ann, path, 5)).sorted_by(reply => reply.status())
+    (asked, refused) = (replies[0], replies[1..])
+    expect asked.status() == 201 and refused.all(reply => refusal(reply) == "409 already_pending")
+
+    answers = tasks.map_index(3, i => if i == 1 { deny(asked) } else { approve(asked) })
+    expect answers.map(reply => reply.status()).sorted() == [200, 409, 409]
+    last_day = if answers[1].status() == 200 { 90 } else { 95 }
+    expect spans(1) == [(2, on_day(1), on_day(last_day))]
+  })
+}
+
+test "when an approval and a withdrawal race, the claim ends today" {
+  approver = each(0, 1)
+  with_resellers((ann, _, _) => {
+    path = claim_path(register(ann, company(1)))
+    skip_days(60)
+    asked = ask(ann, path, 30)
+    replies = tasks.map_index(2, i => if i == approver {
+      approve(asked)
+    } else {
+      ann.post("{path}/withdraw", "")
+    })
+
+    status = ann.get(request_path(asked)).text_at("status")
+    expect (replies[approver].status(), status) is (200, "approved") | (409, "lapsed")
+    expect replies[1 - approver].status() == 200 and spans(1) == [(2, on_day(1), on_day(61))]
   })
 }
 
@@ -697,7 +850,11 @@ test "the database refuses a second holder, and the loss of an active claim's si
 
     expect attempt(["delete from protection"]) == "protection_is_kept"
     expect attempt(["update protection set last_day = first_day"])
-      == "only_withdrawal_ends_protection"
+      == "protection_ends_with_its_claim"
+    expect attempt([
+      "update protection set last_day = last_day - 1 where reseller_id = 2",
+      "update claim set last_day = last_day - 1 where reseller_id = 2",
+    ]) == "only_withdrawal_shortens_protection"
     expect ann.get("/sites/1/protections").text_at("items.0.last_day") == "2027-05-29"
   })
 }
@@ -729,7 +886,7 @@ test "the database lets a withdrawal neither add days, nor take away days that h
   with_resellers((ann, _, _) => {
     _ = register(ann, site(1))
     skip_days(10)
-    claim_rule = "claim_only_changes_by_withdrawal"
+    claim_rule = "claim_is_only_withdrawn_or_extended"
     expect withdraw_all("2027-03-10") == claim_rule
     expect withdraw_all("2027-05-30") == claim_rule
     expect withdraw_all("2027-03-11", ends_protection: false) == claim_rule
@@ -746,6 +903,59 @@ test "the database lets a withdrawal neither add days, nor take away days that h
     expect attempt(["update protection set first_day = first_day + 1"]) == place_rule
     expect attempt(["update protection set site_id = 2"]) == place_rule
     expect attempt(["update protection set product_line_id = 2"]) == place_rule
+  })
+}
+
+fn extend_all(
+  days: Int,
+  status: Str = "approved",
+  by: Int = 1,
+  moves_protection: Bool = true,
+) -> Text {
+  attempt([
+    "update claim set last_day = last_day + {days}::int where {days}::int > 0",
+    "update protection set last_day = last_day + {days}::int where {moves_protection}",
+    "update extension set status = {status}, answered_by = {by}, answered_at = now() where status = 'pending'",
+  ])
+}
+
+test "the database only lengthens a claim by what a manager approves, once, and up to 270 days" {
+  with_resellers((ann, _, _) => {
+    path = claim_path(register(ann, site(1)))
+    skip_days(60)
+    _ = ask(ann, path, 90)
+    claim_rule = "claim_is_only_withdrawn_or_extended"
+    answer_rule = "request_is_answered_once_by_a_manager"
+    expect extend_all(90, status: "denied") == claim_rule
+    expect extend_all(91) == "approval_extends_its_claim"
+    expect extend_all(90, moves_protection: false) == claim_rule
+    expect extend_all(0, moves_protection: false) == "approval_extends_its_claim"
+    expect extend_all(90, by: 2) == answer_rule
+    expect extend_all(90) == "saved"
+    expect extend_all(90) == claim_rule
+    expect attempt(["update extension set status = 'denied'"]) == answer_rule
+    expect attempt(["delete from extension"]) == "request_is_kept"
+
+    expect add_request(90) == "saved" and add_request(1) == "one_pending_request"
+    expect extend_all(90) == "saved"
+    expect add_request(1) == "saved" and extend_all(1) == claim_rule
+  })
+}
+
+fn add_request(days: Int) -> Text {
+  attempt([
+    """
+      insert into extension (id, claim_id, reseller_id, days, reason, new_last_day, requested_at)
+      select gen_random_uuid(), id, reseller_id, {days}::int, 'Late', last_day + {days}::int, now() from claim
+      """,
+  ])
+}
+
+test "the database doesn't let a lapsed request bring its claim back" {
+  with_resellers((ann, _, _) => {
+    _ = (register(ann, site(1)), add_request(30))
+    skip_days(90)
+    expect extend_all(30) == "claim_is_only_withdrawn_or_extended"
   })
 }
 
@@ -936,7 +1146,13 @@ fn set_up_reseller(name: Str) -> Customer {
   Customer {
     people: [reseller],
     staff: [admin()],
-    staff_only: ["/accounts/*", "/acquisitions/*", "POST /product-lines", "POST /companies/*"],
+    staff_only: [
+      "/accounts/*",
+      "/acquisitions/*",
+      "POST /product-lines",
+      "POST /companies/*",
+      "POST /extensions/*",
+    ],
   }
 }
 

@@ -2,7 +2,7 @@
 import sql { Row }
 import time { Date }
 import server/db { Tx }
-import server/http { MaybeStaff }
+import server/http { MaybeStaff, Staff }
 import ./access { AccountId, ClaimId, LineId, Protections, Reseller, SiteId }
 import ./reservations
 import ./scopes { LineAtSites, Slot }
@@ -86,5 +86,12 @@ pub fn add(edit tx: Tx, rows: sql.Writable<Protections, sql.Everyone>, new: [New
 pub fn end(edit tx: Tx, reseller: Reseller, id: ClaimId, today: Date) {
   tx.execute(
     "update {access.own_protections(reseller)} set last_day = {today} where claim_id = {id}"
+  )
+}
+
+// Gives all that a claim protects a later last day, wherever those sites now stand.
+pub fn extend(edit tx: Tx, manager: Staff<Text>, id: ClaimId, last_day: Date) {
+  tx.execute(
+    "update {access.all_protections(manager)} set last_day = {last_day} where claim_id = {id}"
   )
 }
