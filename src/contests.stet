@@ -7,7 +7,7 @@ import server/http { Staff }
 import ./access { ClaimId, SiteId }
 import ./proposals { Proposal }
 import ./protections { NewProtection }
-import ./scopes { Scope, Slot, Unit }
+import ./scopes { Place, Scope, Slot, Unit }
 import ./seniority { Contender, Party, Ruling, Rulings }
 import ./tree
 
@@ -26,6 +26,18 @@ pub fn claims_on(
     where (site_id = any({scopes.site_ids(units)}) or company_id = any({scopes.company_ids(units)}))
       and last_day >= {today} and withdrawn_at is null
     """)
+}
+
+// The active claims whose target is one of these sites, or owns one.
+pub fn claims_over(
+  edit tx: Tx,
+  manager: Staff<Text>,
+  places: [Place],
+  today: Date,
+) -> List<ActiveClaim> {
+  var units = Set<Unit>()
+  for place in places { units.extend(place.path) }
+  claims_on(edit tx, manager, units.keys(), today)
 }
 
 data Holding is Row { slot: Slot, party: Party }
@@ -69,10 +81,7 @@ fn rule_on(
   is_newcomer: fn(ClaimId) -> Bool,
 ) -> Rulings {
   places = tree.places(edit tx, site_ids)
-  var units = Set<Unit>()
-  for place in places { units.extend(place.path) }
-
-  contenders = claims_on(edit tx, manager, units.keys(), today).map(deal => Contender {
+  contenders = claims_over(edit tx, manager, places, today).map(deal => Contender {
     party: deal.party,
     seniority: deal.seniority,
     scope: Frozen.of(deal.scope.value),

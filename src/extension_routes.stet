@@ -1,5 +1,6 @@
 // A reseller asks for more days on a claim, and a manager approves or denies them.
 import error
+import format
 import json { Json }
 import sql
 import time { Date }
@@ -13,13 +14,19 @@ import ./claims { Claim }
 import ./extensions { Days, Extension, Refusal, Status }
 import ./inputs { Paging }
 import ./protections
+import ./seniority { Party }
 import ./turns
+import ./waiting
 
 pub fn add_routes(edit router: http.Router<Text>) {
   router.change("POST /claims/:id/extensions", ask)
   router.query("GET /extensions", list_extensions)
-  router.query("GET /extensions/:id", show_extension)
   router.change("POST /extensions/:id/deny", deny)
+
+  // A grown claim may protect millions of sites, whose ids are all loaded.
+  router.with(http.Options { memory: 1 << 30 }, group => {
+    group.query("GET /extensions/:id", show_extension)
+  })
 
   // An approval updates the same rows as a withdrawal. It gets twice as long, so that any claim
   // that can be withdrawn can be extended.
@@ -132,7 +139,15 @@ fn list_extensions(
   tx.page<Extension>(rows, "requested_at desc, id desc", paging.page())
 }
 
-fn show_extension(user: MaybeStaff<Text>, edit tx: Tx, id: ExtensionId) -> Extension {
+data Detail is Json { request: format.Flat<Extension>, waiting: List<Party>? = none }
+
+fn show_extension(user: MaybeStaff<Text>, edit tx: Tx, id: ExtensionId) -> Detail {
   today = turns.today(edit tx)
-  error.found(tx.find<Extension>(visible(user, today), id))
+  request = error.found(tx.find<Extension>(visible(user, today), id))
+  var detail = Detail { request: format.Flat(request) }
+  if user.staff is some(manager) and request.status == :pending {
+    detail.waiting = waiting.behind(edit tx, manager, request, today)
+  }
+
+  detail
 }

@@ -102,7 +102,7 @@ pub fn acquire(company_id: Int, acquirer_id: Int) -> Reply {
   admin().post("/acquisitions", body)
 }
 
-pub data Named { claim_id: Text, reseller_id: Int, last_day: Date }
+pub data Named is Json { claim_id: Text, reseller_id: Int, last_day: Date }
 
 pub data ProposalItem is Json {
   product_line_id: Int,
@@ -150,6 +150,11 @@ pub fn request_path(asked: Reply) -> Text { "/extensions/{asked.text_at("id")}" 
 
 pub fn approve(asked: Reply) -> Reply { admin().post("{request_path(asked)}/approve", "") }
 pub fn deny(asked: Reply) -> Reply { admin().post("{request_path(asked)}/deny", "") }
+
+// The claims that a manager is shown waiting behind a pending request.
+pub fn waiting_behind(asked: Reply) -> List<Named> {
+  json.decode<List<Named>>(admin().get(request_path(asked)).json_at("waiting"))
+}
 
 // The reseller, the first day and the last day of each protection that a site has today.
 pub fn spans(site_id: Int) -> List<(Int, Text, Text)> {

@@ -10,7 +10,7 @@ import ./access { LineId, SiteId }
 import ./helpers {
   accept, acquire, add_account, add_company, add_customers, add_line, add_reseller, add_site, admin,
   admin_token, approve, ask, claim_path, company, decline, deny, in_list, on_day, proposed,
-  protected, refusal, register, request_path, site, skip_days, spans, unprotected,
+  protected, refusal, register, request_path, site, skip_days, spans, unprotected, waiting_behind,
 }
 import ./random_play
 import ./scopes { Slot }
@@ -612,6 +612,55 @@ test "managers see every request, newest first, and a reseller only its own" {
     for filter in ["status=active", "status=", "claim_id=1", "claim_id="] {
       expect ann.get("/extensions?{filter}").status() == 400
     }
+  })
+}
+
+test "only a manager is shown who's waiting, and only while the request is pending" {
+  with_resellers((ann, bo, _) => {
+    registered = register(ann, company(2))
+    skip_days(49)
+    trimmed = register(bo, company(1))
+    expect protected(trimmed) == [1]
+    skip_days(11)
+    asked = ask(ann, claim_path(registered), 30)
+    path = request_path(asked)
+    expect admin().get(path).json_at("waiting")
+      == "[\{\"claim_id\":\"{trimmed.text_at("id")}\",\"reseller_id\":3,\"last_day\":\"{on_day(139)}\"\}]"
+    for reply in [asked, ann.get(path), admin().get("/extensions")] {
+      expect not reply.contains("waiting")
+    }
+
+    expect bo.get(path).status() == 404 and in_list(bo.get("/extensions")) == []
+
+    ending = "/claims?status=active&ends_by={on_day(90)}"
+    expect in_list(admin().get(ending)) == [registered.text_at("id")]
+    _ = approve(asked)
+    expect in_list(admin().get(ending)) == [] and not admin().get(path).contains("waiting")
+
+    skip_days(39)  // She's still senior to Bo.
+    expect spans(add_site("Annex", 2)) == [(2, on_day(100), on_day(120))]
+  })
+}
+
+test "a claim only waits if it's a rival's, active, and covers a slot that's protected" {
+  with_resellers((ann, bo, cy) => {
+    buyer = register(cy, company(4))
+    _ = register(bo, site(1))  // So at site 1 Ann only protects line 2.
+    path = claim_path(register(ann, company(1), lines: [1, 2]))
+    skip_days(60)
+    asked = ask(ann, path, 30)
+    expect waiting_behind(asked) == []
+
+    // Each of these has a product line of its own, so that it isn't refused.
+    _ = register(ann, site(2), lines: [1, add_line("Hoses")])
+    _ = bo.post("{claim_path(register(bo, site(2), lines: [1, add_line("Seals")]))}/withdraw", "")
+    _ = register(bo, company(1), lines: [1, add_line("Tanks")], carve_outs: [company(2)])
+    expect waiting_behind(asked) == []
+
+    late = register(bo, company(1), lines: [2, add_line("Taps")])
+    _ = acquire(3, acquirer_id: 4)
+    expect waiting_behind(asked).map(each => each.claim_id)
+      == [buyer.text_at("id"), late.text_at("id")]
   })
 }
 
