@@ -1226,3 +1226,11 @@ test "the server agrees with a plain version of the rules" {
   seed = each(0..30)
   with_resellers((ann, bo, cy) => random_play.run(u64(seed), [ann, bo, cy], steps: 65))
 }
+
+test "the server agrees with the plain version when claims are extended" {
+  set_time_limit(5m)
+  seed = each(0..15)
+  with_resellers(
+    (ann, bo, cy) => random_play.run(u64(seed), [ann, bo, cy], steps: 140, with_extensions: true)
+  )
+}

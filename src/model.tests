@@ -12,15 +12,17 @@ pub data Ask {
 
 pub data Deal { reseller: Int, ask: Ask, first_day: Int, last_day: Int, is_withdrawn: Bool = false }
 
+pub data Request { deal: Int, days: Int, new_last_day: Int, answer: Text? = none }
+
 // The sites that changed hands, and the deals that newly covered them.
 pub data Purchase { sites: List<Int>, deals: List<Int> }
 
-// What a proposal says of one site and line. `last_day` is the keeper's.
+// What a proposal says of one site and line. `last_days` are the keeper's and the others'.
 pub data Verdict {
   site: Int,
   line: Int,
   keeper: Int,
-  last_day: Int,
+  last_days: List<Int>,
   basis: Text,
   others: List<Int>,
 }
@@ -31,6 +33,7 @@ pub data Model {
   parents: Map<Int, Int> = Map.of_pairs([(2, 1), (3, 2), (5, 4)]),
   site_owners: Map<Int, Int> = Map.of([1, 2, 3, 4, 5, 6], id => (id, id)),
   deals: List<Deal> = [],
+  requests: List<Request> = [],
   holders: Map<(Int, Int, Int), Int> = Map(),  // The deal for each site, line and day.
 }
 
@@ -136,6 +139,44 @@ pub fn Model.withdraw(edit self, number: Int) -> Bool {
   true
 }
 
+pub fn Model.request_status(self, request: Request) -> Text {
+  request.answer else if @is_active(request.deal) { "pending" } else { "lapsed" }
+}
+
+// Returns the request's status, or the code of the refusal.
+pub fn Model.ask(edit self, number: Int, days: Int) -> Text {
+  earlier = @requests.filter(request => request.deal == number)
+  approved = earlier.filter(request => request.answer == "approved").sum(request => request.days)
+  if not @is_active(number) { return "not_active" }
+  if earlier.any(request => request.answer is none) { return "already_pending" }
+  if @deals[number].last_day >= @today + 30 { return "too_early" }
+  if 90 + approved + days > 270 { return "too_long" }
+  @requests.push(Request { deal: number, days, new_last_day: @deals[number].last_day + days })
+  "pending"
+}
+
+// Returns the request's status, or the code of the refusal.
+pub fn Model.answer(edit self, at: Int, answer: Str) -> Text {
+  request = @requests[at]
+  if @request_status(request) != "pending" { return "not_pending" }
+  @requests[at].answer = answer
+  if answer == "denied" { return answer }
+
+  @deals[request.deal].last_day += request.days
+  for line in [1, 2] {
+    for site in @protected(request.deal, line) {
+      for day in @today..=request.new_last_day { @holders[(site, line, day)] = request.deal }
+    }
+  }
+
+  answer
+}
+
+pub fn Model.waiting(self, number: Int) -> List<Int> {
+  wanting = [1, 2].flat_map(line => @protected(number, line).flat_map(site => @wanting(site, line)))
+  Set.of(wanting).keys().filter(other => @deals[other].reseller != @deals[number].reseller).sorted()
+}
+
 pub fn Model.add_site(edit self, company: Int) {
   site = @site_owners.size + 1
   @site_owners[site] = company
@@ -169,7 +210,7 @@ pub fn Model.proposal(self, purchase: Purchase) -> List<Verdict> {
         site,
         line,
         keeper,
-        last_day: @deals[keeper].last_day,
+        last_days: ([keeper] + others).map(number => @deals[number].last_day),
         basis,
         others,
       })

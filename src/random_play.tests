@@ -4,8 +4,8 @@ import random
 import time { Date }
 import server/scenarios { Reply, TestClient }
 import ./helpers {
-  Named, accept, acquire, add_site, admin, company, decline, proposal_items, protected, refusal,
-  register, site, skip_days, unprotected,
+  Named, accept, acquire, add_site, admin, approve, ask, company, decline, deny, in_list,
+  proposal_items, protected, refusal, register, site, skip_days, unprotected, waiting_behind,
 }
 import ./model { Ask, Model, Purchase, Verdict }
 
@@ -17,30 +17,35 @@ type Play {
   resellers: List<TestClient>,
   model: Model = Model {},
   claim_ids: List<Text> = [],  // In the order of the model's deals.
+  requests: List<Reply> = [],  // In the order of the model's requests.
   pending: List<Pending> = [],
   settled: List<Reply> = [],
 }
 
-// The resellers' accounts have to be 2, 3 and so on.
-pub fn run(seed: u64, resellers: [TestClient], steps: Int) {
+// The resellers' accounts have to be 2, 3 and so on. With extensions, time passes in shorter steps,
+// so that fewer requests lapse.
+pub fn run(seed: u64, resellers: [TestClient], steps: Int, with_extensions: Bool = false) {
   var play = Play { rng: random.new(seed), resellers }
 
   // Overlaps need claims that were made while the families were still apart.
   for _ in 0..4 { play.register() }
 
   for _ in 0..steps {
-    match play.rng.below(13) {
+    match play.rng.below(if with_extensions { 28 } else { 13 }) {
       0..=3 => play.register()
       4..=6 => play.acquire()
       7 | 8 => play.accept()
       9 => play.decline()
       10 => play.withdraw()
       11 => play.add_site()
-      else => play.skip_days()
+      12..=15 => play.skip_days(if with_extensions { [1, 14, 30, 30] } else { [1, 14, 44, 45] })
+      16..=22 => play.ask()
+      else => play.answer()
     }
   }
 
   play.compare_claims()
+  play.compare_requests()
   play.compare_acquisitions()
   play.compare_calendars()
 }
@@ -62,6 +67,16 @@ fn Play.compare_claim(self, number: Int, shown: Reply) {
   for line in [1, 2] {
     expect protected(shown, line) == @model.protected(number, line)
     expect unprotected(shown, line) == @model.unprotected(number, line)
+  }
+}
+
+fn Play.compare_requests(self) {
+  statuses = @model.requests.map(request => @model.request_status(request))
+  expect in_list(admin().get("/extensions"), "status") == statuses.reversed()
+  for at, request in @model.requests {
+    if statuses[at] != "pending" { continue }
+    expect waiting_behind(@requests[at])
+      == @model.waiting(request.deal).map(number => @named(number))
   }
 }
 
@@ -211,15 +226,53 @@ fn Play.withdraw(edit self) {
   expect reply.status() == if @model.withdraw(number) { 200 } else { 409 }
 }
 
+// It usually picks a claim that's about to end, if there is one.
+fn Play.ask(edit self) {
+  if @claim_ids.is_empty() { return }
+  ending = List
+    .filled_by(@claim_ids.size, number => number)
+    .filter(number => 0 <= @model.deals[number].last_day - @model.today <= 30)
+  var number = @rng.below(@claim_ids.size)
+  if not ending.is_empty() and @rng.below(5) > 0 { number = ending[@rng.below(ending.size)] }
+
+  days = [1, 14, 90, 90][@rng.below(4)]
+  reply = ask(@resellers[@model.deals[number].reseller], "/claims/{@claim_ids[number]}", days)
+  expect status_or_code(reply) == @model.ask(number, days)
+  if reply.status() == 409 { return }
+
+  expect reply.text_at("new_last_day") == "{date_of(@model.requests[@requests.size].new_last_day)}"
+  @requests.push(reply)
+  @compare_requests()
+}
+
+// It usually picks the oldest pending request, if there is one.
+fn Play.answer(edit self) {
+  if @requests.is_empty() { return }
+  var at = @rng.below(@requests.size)
+  pending = @model.requests.find_where(request => @model.request_status(request) == "pending")
+  if pending is some(oldest) and @rng.below(5) > 0 { at = oldest }
+
+  if @rng.below(4) == 0 {
+    expect status_or_code(deny(@requests[at])) == @model.answer(at, "denied")
+  } else {
+    expect status_or_code(approve(@requests[at])) == @model.answer(at, "approved")
+  }
+}
+
+fn status_or_code(reply: Reply) -> Text {
+  reply.text_at(if reply.status() == 409 { "code" } else { "status" })
+}
+
 fn Play.add_site(edit self) {
   owner = @any_id()
   _ = add_site("Annex", owner)
   @model.add_site(owner)
 }
 
-fn Play.skip_days(edit self) {
+fn Play.skip_days(edit self, choices: [Int]) {
   @compare_claims()
-  days = [1, 14, 44, 45][@rng.below(4)]
+  @compare_requests()
+  days = choices[@rng.below(choices.size)]
   skip_days(days)
   @model.today += days
 }
