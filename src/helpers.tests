@@ -14,7 +14,10 @@ pub fn admin() -> TestClient { with_token("admin", admin_token) }
 
 pub fn add_account(name: Str, role: Str) -> TestClient {
   body = json.object().put("name", name).put("role", role).finish()
-  id = admin().post("/accounts", body).int_at("id")
+  sign_in(name, admin().post("/accounts", body).int_at("id"))
+}
+
+pub fn sign_in(name: Str, id: Int) -> TestClient {
   with_token(name, admin().post("/accounts/{id}/token", "").text_at("token"))
 }
 

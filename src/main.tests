@@ -10,7 +10,8 @@ import ./access { LineId, SiteId }
 import ./helpers {
   accept, acquire, add_account, add_company, add_customers, add_line, add_reseller, add_site, admin,
   admin_token, approve, ask, claim_path, company, decline, deny, in_list, on_day, proposed,
-  protected, refusal, register, request_path, site, skip_days, spans, unprotected, waiting_behind,
+  protected, refusal, register, request_path, sign_in, site, skip_days, spans, unprotected,
+  waiting_behind,
 }
 import ./random_play
 import ./scopes { Slot }
@@ -865,6 +866,29 @@ test "cooling off leaves out what a claim only covered, and proposals and new si
   })
 }
 
+test "claims from before there were extensions can be extended, and cool off" {
+  // Ann's claim on site 1 ended 14 days ago, and the one on site 2 has 30 days left.
+  earlier: Sql = """
+    insert into account (name, role) values ('ann', 'reseller');
+    insert into product_line (name) values ('Pumps');
+    insert into company (name) values ('Acme');
+    insert into site (name, company_id) values ('Akron', 1), ('Ames', 1);
+    insert into claim (id, reseller_id, scope, value_cents, outcome, registered_at, last_day)
+      select gen_random_uuid(), 2,
+        jsonb_build_object(
+          'target', jsonb_build_object('site', id), 'carve_outs', '[]'::jsonb, 'product_lines', '[1]'::jsonb),
+        1, 'granted', (last_day - 89)::timestamp at time zone 'UTC', last_day
+      from (values (1, date '2027-02-15'), (2, date '2027-03-30')) asked (id, last_day);
+    insert into protection select id, 2, site_id, 1, last_day - 89, last_day from claim
+    """
+  test_db.run(main, database.Migrations.steps[..13], inserts: [earlier], () => {
+    ann = sign_in("ann", 2)
+    expect refusal(register(ann, site(1))) == "409 cooling_off"
+    expect approve(ask(ann, "/claims/{in_list(ann.get("/claims"))[0]}", 10)).status() == 200
+    expect spans(2) == [(2, "2026-12-31", "2027-04-09")]
+  })
+}
+
 // ## What the database itself refuses
 // These send what no route does, as a mistake in a later one might.
 
@@ -1137,6 +1161,44 @@ test "a refused or trimmed reseller can't tell a reserved slot from a protected 
     trimmed = register(bo, company(6), lines: [1, 2])
     expect unprotected(bo.get(claim_path(trimmed))) == [6]
     worlds.also_get(["/sites/6/protections"])
+  })
+}
+
+// Ann keeps site 1 past day 90, after some requests that are denied.
+fn extend_site_1(ann: TestClient, denials: Int, days: Int) -> Reply {
+  path = claim_path(register(ann, site(1)))
+  move_clock(day * 60)
+  for _ in 0..denials { _ = deny(ask(ann, path, 5, "We need longer")) }
+  approve(ask(ann, path, days))
+}
+
+test "a rival learns nothing of my requests or their answers, but that a slot is still taken" {
+  set_time_limit(5m)
+  two_worlds.run(with_server, worlds => {
+    add_customers()
+    (ann, bo) = (add_reseller("ann"), add_reseller("bo"))
+    own = claim_path(register(bo, company(4)))
+    rivals = worlds.secretly_either(
+      owner: ann,
+      outsiders: [bo],
+      () => extend_site_1(ann, denials: 0, days: 10),
+      () => extend_site_1(ann, denials: 2, days: 90),
+    )
+    _ = (acquire(1, acquirer_id: 4), approve(ask(bo, own, 20)))
+    move_clock(day * 35)
+    expect refusal(register(bo, site(1))) == "409 already_protected"
+    expect ask(bo, own, 20).status() == 201
+
+    claim_id = rivals.text_at("claim_id")
+    expect ask(bo, "/claims/{claim_id}", 30).status() == 404
+    for verb in ["approve", "deny"] { _ = bo.post("{request_path(rivals)}/{verb}", "") }
+    worlds.also_get([
+      "/extensions?limit=1",
+      "/extensions?status=denied",
+      "/extensions?claim_id={claim_id}",
+      "/claims?status=active&ends_by={on_day(120)}",
+      "/sites/1/protections?on={on_day(120)}",
+    ])
   })
 }
 
