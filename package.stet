@@ -12,9 +12,6 @@ limits src/main.stet
   // Only a withdrawal ends protection early, and an acquisition never does.
   only src/claim_routes may use src/protections.end
 
-  // Only an approval makes a claim or its protection last longer.
-  only src/extension_routes may use src/access.editable_claims, src/protections.extend
-
   // Only a registration asks which slots a reseller's rivals have taken.
   only src/protections may use src/access.taken_slots
   only src/reservations may use src/access.pending_newcomers

@@ -44,6 +44,8 @@ type Reason = Text
 data NewExtension is Json { days: Days, reason: Reason }
 
 fn ask(reseller: Reseller, edit tx: Tx, id: ClaimId, new: NewExtension) -> Created<Extension> {
+  claim never uses access.own_protections
+
   now = turns.wait(edit tx)
   today = time.date(now)
   (requests, deals) = (access.own_extensions(reseller), access.own_claims(reseller).read_only())
@@ -85,6 +87,18 @@ fn refusal_error(refusal: Refusal) -> error.Error {
 
 fn approve(manager: Staff<Text>, edit tx: Tx, id: ExtensionId) -> Extension {
   claim never uses protections.add
+
+  // The claim and its protection both move to the day that was just approved, and to no other.
+  claim before answer(_, _, asked, status) { asked == id and status == :approved }
+  claim before extend_claim(_, _, claim_id, day) {
+    last answer returned request and claim_id == request.claim_id and day == request.new_last_day
+  }
+
+  claim before protections.extend(_, _, claim_id, day) {
+    last answer returned request and claim_id == request.claim_id and day == request.new_last_day
+  }
+
+  claim if succeeds { extend_claim returned _ and protections.extend returned _ }
 
   approved = answer(edit tx, manager, id, :approved)
   extend_claim(edit tx, manager, approved.claim_id, approved.new_last_day)

@@ -50,6 +50,23 @@ pub type Refusal = not_active | already_pending | too_early | too_long
 
 // The last day that a request for more days would give the claim.
 pub fn new_last_day(deal: Claim, has_pending: Bool, days: Days, today: Date) -> Date {
+  spec last = deal.last_day.day_number()
+  spec first = time.date(deal.registered_at).day_number()
+  claim if deal.withdrawn_at is not none or deal.last_day < today {
+    fails Refusal.not_active
+  } else if has_pending {
+    fails Refusal.already_pending
+  } else if last >= today.day_number() + 30 {
+    fails Refusal.too_early
+  } else if last + days >= first + 270 {
+    fails Refusal.too_long
+  } else {
+    succeeds and result.day_number() == last + days
+  }
+
+  // No request would shorten a claim, or keep its rivals out past its 270th day.
+  claim if succeeds { last < result.day_number() < first + 270 }
+
   if deal.status(today) != :active { fail Refusal.not_active }
   if has_pending { fail Refusal.already_pending }
   if day_count(today, deal.last_day) > window_days { fail Refusal.too_early }

@@ -72,6 +72,10 @@ claim before tree.set_parent(_, _, id, parent_id) inside tree.move_company {
 
 claim never uses access.editable_companies except [tree.set_parent, customers.add_company]
 
+// Only an approval extends a claim or its protection.
+claim never uses access.editable_claims except [extension_routes.approve]
+claim never uses protections.extend except [extension_routes.approve]
+
 fn add_routes(edit router: http.Router<Text>) {
   accounts.add_routes(edit router)
   product_lines.add_routes(edit router)

@@ -42,6 +42,16 @@ fn overlapping(
   places: [Place],
   held: Map<SiteId, Set<LineId>>,
 ) -> List<ActiveClaim> {
+  claim every deal in result {
+    deals.has(deal) and any place in places { overlaps(deal, place, held) }
+  }
+
+  claim every deal in deals {
+    every place in places {
+      if overlaps(deal, place, held) { result.has(deal) }
+    }
+  }
+
   below = positions_by_unit(places)
   deals.filter(deal => {
     scope = deal.scope.value
@@ -53,9 +63,19 @@ fn overlapping(
   })
 }
 
+spec fn overlaps(deal: ActiveClaim, place: Place, held: Map<SiteId, Set<LineId>>) -> Bool {
+  deal.scope.value.reaches(place.path)
+    and held.get(place.site_id) is some(lines)
+    and any line in deal.scope.value.product_lines { lines.has(line) }
+}
+
 // Which of the places are at or below each unit, so that a claim on one site isn't tried on them
 // all.
 fn positions_by_unit(places: [Place]) -> Map<Unit, List<Int>> {
+  claim every at, place in places {
+    every unit in place.path { result.get(unit) is some(positions) and positions.has(at) }
+  }
+
   var below = Map<Unit, List<Int>>()
   for at, place in places {
     for unit in place.path { below.get_or_insert(unit, []).push(at) }
