@@ -1,12 +1,14 @@
 #!/usr/bin/env python3
-"""Grows claims to three million slots, by the largest acquisitions. It takes a quarter of an hour.
+"""Grows claims to three million slots, then extends and withdraws them. It takes twenty minutes.
 
     PROGRAM=tmp/main PORT=8080 DATA=$(mktemp -d) kit/bin/with-database slow/grown.py
 """
 import os
 import sys
+import time
 
 sys.path.append(os.path.join(os.path.dirname(__file__), "..", "test"))
+from support.aging import backdate
 from support.customers import add_family, add_lines
 from support.service import ADMIN, add_reseller, ok, on_each_line, register, running
 
@@ -22,10 +24,20 @@ def expect_claim(reseller, path, lines, protected, unprotected):
     assert shown["unprotected"] == on_each_line(lines, unprotected)
 
 
-def grow(ann, bo, lines):
+def timed(token, path, body=None):
+    started = time.monotonic()
+    reply = ok(token, path, body)
+    seconds = time.monotonic() - started
+    print(f"{path}: {seconds:.1f} s", flush=True)
+    return reply, seconds
+
+
+def grow(ann, bo, lines, spare):
     sites = 1_000_000 // len(lines)
     acme, owned = add_family(1)
-    path = f"/claims/{register(ann, acme, lines)['id']}"
+    claim = register(ann, acme, lines)
+    path = f"/claims/{claim['id']}"
+    backdate(claim, 60)
 
     # Bo's site doesn't count, which leaves exactly a million slots.
     bought, (bos, *free) = add_family(sites + 1)
@@ -40,12 +52,21 @@ def grow(ann, bo, lines):
         owned += free
         expect_claim(ann, path, lines, owned, [bos])
 
-    withdrawn = ok(ann, f"{path}/withdraw", {})
+    rival = ok(bo, "/claims", {"target": {"site": owned[-1]}, "product_lines": [lines[-1], spare], "value_cents": 1})
+    asked = ok(ann, f"{path}/extensions", {"days": 90, "reason": "The tender is late"})
+    shown, _ = timed(ADMIN, f"/extensions/{asked['id']}")
+    assert [other["claim_id"] for other in shown["waiting"]] == [rival["id"]]
+    _, approving = timed(ADMIN, f"/extensions/{asked['id']}/approve", {})
+    assert ok(ann, f"/sites/{owned[-1]}/protections?on={asked['new_last_day']}")["items"]
+
+    withdrawn, withdrawing = timed(ann, f"{path}/withdraw", {})
+    assert approving < 1.5 * withdrawing
     held = ok(ann, f"/sites/{owned[-1]}/protections?on={withdrawn['last_day']}")["items"]
     assert {protection["last_day"] for protection in held} == {withdrawn["last_day"]}
 
 
 with running():
-    ann, bo, lines = add_reseller("Ann"), add_reseller("Bo"), add_lines(100)
-    grow(ann, bo, lines)
-    grow(ann, bo, lines[:1])
+    ann, bo = add_reseller("Ann"), add_reseller("Bo")
+    *lines, spare = add_lines(101)
+    grow(ann, bo, lines, spare)
+    grow(ann, bo, lines[:1], spare)
