@@ -42,6 +42,7 @@ A slot is one product line at one site.
 - Approving changes the version of each pending proposal that names the claim. Settled proposals stay as recorded.
 - A pending request's `waiting` goes by the claims and the tree as they stand. It leaves out claims that only overlap on a slot that's reserved or unprotected. A request that isn't pending has no such field.
 - A request's `answered_by` and `answered_at` are null until it's answered, and stay null if it lapses.
+- An answer counts from when its turn begins. So if an approval begins on the claim's last day and runs past midnight, reads show the request as lapsed until it's saved. No rival can take a slot meanwhile.
 - An empty filter on `GET /claims` or `GET /extensions` is malformed, and gets 400. A `claim_id` that's unknown or a rival's lists nothing.
 
 ### Cooling off
@@ -68,5 +69,5 @@ A slot is one product line at one site.
 - A family has at most 100 levels. A claim's product lines times its target's sites, counting any that are carved out, can't exceed 200,000 when it's registered. It may grow past that afterwards.
 - Accepting a proposal that would newly protect more than 1,000,000 slots gets 409 `too_large`, unless its version is stale. Slots that are already protected don't count. The acquisition stays pending, with its reservations, and can be read and declined.
 - A claim is shown in full up to at least 3,000,000 slots, protected and unprotected together.
-- Changes to claims and trees run one at a time, so the largest registration holds the others up for about ten seconds, and accepting, extending or withdrawing a million slots for about 45. A request gets 503 if it isn't done in two minutes, or ten for a withdrawal and twenty for an approval. If 14 or more are in progress on one copy of the server, most of its reads wait too.
+- Changes to claims and trees run one at a time, so the largest registration holds the others up for about ten seconds, and accepting, extending or withdrawing a million slots for 45 to 70. A request gets 503 if it isn't done in two minutes, or ten for a withdrawal and twenty for an approval. If 14 or more are in progress on one copy of the server, most of its reads wait too.
 - The date comes from the database's clock, whichever copy of the server answers. If that's set back over midnight, new claims get the earlier date, and changes to claims from the later day fail until it catches up.

@@ -1,6 +1,6 @@
 # Reseller Deal Claims
 
-An HTTP service on Postgres that gives 90 days of exclusivity to the first reseller who registers a deal. A reseller claims one site, or a company with its subsidiaries, for some product lines. The service walks the customer's family tree and grants, trims or refuses the claim. When a channel manager records an acquisition, it finds the new overlaps and proposes who keeps what, and the free slots that it offers are reserved until a manager answers. A slot is one product line at one site. NOTES.md has the rules.
+An HTTP service on Postgres that gives 90 days of exclusivity to the first reseller who registers a deal. A reseller claims one site, or a company with its subsidiaries, for some product lines. The service walks the customer's family tree and grants, trims or refuses the claim. When a channel manager records an acquisition, it finds the new overlaps and proposes who keeps what, and the free slots that it offers are reserved until a manager answers. A manager can extend a claim to as much as 270 days, and once it ends, its reseller has to wait 14 days to claim the same slots again. A slot is one product line at one site. NOTES.md has the rules.
 
 ## Running it
 
@@ -42,8 +42,11 @@ It listens on `HOST` and `PORT`, by default 127.0.0.1:8080, and `HOSTS` lists an
 | `POST /product-lines`, `/companies`, `/companies/:id/sites` | Managers | Adds one from a `name`. A company may have a `parent_id` |
 | `GET /product-lines`, `/companies`, `/companies/:id`, `/sites`, `/sites/:id` | Any account | Filter companies by `?name=` or `?parent_id=`, and sites by `?company_id=` |
 | `POST /claims` | Resellers | Answers 201 with the `outcome` `granted` or `trimmed`, or refuses with 409. The target and each carve-out is `{"site": id}` or `{"company": id}` |
-| `GET /claims`, `/claims/:id` | Its reseller, managers | One claim shows what it has `protected` today, and what it covers that's `unprotected` |
+| `GET /claims`, `/claims/:id` | Its reseller, managers | One claim shows what it has `protected` today, and what it covers that's `unprotected`. Filter the list by `?status=`, which is `active`, `expired` or `withdrawn`, and by `?ends_by=2027-05-29` |
 | `POST /claims/:id/withdraw` | Its reseller | Ends the claim at the end of today |
+| `POST /claims/:id/extensions` | Its reseller | Asks for 1 to 90 more `days`, with a `reason` of up to 500 characters. Answers 201, or 409 with the first that applies of `not_active`, `already_pending`, `too_early` and `too_long` |
+| `GET /extensions`, `/extensions/:id` | Its reseller, managers | Newest first. Filter by `?claim_id=`, and by `?status=`, which is `pending`, `approved`, `denied` or `lapsed`. A manager who reads one pending request also gets the rivals' claims that are `waiting` for its slots |
+| `POST /extensions/:id/approve`, `/extensions/:id/deny` | Managers | Answers it, or gets 409 `not_pending`. Approving moves the claim and all that it protects to the `new_last_day` |
 | `GET /sites/:id/protections` | Any account | Who protects the site today, or `?on=2027-03-01`. A reseller sees only itself |
 | `POST /acquisitions` | Managers | Moves the company under its acquirer, and returns a proposal |
 | `GET /acquisitions`, `/acquisitions/:id` | Managers | `?status=pending` lists those that wait for an answer |
@@ -55,35 +58,39 @@ Each item of a proposal has a product line, some sites, their `keeper`, the `oth
 
 - **Registering.** The target's sites times the product lines can't exceed 200,000. A claim may grow past that afterwards.
 - **Accepting.** A proposal may newly protect at most 1,000,000 slots. Those that are already protected don't count. A larger one stays pending and keeps its reservations, and can be read and declined.
-- **Reading.** A claim is shown in full up to at least 3,000,000 slots, protected and unprotected together. Withdrawing one that protects that many holds up other changes for over two minutes.
-- **Memory.** Reading a claim, or reading or answering an acquisition, may use 1 GiB, and other requests 256 MiB. That's enough to record an acquisition of two million sites, or a proposal of eight million slots. Recording one that doesn't fit gets 500, and changes nothing.
+- **Reading.** A claim is shown in full up to at least 3,000,000 slots, protected and unprotected together. Withdrawing or extending one that protects that many holds up other changes for two to four minutes.
+- **Memory.** Reading a claim or a request to extend one, or reading or answering an acquisition, may use 1 GiB, and other requests 256 MiB. That's enough to record an acquisition of two million sites, or a proposal of eight million slots. Recording one that doesn't fit gets 500, and changes nothing.
 
 ## What's proved, and what isn't
 
 The numbers are those of the rules in NOTES.md. Each proof is about the rows that were loaded, and the values that are handed over to be saved. None can see what a SQL statement does.
 
 Proved:
-- **Claims (1, 4).** A claim covers exactly its product lines at the sites under its target, less its carve-outs. A new one is given all of those that weren't found to be taken, which means protected or reserved, from that day until it ends, and nothing else. Rivals only get it refused if they're all taken. Finding the sites under a target, and checking that a request is valid, are only tested.
+- **Claims (1, 4).** A claim covers exactly its product lines at the sites under its target, less its carve-outs. A new one is given all of those that weren't found to be taken, which means protected or reserved, or to be cooling off, from that day until it ends, and nothing else. Rivals only get it refused if that leaves none, and the reason is cooling off just when it covers some slots and they all are. Finding the sites under a target and the slots that are cooling off, giving each reason its code, and checking that a request is valid, are only tested.
 - **Refusals (3).** A registration's grant, and every word of its refusal, depend on rivals only through which of the sites and product lines that it asked for were found to be taken, and not on whether they're protected or reserved. Its reply is made from those and its own claim. That its queries pass on no more than that, and that other routes reveal nothing, is only tested. To find reservations, they read what a pending acquisition's newly arrived claims cover, but not whose they are or what they're worth.
 - **Proposals (2, 5).** A proposal has each site and product line that a newly arrived claim covers, and no others. A protected one stays with its holder, a free one goes to the oldest of all the active claims that cover it, and the rest of those claims are its `others`. Loading the sites, their holders and the active claims, and deciding which claims are newly arrived, are only tested.
 - **Reservations (9).** Given the same sites and newly arrived claims, a registration works out exactly the slots that a proposal has on its product lines, and counts them all as taken. That it loads the same ones as each pending proposal does is only tested.
 - **Settling (2, 8).** Accepting a proposal protects exactly its free sites, each for its keeper, from that day until the keeper's claim ends. That proposal has the version that the manager sent, which is a SHA-256 hash of everything in it. Accepting never saves more than 1,000,000 slots, and its size check only refuses a proposal that has the right version and more free slots than that. Recording or declining an acquisition adds no protection, and the compiler lets only the module that withdraws claims end any.
+- **Extensions (10, 11).** Given a claim and whether it has a pending request, the decision on a new request is the first refusal that applies, or else a last day that's later by exactly the days asked for, and no later than the claim's 270th. Only an approval extends a claim or its protection. It gives both the approved request's day, and adds no slot. Saving a request, and working out whether one is pending, are only tested.
+- **Who's waiting.** Of the rivals' claims that were loaded for a batch of sites, exactly those that cover one of the held slots are picked. Loading them, joining the batches and putting the oldest first are only tested.
 - **Owners (6).** A company is only moved under a parent that wasn't found to be itself or below it, and such a move makes no circle. The walk up through the loaded owners always ends.
-- **Turns.** No request adds or ends protection, adds a site, adds or moves a company, or settles an acquisition until it has waited for its turn. Nor do the seven handlers that do those read the trees, the claims or the acquisitions before that. The compiler lets none of them, or any other route, read its own machine's clock.
+- **Turns.** No request adds, extends or ends protection, adds a site, adds or moves a company, answers a request for more days, or settles an acquisition until it has waited for its turn. Nor do the nine handlers that do those, or the one that asks for more days, read the trees, the claims, the requests or the acquisitions before that. The compiler lets none of them, or any other route, read its own machine's clock.
 
 Checked by the database on every write, though not of rows that were stored before a check was added:
 - A site and product line has at most one holder on any day (1).
 - Protection is never deleted or moved, and only ends early if its claim is withdrawn (2).
 - Protection is for one of its claim's product lines, never starts in the past or before the claim, and ends when the claim does (7). The database doesn't check that the claim covers the site.
 - A claim is withdrawn at most once, and that neither adds days nor takes away any that have passed (7).
-- A settled acquisition isn't changed (8).
+- A claim's last day only moves later while it's active, by the days of an approved request, once for each, and never past its 270th day (10). All of its protection moves with it (11).
+- A claim has at most one pending request. A request is answered at most once, in a manager's name, and is never deleted (10).
+ changed (8).
 - No company owns itself (6).
 
 Only tested:
-- The SQL that walks the trees, takes turns, and loads and saves claims, and that valid requests succeed. Random histories are compared with a plain model of the rules, including reservations, each proposal in full and who held each site on past days. Two real copies of the server are raced.
+- The SQL that walks the trees, takes turns, and loads and saves claims, and that valid requests succeed. Random histories are compared with a plain model of the rules, including reservations, extensions, who's waiting, cooling off, each proposal in full and who held each site on past days. Two real copies of the server are raced.
 - That large families fit in a request's memory: up to 200,000 sites, 100 levels, 100 product lines or 100 overlapping claims, and a million sites times product lines. slow/held.py, which is run by hand, tries that many that are already protected.
-- The limits above. The gate refuses and declines proposals of up to six million slots, and reads claims of three million that are mostly unprotected. By hand, slow/grown.py accepts exactly a million at a time, and reads and withdraws three million that are protected. slow/declined.py declines ever larger proposals, until one can't be recorded.
+- The limits above. The gate refuses and declines proposals of up to six million slots, and reads claims of three million that are mostly unprotected. It extends a claim of 200,000, and lets it cool off. By hand, slow/grown.py accepts exactly a million at a time, and reads, extends and withdraws three million that are protected. slow/declined.py declines ever larger proposals, until one can't be recorded.
 - That a claim on one site is about as quick inside a pending acquisition of 30,000 sites as outside it.
 - That a new site goes to the oldest claim that covers it.
 - That the SQL walks end on a circle of owners.
-- That no route tells a reseller more about its rivals than which sites and product lines are taken. A scene is played with different rivals, values, dates, targets, carve-outs and numbers of claims, and the reseller's replies have to match byte for byte. They also have to match whether a slot is reserved or protected. Nothing checks how long a reply takes, and a slow one can show that someone is making a large change.
+- That no route tells a reseller more about its rivals than which sites and product lines are taken. A scene is played with different rivals, values, dates, targets, carve-outs and numbers of claims, and the reseller's replies have to match byte for byte. They also have to match whether a slot is reserved or protected, and whatever extensions a rival asked for or was given (12). Nothing checks how long a reply takes, and a slow one can show that someone is making a large change.
