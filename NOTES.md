@@ -1,7 +1,8 @@
 # Notes
 
 ## Open questions
-- Should a reseller be able to hold a slot for good by registering and withdrawing every day? A claim that's withdrawn on its first day protects until midnight and doesn't cool off, as the ticket asks, so today it can. A rival can only get in by asking first after midnight.
+- Should a late approval take back a slot that a pending proposal has reserved for a rival since the claim expired? Today it does, and the proposal changes: the ticket gives the protection back, and rule 9 only keeps reserved slots from newly registered claims.
+- Should a late approval be refused if other claims have taken all of its slots? Today it succeeds, and the claim is active with its seniority, but protects nothing.
 
 ## Rules that must always hold
 1. A site and product line is never protected for two resellers on the same day.
@@ -16,6 +17,8 @@
 10. A claim only lasts beyond 90 days by the days that a manager approved, each approval counted once, and never beyond 270.
 11. An extension keeps all that my claim protects without a gap, and takes nothing that another claim protects.
 12. A rival learns nothing of my requests or their answers, except that slots are still taken.
+13. My unanswered request stays pending for seven days after my claim expires, unless its new last day passes first, and can never be approved after that.
+14. A late approval ends my claim on the same day as a prompt one would have.
 
 A slot is one product line at one site.
 
@@ -36,17 +39,24 @@ A slot is one product line at one site.
 
 ### Extensions
 - A claim's reseller may ask for 1 to 90 more days, with a reason, once the claim has at most 30 days left, counting today. The 270 days in all count the day of registration.
-- A claim has at most one pending request. Asking protects nothing, and the request lapses as soon as the claim expires or is withdrawn.
+- A claim has at most one pending request. Asking protects nothing. The request lapses at once if the claim is withdrawn, and otherwise by rule 13, even if it was made before that rule.
 - An answer is final, and stays as it is when the claim ends. The reseller may then ask again, any number of times.
 - Approving moves the last day of the claim and of all that it then protects. The claim keeps its id and seniority, and gains no slot.
 - Approving changes the version of each pending proposal that names the claim. Settled proposals stay as recorded.
-- A pending request's `waiting` goes by the claims and the tree as they stand. It leaves out claims that only overlap on a slot that's reserved or unprotected. A request that isn't pending has no such field.
+- A pending request's `waiting` goes by the rivals' claims and the tree as they stand, and by what its own claim protects, or protected on its last day if it has expired. It leaves out claims that only overlap on other slots. A request that isn't pending has no such field.
 - A request's `answered_by` and `answered_at` are null until it's answered, and stay null if it lapses.
-- An answer counts from when its turn begins. So if an approval begins on the claim's last day and runs past midnight, reads show the request as lapsed until it's saved. No rival can take a slot meanwhile.
+- An answer counts from when its turn begins. So if an approval runs past midnight, reads may show the claim as expired, or the request as lapsed, until it's saved. No rival can take a slot meanwhile.
 - An empty filter on `GET /claims` or `GET /extensions` is malformed, and gets 400. A `claim_id` that's unknown or a rival's lists nothing.
 
+### Late answers
+- Until its request is approved, an expired claim is like any other, and denying leaves it so.
+- A late approval makes the claim active again. It protects what it did on its last day, from the day of the approval, with no cooling off. The days in between stay as they were (7), so a site's protections show each stretch with its own first and last day.
+- It leaves out any slot that another claim protects on the day of the approval (1, 11), even one that has just been withdrawn. Like a trimmed claim, it doesn't pick that slot up later. A slot that's only reserved is given back.
+- The claim doesn't gain a site that was added while it was expired, or count as newly covering one that was acquired then. It rejoins the proposals that are still pending.
+
 ### Cooling off
-- For the 14 days after a claim's last day, each slot that it protected counts as taken for that reseller's new claims. That goes for claims from before there was cooling off, but not for one that was withdrawn on the day it was registered.
+- For the 14 days after a claim's last day, each slot that it protected on that day counts as taken for that reseller's new claims. That goes for claims from before there was cooling off, but not for one that was withdrawn on the day it was registered.
+- That exception holds however often it's used, which the owner has settled. Resellers need to correct mistakes, and managers can see abuse among the withdrawn claims.
 - A claim whose slots are all cooling off is refused with `cooling_off`, whoever holds them now. If only some are, and the rest are taken, it's `already_protected`. So is a claim on the day of the withdrawal, when the slots are still protected.
 - Other resellers, proposals and new sites are unaffected. So a proposal can give a slot to a reseller for whom it's cooling off.
 - A claim that was trimmed of a slot doesn't pick it up when the cooling off ends.
