@@ -83,7 +83,7 @@ Checked by the database on every write, though not of rows that were stored befo
 - A claim is withdrawn at most once, and that neither adds days nor takes away any that have passed (7).
 - A claim's last day only moves later while it's active, by the days of an approved request, once for each, and never past its 270th day (10). All of its protection moves with it (11).
 - A claim has at most one pending request. A request is answered at most once, in a manager's name, and is never deleted (10).
- changed (8).
+- A settled acquisition isn't changed (8).
 - No company owns itself (6).
 
 Only tested:
