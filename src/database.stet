@@ -265,5 +265,54 @@ pub Migrations is db.Schema {
         """,
     ),
     db_rules.drop("claim_only_changes_by_withdrawal"),
+    // A late approval can't change past days, so it gives its claim a second row for each slot.
+    db.step(
+      "index_protection_by_first_day",
+      """
+        create unique index concurrently if not exists protection_key
+          on protection (claim_id, site_id, product_line_id, first_day)
+        """,
+    ),
+    db.step(
+      "key_protection_by_first_day",
+      """
+        alter table protection
+          drop constraint protection_pkey,
+          add constraint protection_pkey primary key using index protection_key
+        """,
+    ),
+    db_rules.on_update(
+      "ended_protection_is_final",
+      "protection",
+      "old.last_day >= (now() at time zone 'UTC')::date",
+    ),
+    // Protection that has ended stays behind. That goes by `clock_timestamp()`, since it may have
+    // ended while the approval waited for its turn.
+    db_rules.on_update(
+      "claim_is_withdrawn_or_extended_in_time",
+      "claim",
+      """
+        (new.id, new.reseller_id, new.seniority, new.scope, new.registered_at)
+          = (old.id, old.reseller_id, old.seniority, old.scope, old.registered_at)
+        and old.withdrawn_at is null
+        and new.last_day >= (now() at time zone 'UTC')::date
+        and case when new.withdrawn_at is not null then
+          new.last_day = (new.withdrawn_at at time zone 'UTC')::date
+          and new.last_day <= old.last_day
+        else
+          old.last_day + 7 >= (now() at time zone 'UTC')::date
+          and new.last_day < (new.registered_at at time zone 'UTC')::date + 270
+          and exists (
+            select 1 from extension
+            where claim_id = new.id and status = 'approved'
+              and new_last_day = new.last_day and new_last_day = old.last_day + days)
+        end
+        and not exists (
+          select 1 from protection
+          where claim_id = new.id and protection.last_day <> new.last_day
+            and protection.last_day >= (clock_timestamp() at time zone 'UTC')::date)
+        """,
+    ),
+    db_rules.drop("claim_is_only_withdrawn_or_extended"),
   ]
 }

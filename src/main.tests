@@ -959,7 +959,7 @@ test "the database lets a withdrawal neither add days, nor take away days that h
   with_resellers((ann, _, _) => {
     _ = register(ann, site(1))
     skip_days(10)
-    claim_rule = "claim_is_only_withdrawn_or_extended"
+    claim_rule = "claim_is_withdrawn_or_extended_in_time"
     expect withdraw_all("2027-03-10") == claim_rule
     expect withdraw_all("2027-05-30") == claim_rule
     expect withdraw_all("2027-03-11", ends_protection: false) == claim_rule
@@ -997,7 +997,7 @@ test "the database only lengthens a claim by what a manager approves, once, and 
     path = claim_path(register(ann, site(1)))
     skip_days(60)
     _ = ask(ann, path, 90)
-    claim_rule = "claim_is_only_withdrawn_or_extended"
+    claim_rule = "claim_is_withdrawn_or_extended_in_time"
     answer_rule = "request_is_answered_once_by_a_manager"
     expect extend_all(90, status: "denied") == claim_rule
     expect extend_all(91) == "approval_extends_its_claim"
@@ -1025,10 +1025,22 @@ fn add_request(days: Int) -> Text {
 }
 
 test "the database doesn't let a lapsed request bring its claim back" {
+  (days, lapses_on) = each((30, 98), (3, 94))
   with_resellers((ann, _, _) => {
-    _ = (register(ann, site(1)), add_request(30))
-    skip_days(90)
-    expect extend_all(30) == "claim_is_only_withdrawn_or_extended"
+    _ = (register(ann, site(1)), add_request(days))
+    skip_days(lapses_on - 1)
+    expect extend_all(days, moves_protection: false) == "claim_is_withdrawn_or_extended_in_time"
+  })
+}
+
+test "the database lets a claim come back within a week, but not onto days that have passed" {
+  with_resellers((_, bo, _) => {
+    _ = (register(bo, site(1)), add_request(30))
+    skip_days(96)
+    expect extend_all(30) == "ended_protection_is_final"
+    expect extend_all(30, moves_protection: false) == "saved"
+    expect give_bo_site_1(on_day(96), on_day(120)) == "protection_fits_its_claim"
+    expect give_bo_site_1(on_day(97), on_day(120)) == "saved"
   })
 }
 
