@@ -28,7 +28,7 @@ pub fn add_routes(edit router: http.Router<Text>) {
     group.query("GET /extensions/:id", show_extension)
   })
 
-  // An approval updates the same rows as a withdrawal. It gets twice as long, so that any claim
+  // An approval writes as many rows as a withdrawal. It gets twice as long, so that any claim
   // that can be withdrawn can be extended.
   router.with(http.Options { time_limit: 20m }, group => {
     group.change("POST /extensions/:id/approve", approve)
@@ -89,30 +89,60 @@ fn approve(manager: Staff<Text>, edit tx: Tx, id: ExtensionId) -> Extension {
   claim never uses protections.add
 
   // The claim and its protection both move to the day that was just approved, and to no other.
-  claim before answer(_, _, asked, status) { asked == id and status == :approved }
+  claim before answer(_, _, asked, status, at) {
+    asked == id and status == :approved and last turns.wait returned began and at == began
+  }
+
   claim before extend_claim(_, _, claim_id, day) {
     last answer returned request and claim_id == request.claim_id and day == request.new_last_day
   }
 
-  claim before protections.extend(_, _, claim_id, day) {
-    last answer returned request and claim_id == request.claim_id and day == request.new_last_day
+  // Protection that has ended is never stretched over past days. It starts again today.
+  claim before protections.extend(_, _, given) {
+    last answer returned request
+      and given == request
+      and last turns.wait returned began
+      and request.old_last_day() >= time.date(began)
   }
 
-  claim if succeeds { extend_claim returned _ and protections.extend returned _ }
+  claim before protections.restore(_, _, given, first_day) {
+    last answer returned request
+      and given == request
+      and last turns.wait returned began
+      and first_day == time.date(began)
+      and request.old_last_day() < first_day
+  }
 
-  approved = answer(edit tx, manager, id, :approved)
+  claim if succeeds {
+    extend_claim returned _ and (protections.extend returned _ or protections.restore returned _)
+  }
+
+  now = turns.wait(edit tx)
+  today = time.date(now)
+  approved = answer(edit tx, manager, id, :approved, now)
   extend_claim(edit tx, manager, approved.claim_id, approved.new_last_day)
-  protections.extend(edit tx, manager, approved.claim_id, approved.new_last_day)
+  if approved.old_last_day() < today {
+    protections.restore(edit tx, manager, approved, today)
+  } else {
+    protections.extend(edit tx, manager, approved)
+  }
+
   approved
 }
 
 fn deny(manager: Staff<Text>, edit tx: Tx, id: ExtensionId) -> Extension {
-  answer(edit tx, manager, id, :denied)
+  now = turns.wait(edit tx)
+  answer(edit tx, manager, id, :denied, now)
 }
 
-// Waits for a turn, and records the answer if the request is then pending.
-fn answer(edit tx: Tx, manager: Staff<Text>, id: ExtensionId, status: Status) -> Extension {
-  now = turns.wait(edit tx)
+// Records the answer if the request is still pending.
+fn answer(
+  edit tx: Tx,
+  manager: Staff<Text>,
+  id: ExtensionId,
+  status: Status,
+  now: Moment,
+) -> Extension {
   requests = access.all_extensions(manager)
   current = extensions.as_of(time.date(now), requests.read_only(), access.all_claims(manager))
   if error.found(tx.find<Extension>(current, id)).status != :pending {

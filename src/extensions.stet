@@ -23,6 +23,16 @@ pub data Extension is Row {
 
 pub Extension is Json { writes_null = true }
 
+// The claim's last day when it asked. That can't change while the request is pending.
+pub fn Extension.old_last_day(self) -> Date {
+  claim result.day_number() + @days == @new_last_day.day_number()
+
+  @new_last_day.plus_days(-@days) else panic("the days were added to a date")
+}
+
+// How long a request stays pending after its claim's last day.
+const grace_days = 7
+
 // The requests as they stand today. Nothing is saved when one lapses, so always read them this way.
 pub fn as_of(
   today: Date,
@@ -31,7 +41,8 @@ pub fn as_of(
 ) -> sql.Rows<Extension> {
   """
     select extension.id, claim_id, extension.reseller_id, days, reason, new_last_day, requested_at,
-      case when status = 'pending' and (withdrawn_at is not null or last_day < {today})
+      case when status = 'pending' and (
+          withdrawn_at is not null or least(last_day + {grace_days}::int, new_last_day) < {today})
         then 'lapsed' else status end as status,
       answered_by, answered_at
     from {requests} join {deals} on claim.id = extension.claim_id

@@ -159,9 +159,11 @@ pub fn waiting_behind(asked: Reply) -> List<Named> {
   json.decode<List<Named>>(admin().get(request_path(asked)).json_at("waiting"))
 }
 
-// The reseller, the first day and the last day of each protection that a site has today.
-pub fn spans(site_id: Int) -> List<(Int, Text, Text)> {
-  page = admin().get("/sites/{site_id}/protections")
+// The reseller, the first day and the last day of each protection that a site has today, or on
+// another day.
+pub fn spans(site_id: Int, on: Int? = none) -> List<(Int, Text, Text)> {
+  query = on.map(number => "?on={on_day(number)}") else ""
+  page = admin().get("/sites/{site_id}/protections{query}")
   List.filled_by(page.int_at("items.size"), at => {
     (
       page.int_at("items.{at}.reseller_id"),

@@ -27,7 +27,8 @@ claim before tree.lineage(_, _) inside db.change { turns.wait returned _ }
 claim before protections.taken(_, _, _, _) inside db.change { turns.wait returned _ }
 claim before protections.add(_, _, _) inside db.change { turns.wait returned _ }
 claim before protections.end(_, _, _, _) inside db.change { turns.wait returned _ }
-claim before protections.extend(_, _, _, _) inside db.change { turns.wait returned _ }
+claim before protections.extend(_, _, _) inside db.change { turns.wait returned _ }
+claim before protections.restore(_, _, _, _) inside db.change { turns.wait returned _ }
 claim before access.editable_claims(_) inside db.change { turns.wait returned _ }
 claim before access.all_extensions(_) inside db.change { turns.wait returned _ }
 claim before access.editable_companies(_) inside db.change { turns.wait returned _ }
@@ -72,9 +73,10 @@ claim before tree.set_parent(_, _, id, parent_id) inside tree.move_company {
 
 claim never uses access.editable_companies except [tree.set_parent, customers.add_company]
 
-// Only an approval extends a claim or its protection.
+// Only an approval extends a claim, or extends or restores its protection.
 claim never uses access.editable_claims except [extension_routes.approve]
 claim never uses protections.extend except [extension_routes.approve]
+claim never uses protections.restore except [extension_routes.approve]
 
 fn add_routes(edit router: http.Router<Text>) {
   accounts.add_routes(edit router)

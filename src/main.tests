@@ -575,12 +575,17 @@ test "only a claim's reseller asks, with good input, in its last 30 days and onc
   })
 }
 
-test "a request protects nothing, and lapses when its claim expires" {
+test "a request protects nothing, and lapses seven days after its claim expires" {
   with_resellers((ann, bo, _) => {
     path = claim_path(register(ann, company(1)))
     skip_days(89)
     asked = ask(ann, path, 30)
     expect in_list(admin().get("/extensions?status=pending")) == [asked.text_at("id")]
+
+    skip_days(1)
+    expect register(bo, site(2)).text_at("outcome") == "granted"
+    skip_days(6)
+    expect ann.get(request_path(asked)).text_at("status") == "pending"
 
     skip_days(1)
     expect ann.get(request_path(asked)).text_at("status") == "lapsed"
@@ -814,6 +819,141 @@ test "when an approval and a withdrawal race, the claim ends today" {
     status = ann.get(request_path(asked)).text_at("status")
     expect (replies[approver].status(), status) is (200, "approved") | (409, "lapsed")
     expect replies[1 - approver].status() == 200 and spans(1) == [(2, on_day(1), on_day(61))]
+  })
+}
+
+// ## Late answers
+
+// Ann claims Acme East, which has sites 2 and 3, and asks for more days on day 85. Returns her
+// claim's path and her request, on the day `until`.
+fn leave_unanswered(ann: TestClient, until: Int, days: Int = 30) -> (Text, Reply) {
+  path = claim_path(register(ann, company(2)))
+  skip_days(84)
+  asked = ask(ann, path, days)
+  skip_days(until - 85)
+  (path, asked)
+}
+
+test "a late approval makes an expired claim active until the day that it asked for" {
+  with_resellers((ann, bo, _) => {
+    (path, asked) = leave_unanswered(ann, until: 91)
+    expect ann.get(path).text_at("status") == "expired" and protected(ann.get(path)) == []
+    expect in_list(admin().get("/extensions?status=pending")) == [asked.text_at("id")]
+    approved = approve(asked)
+    expect approved.status() == 200 and approved.text_at("status") == "approved"
+    expect refusal(approve(asked)) == "409 not_pending"
+    shown = ann.get(path)
+    expect shown.text_at("status") == "active" and shown.text_at("last_day") == on_day(120)
+    expect protected(shown) == [2, 3]
+    expect refusal(register(ann, site(2))) == "409 already_protected"
+
+    skip_days(29)
+    expect refusal(register(bo, site(2))) == "409 already_protected"
+    skip_days(1)
+    expect register(bo, site(2)).text_at("outcome") == "granted"
+  })
+}
+
+test "a claim that's approved on the seventh day is extended again, and its gap stays a gap" {
+  with_resellers((ann, _, _) => {
+    (path, asked) = leave_unanswered(ann, until: 97)
+    expect approve(asked).status() == 200
+    skip_days(3)
+    shown = ann.get(path)
+    expect shown.text_at("status") == "active" and shown.text_at("last_day") == on_day(120)
+    expect protected(shown) == [2, 3]
+
+    expect approve(ask(ann, path, 10)).status() == 200
+    expect ann.get(path).text_at("last_day") == on_day(130)
+    expect spans(2, on: 90) == [(2, on_day(1), on_day(90))]
+    expect spans(2, on: 91) == [] and spans(2, on: 96) == []
+    expect spans(2) == [(2, on_day(97), on_day(130))]
+
+    skip_days(44)
+    expect refusal(register(ann, site(2))) == "409 cooling_off"
+    skip_days(1)
+    expect register(ann, site(2)).text_at("outcome") == "granted"
+  })
+}
+
+test "a claim that was approved late is withdrawn as usual" {
+  later = each(0, 2)
+  with_resellers((ann, bo, _) => {
+    (path, asked) = leave_unanswered(ann, until: 93)
+    _ = approve(asked)
+    skip_days(later)
+    expect ann.post("{path}/withdraw", "").status() == 200
+    expect spans(2, on: 90) == [(2, on_day(1), on_day(90))]
+    expect spans(2) == [(2, on_day(93), on_day(93 + later))]
+    expect refusal(register(ann, site(2))) == "409 already_protected"
+
+    skip_days(1)
+    expect refusal(register(ann, site(2))) == "409 cooling_off"
+    expect register(bo, site(2)).text_at("outcome") == "granted"
+  })
+}
+
+test "a claim is expired like any other while its request waits, and once that's denied" {
+  with_resellers((ann, _, _) => {
+    (path, asked) = leave_unanswered(ann, until: 92)
+    expect refusal(ask(ann, path, 30)) == "409 not_active"
+    expect refusal(ann.post("{path}/withdraw", "")) == "409 not_active"
+    expect refusal(register(ann, site(2))) == "409 cooling_off"
+
+    skip_days(1)
+    denied = deny(asked)
+    expect denied.status() == 200 and denied.text_at("status") == "denied"
+    shown = ann.get(path)
+    expect shown.text_at("status") == "expired" and shown.text_at("last_day") == on_day(90)
+
+    skip_days(11)
+    expect refusal(register(ann, site(2))) == "409 cooling_off"
+    skip_days(1)
+    expect register(ann, site(2)).text_at("outcome") == "granted"
+  })
+}
+
+test "a request lapses once its new last day has passed" {
+  with_resellers((ann, _, _) => {
+    (_, asked) = leave_unanswered(ann, until: 93, days: 3)
+    expect ann.get(request_path(asked)).text_at("status") == "pending"
+    skip_days(1)
+    expect ann.get(request_path(asked)).text_at("status") == "lapsed"
+    expect refusal(approve(asked)) == "409 not_pending"
+  })
+}
+
+test "a request can be approved on its new last day" {
+  with_resellers((ann, _, _) => {
+    (_, asked) = leave_unanswered(ann, until: 93, days: 3)
+    expect approve(asked).status() == 200 and spans(2) == [(2, on_day(93), on_day(93))]
+  })
+}
+
+test "a withdrawn claim's request gets no extra week" {
+  with_resellers((ann, _, _) => {
+    (path, asked) = leave_unanswered(ann, until: 88)
+    _ = ann.post("{path}/withdraw", "")
+    expect ann.get(request_path(asked)).text_at("status") == "lapsed"
+    skip_days(1)
+    expect refusal(approve(asked)) == "409 not_pending"
+  })
+}
+
+test "an expired claim's request shows who's waiting, and its approval keeps its seniority" {
+  with_resellers((ann, bo, _) => {
+    path = claim_path(register(ann, company(2)))
+    skip_days(49)
+    trimmed = register(bo, company(1))
+    expect protected(trimmed) == [1]
+    skip_days(35)
+    asked = ask(ann, path, 30)
+    skip_days(6)
+    expect waiting_behind(asked).map(each => each.claim_id) == [trimmed.text_at("id")]
+    expect approve(asked).status() == 200
+
+    skip_days(9)
+    expect spans(add_site("Annex", 2)) == [(2, on_day(100), on_day(120))]
   })
 }
 

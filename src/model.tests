@@ -83,6 +83,13 @@ pub fn Model.protected(self, number: Int, line: Int) -> List<Int> {
   @site_owners.keys().filter(site => @holders.get((site, line, @today)) == number)
 }
 
+// The sites and lines that a deal protects on its last day.
+fn Model.held_at_end(self, number: Int) -> List<(Int, Int)> {
+  @site_owners.keys()
+    .flat_map(site => [1, 2].map(line => (site, line)))
+    .filter(((site, line)) => @holders.get((site, line, @deals[number].last_day)) == number)
+}
+
 pub fn Model.unprotected(self, number: Int, line: Int) -> List<Int> {
   ask = @deals[number].ask
   if not ask.lines.has(line) { return [] }
@@ -140,7 +147,10 @@ pub fn Model.withdraw(edit self, number: Int) -> Bool {
 }
 
 pub fn Model.request_status(self, request: Request) -> Text {
-  request.answer else if @is_active(request.deal) { "pending" } else { "lapsed" }
+  if request.answer is some(answer) { return answer }
+  deal = @deals[request.deal]
+  if deal.is_withdrawn or @today > request.new_last_day { return "lapsed" }
+  if @today - deal.last_day <= 7 { "pending" } else { "lapsed" }
 }
 
 // Returns the request's status, or the code of the refusal.
@@ -162,18 +172,17 @@ pub fn Model.answer(edit self, at: Int, answer: Str) -> Text {
   @requests[at].answer = answer
   if answer == "denied" { return answer }
 
-  @deals[request.deal].last_day += request.days
-  for line in [1, 2] {
-    for site in @protected(request.deal, line) {
-      for day in @today..=request.new_last_day { @holders[(site, line, day)] = request.deal }
-    }
+  for (site, line) in @held_at_end(request.deal) {
+    if @holders.get((site, line, @today)) is some(holder) and holder != request.deal { continue }
+    for day in @today..=request.new_last_day { @holders[(site, line, day)] = request.deal }
   }
 
+  @deals[request.deal].last_day += request.days
   answer
 }
 
 pub fn Model.waiting(self, number: Int) -> List<Int> {
-  wanting = [1, 2].flat_map(line => @protected(number, line).flat_map(site => @wanting(site, line)))
+  wanting = @held_at_end(number).flat_map(((site, line)) => @wanting(site, line))
   Set.of(wanting).keys().filter(other => @deals[other].reseller != @deals[number].reseller).sorted()
 }
 

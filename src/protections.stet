@@ -4,6 +4,7 @@ import time { Date }
 import server/db { Tx }
 import server/http { MaybeStaff, Staff }
 import ./access { AccountId, ClaimId, LineId, Protections, Reseller, SiteId }
+import ./extensions { Extension }
 import ./reservations
 import ./scopes { LineAtSites, Slot }
 import ./seniority { Party }
@@ -28,8 +29,9 @@ pub fn taken(edit tx: Tx, site_ids: [SiteId], lines: Set<LineId>, today: Date) -
 
 const cooling_off_days = 14
 
-// The slots at these sites and on these product lines that the reseller's own claims have just
-// stopped protecting. A claim that was withdrawn on the day it was registered doesn't count.
+// The slots at these sites and on these product lines that the reseller's own claims protected
+// until they ended, not long ago. A claim that was withdrawn on the day it was registered doesn't
+// count.
 pub fn cooling_off(
   edit tx: Tx,
   reseller: Reseller,
@@ -43,7 +45,7 @@ pub fn cooling_off(
       and last_day < {today} and last_day >= {today}::date - {cooling_off_days}::int
       and last_day > (
         select (registered_at at time zone 'UTC')::date from {access.own_claims(reseller)}
-        where claim.id = protection.claim_id)
+        where claim.id = protection.claim_id and claim.last_day = protection.last_day)
     """))
 }
 
@@ -84,14 +86,28 @@ pub fn add(edit tx: Tx, rows: sql.Writable<Protections, sql.Everyone>, new: [New
 
 // Makes today the last day of all that a claim protects.
 pub fn end(edit tx: Tx, reseller: Reseller, id: ClaimId, today: Date) {
-  tx.execute(
-    "update {access.own_protections(reseller)} set last_day = {today} where claim_id = {id}"
-  )
+  tx.execute("""
+    update {access.own_protections(reseller)} set last_day = {today}
+    where claim_id = {id} and last_day >= {today}
+    """)
 }
 
-// Gives all that a claim protects a later last day, wherever those sites now stand.
-pub fn extend(edit tx: Tx, manager: Staff<Text>, id: ClaimId, last_day: Date) {
-  tx.execute(
-    "update {access.all_protections(manager)} set last_day = {last_day} where claim_id = {id}"
-  )
+// Gives all that an active claim protects its new last day, wherever those sites now stand.
+pub fn extend(edit tx: Tx, manager: Staff<Text>, approved: Extension) {
+  tx.execute("""
+    update {access.all_protections(manager)} set last_day = {approved.new_last_day}
+    where claim_id = {approved.claim_id} and last_day = {approved.old_last_day()}
+    """)
+}
+
+// Gives an expired claim what it protected on its last day, from today until its new one. It leaves
+// out the slots that another claim now protects, which conflict by `one_holder_a_day`.
+pub fn restore(edit tx: Tx, manager: Staff<Text>, approved: Extension, today: Date) {
+  rows = access.all_protections(manager)
+  tx.execute("""
+    insert into {rows} (claim_id, reseller_id, site_id, product_line_id, first_day, last_day)
+    select claim_id, reseller_id, site_id, product_line_id, {today}::date, {approved.new_last_day}::date
+    from {rows} where claim_id = {approved.claim_id} and last_day = {approved.old_last_day()}
+    on conflict do nothing
+    """)
 }

@@ -12,10 +12,11 @@ import ./tree
 
 data LinesAtSite is Row { site_id: SiteId, lines: Set<LineId> }
 
-// Other resellers' active claims that cover a slot which the request's claim protects, oldest
-// first.
+// Other resellers' active claims that cover a slot which a pending request's claim protects on its
+// last day, oldest first.
 pub fn behind(edit tx: Tx, manager: Staff<Text>, request: Extension, today: Date) -> List<Party> {
-  protected = access.all_protections(manager).where("claim_id = {request.claim_id}")
+  protected = access.all_protections(manager)
+    .where("claim_id = {request.claim_id} and last_day = {request.old_last_day()}")
   var seniorities = Map<Party, Int>()
   for batch in tree.batches(tx.all<SiteId>("select distinct site_id from {protected}")) {
     places = tree.places(edit tx, batch)
