@@ -957,6 +957,101 @@ test "an expired claim's request shows who's waiting, and its approval keeps its
   })
 }
 
+test "a late approval leaves out what a rival has taken, and later ones don't bring it back" {
+  with_resellers((ann, bo, cy) => {
+    (path, asked) = leave_unanswered(ann, until: 92)
+    rivals = register(bo, site(3))
+    expect waiting_behind(asked).map(each => each.claim_id) == [rivals.text_at("id")]
+    skip_days(1)
+    expect approve(asked).status() == 200
+    expect protected(ann.get(path)) == [2] and unprotected(ann.get(path)) == [3]
+    expect spans(3) == [(3, on_day(92), on_day(181))]
+
+    again = ask(ann, path, 10)
+    expect waiting_behind(again) == []
+    _ = bo.post("{claim_path(rivals)}/withdraw", "")
+    skip_days(30)
+    expect approve(again).status() == 200
+    expect spans(2) == [(2, on_day(123), on_day(130))]
+    expect protected(register(cy, company(2))) == [3]
+  })
+}
+
+test "a late approval gives back a slot that a rival held until yesterday, but not until tonight" {
+  with_resellers((ann, bo, _) => {
+    (_, asked) = leave_unanswered(ann, until: 92)
+    _ = bo.post("{claim_path(register(bo, site(2)))}/withdraw", "")
+    skip_days(1)
+    _ = bo.post("{claim_path(register(bo, site(3)))}/withdraw", "")
+    expect approve(asked).status() == 200
+    expect spans(2, on: 92) == [(3, on_day(92), on_day(92))]
+    expect spans(2) == [(2, on_day(93), on_day(120))] and spans(3) == [(3, on_day(93), on_day(93))]
+  })
+}
+
+test "a late approval gives back a reserved slot, but not one that a settlement handed out" {
+  with_resellers((ann, bo, cy) => {
+    (path, asked) = leave_unanswered(ann, until: 92)
+    _ = (register(bo, company(4)), register(cy, company(6)))
+    _ = accept(acquire(3, acquirer_id: 6))
+    recorded = acquire(2, acquirer_id: 4)
+    expect proposed(recorded) == ["line 1 at [2]: bo, uncontested"]
+
+    expect approve(asked).status() == 200 and protected(ann.get(path)) == [2]
+    expect refusal(accept(recorded)) == "409 proposal_changed"
+    expect proposed(admin().get("/acquisitions/2"))
+      == ["line 1 at [2]: ann over bo, already_protected"]
+  })
+}
+
+test "a late approval gives back a site that was sold, and adds none that came meanwhile" {
+  with_resellers((ann, _, _) => {
+    (path, asked) = leave_unanswered(ann, until: 92)
+    _ = (acquire(3, acquirer_id: 4), acquire(6, acquirer_id: 2), add_site("Annex", 2))
+    expect approve(asked).status() == 200
+    expect protected(ann.get(path)) == [2, 3] and unprotected(ann.get(path)) == [6, 7]
+  })
+}
+
+test "when a late approval and a rival's claim race, the first gets all of the slots" {
+  approver = each(0, 1)
+  with_resellers((ann, bo, _) => {
+    (path, asked) = leave_unanswered(ann, until: 92)
+    replies =
+      tasks.map_index(2, i => if i == approver { approve(asked) } else { register(bo, company(2)) })
+    expect replies[approver].status() == 200 and ann.get(path).text_at("status") == "active"
+    rivals = replies[1 - approver]
+    expect rivals.status() == 201 or refusal(rivals) == "409 already_protected"
+    (holder, last_day) = if rivals.status() == 201 { (3, 181) } else { (2, 120) }
+    for id in [2, 3] { expect spans(id) == [(holder, on_day(92), on_day(last_day))] }
+  })
+}
+
+test "a request that had lapsed before there were late answers gets its seven days" {
+  // Ann's claim ended seven days ago. The rules wouldn't let its protection be added now.
+  earlier: Sql = """
+    alter table protection disable trigger user;
+    insert into account (name, role) values ('ann', 'reseller');
+    insert into product_line (name) values ('Pumps');
+    insert into company (name) values ('Acme');
+    insert into site (name, company_id) values ('Akron', 1);
+    insert into claim (id, reseller_id, scope, value_cents, outcome, registered_at, last_day)
+      select gen_random_uuid(), 2,
+        jsonb_build_object(
+          'target', jsonb_build_object('site', 1), 'carve_outs', '[]'::jsonb, 'product_lines', '[1]'::jsonb),
+        1, 'granted', '2026-11-25 09:00Z', '2027-02-22';
+    insert into protection select id, 2, 1, 1, last_day - 89, last_day from claim;
+    alter table protection enable trigger user;
+    insert into extension (id, claim_id, reseller_id, days, reason, new_last_day, requested_at)
+      select gen_random_uuid(), id, 2, 30, 'Late', last_day + 30, '2027-02-20 09:00Z' from claim
+    """
+  test_db.run(main, database.Migrations.steps[..30], inserts: [earlier], () => {
+    [id] = in_list(admin().get("/extensions?status=pending")) else panic("one is pending")
+    expect approve(admin().get("/extensions/{id}")).status() == 200
+    expect spans(1) == [(2, "2027-03-01", "2027-03-24")]
+  })
+}
+
 // ## Cooling off
 
 test "an expired claim's slots cool off for 14 days" {
@@ -1184,6 +1279,33 @@ test "the database lets a claim come back within a week, but not onto days that 
   })
 }
 
+test "the database takes a late approval whose claim expired while it waited for its turn" {
+  with_resellers((ann, _, _) => {
+    (path, _) = leave_unanswered(ann, until: 90)
+    _ = tasks.all(
+      () => approve_all_tomorrow(),
+      () => {
+        wait(100ms)
+        move_clock(day)
+      },
+    )
+
+    expect ann.get(path).text_at("status") == "active"
+  })
+}
+
+// The transaction begins today, but writes nothing until the date has changed.
+fn approve_all_tomorrow() {
+  with db.Pool = db.new_pool(), db.Db = test_db.of_scene() {
+    db.transaction(tx => {
+      began = turns.today(edit tx)
+      while turns.today(edit tx) == began {}
+      tx.execute("update extension set status = 'approved', answered_by = 1, answered_at = now()")
+      tx.execute("update claim set last_day = (select new_last_day from extension)")
+    })
+  }
+}
+
 test "the database keeps a settled acquisition as it was" {
   with_resellers((ann, _, _) => {
     _ = register(ann, company(1))
@@ -1352,6 +1474,34 @@ test "a rival learns nothing of my requests or their answers, but that a slot is
       "/sites/1/protections?on={on_day(120)}",
     ])
   })
+}
+
+test "a rival can't tell a late approval from a prompt one, once it's given" {
+  set_time_limit(5m)
+  two_worlds.run(with_server, worlds => {
+    add_customers()
+    (ann, bo) = (add_reseller("ann"), add_reseller("bo"))
+    rivals = worlds.secretly_either(
+      owner: ann,
+      outsiders: [bo],
+      () => approve_on(ann, 85),
+      () => approve_on(ann, 95),
+    )
+    expect refusal(register(bo, site(1))) == "409 already_protected"
+    expect ask(bo, "/claims/{rivals.text_at("claim_id")}", 30).status() == 404
+    worlds.also_get(["/sites/1/protections", "/sites/1/protections?on={on_day(92)}"])
+  })
+}
+
+// Ann's claim on site 1 is extended on this day, and time then passes until day 95.
+fn approve_on(ann: TestClient, number: Int) -> Reply {
+  path = claim_path(register(ann, site(1)))
+  move_clock(day * 84)
+  asked = ask(ann, path, 30)
+  move_clock(day * (number - 85))
+  approved = approve(asked)
+  move_clock(day * (95 - number))
+  approved
 }
 
 test "a registration doesn't load what rivals hold at other sites or on other product lines" {
