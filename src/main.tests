@@ -1598,3 +1598,11 @@ test "the server agrees with the plain version when claims are extended" {
     (ann, bo, cy) => random_play.run(u64(seed), [ann, bo, cy], steps: 140, with_extensions: true)
   )
 }
+
+test "the server agrees with the plain version when managers answer late" {
+  set_time_limit(5m)
+  seed = each(0..10)
+  with_resellers(
+    (ann, bo, cy) => random_play.run_with_late_answers(u64(seed), [ann, bo, cy], rounds: 4)
+  )
+}

@@ -44,10 +44,33 @@ pub fn run(seed: u64, resellers: [TestClient], steps: Int, with_extensions: Bool
     }
   }
 
-  play.compare_claims()
-  play.compare_requests()
-  play.compare_acquisitions()
-  play.compare_calendars()
+  play.compare_everything()
+}
+
+// Each round, resellers ask just before their claims end. The manager is away until the week after,
+// when much else is going on.
+pub fn run_with_late_answers(seed: u64, resellers: [TestClient], rounds: Int) {
+  var play = Play { rng: random.new(seed), resellers }
+  for _ in 0..rounds {
+    for _ in 0..3 { play.register() }
+    play.skip_to_next_last_day()
+    for _ in 0..4 { play.ask() }
+    play.skip_days([1, 4, 6])
+    for _ in 0..20 {
+      match play.rng.below(14) {
+        0..=2 => play.register()
+        3 | 4 => play.acquire()
+        5 => play.accept()
+        6 => play.withdraw()
+        7 => play.add_site()
+        8 | 9 => play.skip_days([1, 2])
+        10 => play.ask()
+        else => play.answer()
+      }
+    }
+  }
+
+  play.compare_everything()
 }
 
 // ## Comparing
@@ -55,6 +78,13 @@ pub fn run(seed: u64, resellers: [TestClient], steps: Int, with_extensions: Bool
 // The date of one of the model's days.
 fn date_of(day: Int) -> Date {
   Date { year: 2027, month: 3, day: 1 }.plus_days(day) else panic("a history lasts a few years")
+}
+
+fn Play.compare_everything(self) {
+  @compare_claims()
+  @compare_requests()
+  @compare_acquisitions()
+  @compare_calendars()
 }
 
 fn Play.compare_claims(self) {
@@ -267,6 +297,12 @@ fn Play.add_site(edit self) {
   owner = @any_id()
   _ = add_site("Annex", owner)
   @model.add_site(owner)
+}
+
+fn Play.skip_to_next_last_day(edit self) {
+  today = @model.today
+  days_left = @model.deals.map(deal => deal.last_day - today).filter(days => days > 0)
+  if days_left.min() is some(days) { @skip_days([days]) }
 }
 
 fn Play.skip_days(edit self, choices: [Int]) {
