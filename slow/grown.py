@@ -1,5 +1,5 @@
 #!/usr/bin/env python3
-"""Grows claims to three million slots, then extends and withdraws them. It takes twenty minutes.
+"""Grows claims to three million slots, extends them in time and late, and withdraws them. It takes half an hour.
 
     PROGRAM=tmp/main PORT=8080 DATA=$(mktemp -d) kit/bin/with-database slow/grown.py
 """
@@ -58,6 +58,14 @@ def grow(ann, bo, lines, spare):
     assert [other["claim_id"] for other in shown["waiting"]] == [rival["id"]]
     _, approving = timed(ADMIN, f"/extensions/{asked['id']}/approve", {})
     assert ok(ann, f"/sites/{owned[-1]}/protections?on={asked['new_last_day']}")["items"]
+
+    backdate(claim, 90)
+    asked = ok(ann, f"{path}/extensions", {"days": 90, "reason": "The tender is later"})
+    backdate(claim, 33)
+    shown, _ = timed(ADMIN, f"/extensions/{asked['id']}")
+    assert [other["claim_id"] for other in shown["waiting"]] == [rival["id"]]
+    timed(ADMIN, f"/extensions/{asked['id']}/approve", {})
+    expect_claim(ann, path, lines, owned, [bos])
 
     withdrawn, withdrawing = timed(ann, f"{path}/withdraw", {})
     assert approving < 1.5 * withdrawing
