@@ -1,6 +1,6 @@
 # Reseller Deal Claims
 
-An HTTP service on Postgres that gives 90 days of exclusivity to the first reseller who registers a deal. A reseller claims one site, or a company with its subsidiaries, for some product lines. The service walks the customer's family tree and grants, trims or refuses the claim. When a channel manager records an acquisition, it finds the new overlaps and proposes who keeps what, and the free slots that it offers are reserved until a manager answers. A manager can extend a claim to as much as 270 days, and once it ends, its reseller has to wait 14 days to claim the same slots again. A slot is one product line at one site. NOTES.md has the rules.
+An HTTP service on Postgres that gives 90 days of exclusivity to the first reseller who registers a deal. A reseller claims one site, or a company with its subsidiaries, for some product lines. The service walks the customer's family tree and grants, trims or refuses the claim. When a channel manager records an acquisition, it finds the new overlaps and proposes who keeps what, and the free slots that it offers are reserved until a manager answers. A manager can extend a claim to as much as 270 days, and may answer its reseller's request up to a week after it expires. Once a claim ends, its reseller has to wait 14 days to claim the same slots again. A slot is one product line at one site. NOTES.md has the rules.
 
 ## Running it
 
@@ -46,7 +46,7 @@ It listens on `HOST` and `PORT`, by default 127.0.0.1:8080, and `HOSTS` lists an
 | `POST /claims/:id/withdraw` | Its reseller | Ends the claim at the end of today |
 | `POST /claims/:id/extensions` | Its reseller | Asks for 1 to 90 more `days`, with a `reason` of up to 500 characters. Answers 201, or 409 with the first that applies of `not_active`, `already_pending`, `too_early` and `too_long` |
 | `GET /extensions`, `/extensions/:id` | Its reseller, managers | Newest first. Filter by `?claim_id=`, and by `?status=`, which is `pending`, `approved`, `denied` or `lapsed`. A manager who reads one pending request also gets the rivals' claims that are `waiting` for its slots |
-| `POST /extensions/:id/approve`, `/extensions/:id/deny` | Managers | Answers it, or gets 409 `not_pending`. Approving moves the claim and all that it protects to the `new_last_day` |
+| `POST /extensions/:id/approve`, `/extensions/:id/deny` | Managers | Answers it, or gets 409 `not_pending`. A request stays pending for seven days after its claim expires, but not past its `new_last_day`. Approving moves the claim and all that it protects to that day. An expired claim gets back, from today, whatever it last protected that no other claim now does |
 | `GET /sites/:id/protections` | Any account | Who protects the site today, or `?on=2027-03-01`. A reseller sees only itself |
 | `POST /acquisitions` | Managers | Moves the company under its acquirer, and returns a proposal |
 | `GET /acquisitions`, `/acquisitions/:id` | Managers | `?status=pending` lists those that wait for an answer |
@@ -71,26 +71,27 @@ Proved:
 - **Proposals (2, 5).** A proposal has each site and product line that a newly arrived claim covers, and no others. A protected one stays with its holder, a free one goes to the oldest of all the active claims that cover it, and the rest of those claims are its `others`. Loading the sites, their holders and the active claims, and deciding which claims are newly arrived, are only tested.
 - **Reservations (9).** Given the same sites and newly arrived claims, a registration works out exactly the slots that a proposal has on its product lines, and counts them all as taken. That it loads the same ones as each pending proposal does is only tested.
 - **Settling (2, 8).** Accepting a proposal protects exactly its free sites, each for its keeper, from that day until the keeper's claim ends. That proposal has the version that the manager sent, which is a SHA-256 hash of everything in it. Accepting never saves more than 1,000,000 slots, and its size check only refuses a proposal that has the right version and more free slots than that. Recording or declining an acquisition adds no protection, and the compiler lets only the module that withdraws claims end any.
-- **Extensions (10, 11).** Given a claim and whether it has a pending request, the decision on a new request is the first refusal that applies, or else a last day that's later by exactly the days asked for, and no later than the claim's 270th. Only an approval extends a claim or its protection. It gives both the approved request's day, and adds no slot. Saving a request, and working out whether one is pending, are only tested.
+- **Extensions (10, 11, 14).** Given a claim and whether it has a pending request, the decision on a new request is the first refusal that applies, or else a last day that's later by exactly the days asked for, and no later than the claim's 270th. Only an approval extends a claim, or extends or restores its protection. However late it is, it gives the claim the approved request's day. It extends protection that hasn't ended, and otherwise restores it from the day of the approval. Which slots those two statements write, and until when, is only tested. So are saving a request, and working out whether one is pending (13).
 - **Who's waiting.** Of the rivals' claims that were loaded for a batch of sites, exactly those that cover one of the held slots are picked. Loading them, joining the batches and putting the oldest first are only tested.
 - **Owners (6).** A company is only moved under a parent that wasn't found to be itself or below it, and such a move makes no circle. The walk up through the loaded owners always ends.
-- **Turns.** No request adds, extends or ends protection, adds a site, adds or moves a company, answers a request for more days, or settles an acquisition until it has waited for its turn. Nor do the nine handlers that do those, or the one that asks for more days, read the trees, the claims, the requests or the acquisitions before that. The compiler lets none of them, or any other route, read its own machine's clock.
+- **Turns.** No request adds, extends, restores or ends protection, adds a site, adds or moves a company, answers a request for more days, or settles an acquisition until it has waited for its turn. Nor do the nine handlers that do those, or the one that asks for more days, read the trees, the claims, the requests or the acquisitions before that. The compiler lets none of them, or any other route, read its own machine's clock.
 
 Checked by the database on every write, though not of rows that were stored before a check was added:
 - A site and product line has at most one holder on any day (1).
 - Protection is never deleted or moved, and only ends early if its claim is withdrawn (2).
-- Protection is for one of its claim's product lines, never starts in the past or before the claim, and ends when the claim does (7). The database doesn't check that the claim covers the site.
+- Protection is for one of its claim's product lines, never starts in the past or before the claim, and ends when the claim does. Once it has ended it never changes, even if the claim is approved late (7). The database doesn't check that the claim covers the site.
 - A claim is withdrawn at most once, and that neither adds days nor takes away any that have passed (7).
-- A claim's last day only moves later while it's active, by the days of an approved request, once for each, and never past its 270th day (10). All of its protection moves with it (11).
+- A claim's last day only moves later by the days of an approved request, once for each, and never past its 270th day (10, 14). All of its protection that hasn't ended by the commit moves with it (11).
+- A claim isn't extended once it's withdrawn, or by a transaction that begins more than seven days after its last day, or after its new one (13).
 - A claim has at most one pending request. A request is answered at most once, in a manager's name, and is never deleted (10).
 - A settled acquisition isn't changed (8).
 - No company owns itself (6).
 
 Only tested:
-- The SQL that walks the trees, takes turns, and loads and saves claims, and that valid requests succeed. Random histories are compared with a plain model of the rules, including reservations, extensions, who's waiting, cooling off, each proposal in full and who held each site on past days. Two real copies of the server are raced.
+- The SQL that walks the trees, takes turns, and loads and saves claims, and that valid requests succeed. Random histories are compared with a plain model of the rules, including reservations, extensions, late answers, who's waiting, cooling off, each proposal in full and who held each site on past days. Two real copies of the server are raced.
 - That large families fit in a request's memory: up to 200,000 sites, 100 levels, 100 product lines or 100 overlapping claims, and a million sites times product lines. slow/held.py, which is run by hand, tries that many that are already protected.
-- The limits above. The gate refuses and declines proposals of up to six million slots, and reads claims of three million that are mostly unprotected. It extends a claim of 200,000, and lets it cool off. By hand, slow/grown.py accepts exactly a million at a time, and reads, extends and withdraws three million that are protected. slow/declined.py declines ever larger proposals, until one can't be recorded.
+- The limits above. The gate refuses and declines proposals of up to six million slots, and reads claims of three million that are mostly unprotected. It extends a claim of 200,000, and lets it cool off, and approves another late. By hand, slow/grown.py accepts exactly a million at a time, and reads, extends, restores and withdraws three million that are protected. slow/declined.py declines ever larger proposals, until one can't be recorded.
 - That a claim on one site is about as quick inside a pending acquisition of 30,000 sites as outside it.
 - That a new site goes to the oldest claim that covers it.
 - That the SQL walks end on a circle of owners.
-- That no route tells a reseller more about its rivals than which sites and product lines are taken. A scene is played with different rivals, values, dates, targets, carve-outs and numbers of claims, and the reseller's replies have to match byte for byte. They also have to match whether a slot is reserved or protected, and whatever extensions a rival asked for or was given (12). Nothing checks how long a reply takes, and a slow one can show that someone is making a large change.
+- That no route tells a reseller more about its rivals than which sites and product lines are taken. A scene is played with different rivals, values, dates, targets, carve-outs and numbers of claims, and the reseller's replies have to match byte for byte. They also have to match whether a slot is reserved or protected, and whatever extensions a rival asked for or was given, in time or late (12). Nothing checks how long a reply takes, and a slow one can show that someone is making a large change.
