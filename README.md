@@ -58,7 +58,7 @@ Each item of a proposal has a product line, some sites, their `keeper`, the `oth
 
 - **Registering.** The target's sites times the product lines can't exceed 200,000. A claim may grow past that afterwards.
 - **Accepting.** A proposal may newly protect at most 1,000,000 slots. Those that are already protected don't count. A larger one stays pending and keeps its reservations, and can be read and declined.
-- **Reading.** A claim is shown in full up to at least 3,000,000 slots, protected and unprotected together. Withdrawing or extending one that protects that many holds up other changes for two to four minutes.
+- **Reading.** A claim is shown in full up to at least 3,000,000 slots, protected and unprotected together. Withdrawing or extending one that protects that many holds up other changes for three to six minutes.
 - **Memory.** Reading a claim or a request to extend one, or reading or answering an acquisition, may use 1 GiB, and other requests 256 MiB. That's enough to record an acquisition of two million sites, or a proposal of eight million slots. Recording one that doesn't fit gets 500, and changes nothing.
 
 ## What's proved, and what isn't

@@ -17,8 +17,12 @@ data LinesAtSite is Row { site_id: SiteId, lines: Set<LineId> }
 pub fn behind(edit tx: Tx, manager: Staff<Text>, request: Extension, today: Date) -> List<Party> {
   protected = access.all_protections(manager)
     .where("claim_id = {request.claim_id} and last_day = {request.old_last_day()}")
+
+  // This sorts them. A plain `distinct` may hash them, which can take minutes if there are
+  // millions.
+  site_ids = tx.all<SiteId>("select unnest(array_agg(distinct site_id)) from {protected}")
   var seniorities = Map<Party, Int>()
-  for batch in tree.batches(tx.all<SiteId>("select distinct site_id from {protected}")) {
+  for batch in tree.batches(site_ids) {
     places = tree.places(edit tx, batch)
     rivals = contests.claims_over(edit tx, manager, places, today).filter(
       deal => deal.party.reseller_id != request.reseller_id and not seniorities.has(deal.party)
