@@ -63,18 +63,19 @@ Each item of a proposal has a product line, some sites, their `keeper`, the `oth
 
 ## What's proved, and what isn't
 
-The numbers are those of the rules in NOTES.md. Each proof is about the rows that were loaded, and the values that are handed over to be saved. None can see what a SQL statement does.
+The numbers are those of the rules in NOTES.md. No proof can see what a SQL statement does. So each starts from the sites, claims and slots that were found, and ends at the values that are handed over to be saved. Finding the right ones, and saving them, are only tested. Where a proof says who may change something, it covers the functions that make that change, and wouldn't notice SQL that made it some other way.
 
 Proved:
-- **Claims (1, 4).** A claim covers exactly its product lines at the sites under its target, less its carve-outs. A new one is given all of those that weren't found to be taken, which means protected or reserved, or to be cooling off, from that day until it ends, and nothing else. Rivals only get it refused if that leaves none, and the reason is cooling off just when it covers some slots and they all are. Finding the sites under a target and the slots that are cooling off, giving each reason its code, and checking that a request is valid, are only tested.
-- **Refusals (3).** A registration's grant, and every word of its refusal, depend on rivals only through which of the sites and product lines that it asked for were found to be taken, and not on whether they're protected or reserved. Its reply is made from those and its own claim. That its queries pass on no more than that, and that other routes reveal nothing, is only tested. To find reservations, they read what a pending acquisition's newly arrived claims cover, but not whose they are or what they're worth.
-- **Proposals (2, 5).** A proposal has each site and product line that a newly arrived claim covers, and no others. A protected one stays with its holder, a free one goes to the oldest of all the active claims that cover it, and the rest of those claims are its `others`. Loading the sites, their holders and the active claims, and deciding which claims are newly arrived, are only tested.
-- **Reservations (9).** Given the same sites and newly arrived claims, a registration works out exactly the slots that a proposal has on its product lines, and counts them all as taken. That it loads the same ones as each pending proposal does is only tested.
-- **Settling (2, 8).** Accepting a proposal protects exactly its free sites, each for its keeper, from that day until the keeper's claim ends. That proposal has the version that the manager sent, which is a SHA-256 hash of everything in it. Accepting never saves more than 1,000,000 slots, and its size check only refuses a proposal that has the right version and more free slots than that. Recording or declining an acquisition adds no protection, and the compiler lets only the module that withdraws claims end any.
-- **Extensions (10, 11, 14).** Given a claim and whether it has a pending request, the decision on a new request is the first refusal that applies, or else a last day that's later by exactly the days asked for, and no later than the claim's 270th. Only an approval extends a claim, or extends or restores its protection. However late it is, it gives the claim the approved request's day. It extends protection that hasn't ended, and otherwise restores it from the day of the approval. Which slots those two statements write, and until when, is only tested. So are saving a request, and working out whether one is pending (13).
-- **Who's waiting.** Of the rivals' claims that were loaded for a batch of sites, exactly those that cover one of the held slots are picked. Loading them, joining the batches and putting the oldest first are only tested.
-- **Owners (6).** A company is only moved under a parent that wasn't found to be itself or below it, and such a move makes no circle. The walk up through the loaded owners always ends.
-- **Turns.** No request adds, extends, restores or ends protection, adds a site, adds or moves a company, answers a request for more days, or settles an acquisition until it has waited for its turn. Nor do the nine handlers that do those, or the one that asks for more days, read the trees, the claims, the requests or the acquisitions before that. The compiler lets none of them, or any other route, read its own machine's clock.
+- **Claims (1, 4).** A claim covers exactly its product lines at the sites under its target, less its carve-outs. A new claim gets each of those slots that isn't cooling off or taken (protected or reserved), from that day until it ends, and nothing else. Rivals only get it refused if no slot is left. The reason is cooling off just when it covers some slots and all of them are cooling off. Its 90 days, each refusal's code and the checks on a request's input are only tested.
+- **Refusals (3).** A registration's reply, whether it grants or refuses, says just one thing about rivals: which of the slots that it asked for are taken. It doesn't say whether they're protected or reserved. That other routes reveal nothing is only tested.
+- **Proposals (2, 5).** A proposal has each acquired slot that a claim newly covers, and no others. A protected slot stays with its holder, and a free one goes to the oldest active claim that covers it. The other active claims that cover it are its `others`. Deciding which claims newly cover a slot is only tested.
+- **Reservations (9).** A new claim is kept from every slot of a pending proposal, provided that the registration finds the same sites and claims as the proposal does. That it finds them, and counts no other slot as reserved, is only tested.
+- **Settling (2, 8).** Accepting a proposal protects exactly its free slots, each for its keeper, from that day until the keeper's claim ends. That proposal has the version that the manager sent, which is a SHA-256 hash of everything in it. Accepting never protects more than 1,000,000 slots, and only gets `too_large` if the version is right and there are more free slots than that. Recording or declining an acquisition adds no protection, and no acquisition ends any. It isn't proved that a pending proposal can always be settled, and REVIEWS.md has one that can't.
+- **Asking for more days (10).** A request gets the first refusal that applies. Otherwise its new last day is later by exactly the days asked for, and no later than the claim's 270th.
+- **Approving (14).** An approval, prompt or late, ends the claim on the request's new last day. Protection that has already ended starts again on the day of the approval. Which slots it keeps or gives back, and until when (11), is only tested, and so is when a request lapses (13). That nothing else adds days to a claim, such as a withdrawal, isn't proved, but the database checks it.
+- **Who's waiting.** A rival's claim counts as waiting just when it covers a slot that the asking claim holds. Telling which claims are rivals', and listing each once with the oldest first, are only tested.
+- **Owners (6).** A company is never moved under itself or a company that it owns, so a move makes no circle of owners.
+- **Turns.** A request waits for its turn before it changes protection, adds a site, adds or moves a company, answers a request for more days, or settles an acquisition. The routes that do those, or ask for more days, also wait before they read the trees, claims, requests or acquisitions. No route reads its own machine's clock.
 
 Checked by the database on every write, though not of rows that were stored before a check was added:
 - A site and product line has at most one holder on any day (1).
@@ -89,7 +90,7 @@ Checked by the database on every write, though not of rows that were stored befo
 
 Only tested:
 - The SQL that walks the trees, takes turns, and loads and saves claims, and that valid requests succeed. Random histories are compared with a plain model of the rules, including reservations, extensions, late answers, who's waiting, cooling off, each proposal in full and who held each site on past days. Two real copies of the server are raced.
-- That large families fit in a request's memory: up to 200,000 sites, 100 levels, 100 product lines or 100 overlapping claims, and a million sites times product lines. slow/held.py, which is run by hand, tries that many that are already protected.
+- That large families fit in a request's memory: up to 200,000 sites, 100 levels, 100 product lines or 100 overlapping claims, and a million sites times product lines. slow/held.py, which is run by hand, tries that many that are already protected. A family whose sites are held by thousands of separate claims may not fit (REVIEWS.md).
 - The limits above. The gate refuses and declines proposals of up to six million slots, and reads claims of three million that are mostly unprotected. It extends a claim of 200,000, and lets it cool off, and approves another late. By hand, slow/grown.py accepts exactly a million at a time, and reads, extends, restores and withdraws three million that are protected. slow/declined.py declines ever larger proposals, until one can't be recorded.
 - That a claim on one site is about as quick inside a pending acquisition of 30,000 sites as outside it.
 - That a new site goes to the oldest claim that covers it.
