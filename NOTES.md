@@ -1,8 +1,7 @@
 # Notes
 
 ## Open questions
-- Should a late approval take back a slot that a pending proposal has reserved for a rival since the claim expired? Today it does, and the proposal changes: the ticket gives the protection back, and rule 9 only keeps reserved slots from newly registered claims.
-- Should a late approval be refused if other claims have taken all of its slots? Today it succeeds, and the claim is active with its seniority, but protects nothing.
+None.
 
 ## Rules that must always hold
 1. A site and product line is never protected for two resellers on the same day.
@@ -51,7 +50,9 @@ A slot is one product line at one site.
 ### Late answers
 - Until its request is approved, an expired claim is like any other, and denying leaves it so.
 - A late approval makes the claim active again. It protects what it did on its last day, from the day of the approval, with no cooling off. The days in between stay as they were (7), so a site's protections show each stretch with its own first and last day.
-- It leaves out any slot that another claim protects on the day of the approval (1, 11), even one that has just been withdrawn. Like a trimmed claim, it doesn't pick that slot up later. A slot that's only reserved is given back.
+- It leaves out any slot that another claim protects on the day of the approval (1, 11), even one that has just been withdrawn. Like a trimmed claim, it doesn't pick that slot up later.
+- It takes back a slot that's only reserved, since a prompt approval would have kept it, and the proposal then changes. The owner has settled that.
+- It succeeds even if rivals have taken every slot, since the claim's seniority still counts for new sites and acquisitions. The owner has settled that too.
 - The claim doesn't gain a site that was added while it was expired, or count as newly covering one that was acquired then. It rejoins the proposals that are still pending.
 
 ### Cooling off
