@@ -1124,6 +1124,52 @@ test "claims from before there were extensions can be extended, and cool off" {
   })
 }
 
+// ## Bodies that a route has no use for
+
+test "an answer to a request takes no fields" {
+  with_resellers((ann, _, _) => {
+    path = claim_path(register(ann, site(1)))
+    skip_days(84)
+    asked = ask(ann, path, 30)
+    (approval, denial) = ("{request_path(asked)}/approve", "{request_path(asked)}/deny")
+    expect refusal(admin().post(approval, `{"days": 5}`)) == "400 unknown_name"
+    expect refusal(admin().post(denial, `{"reason": "no progress"}`)) == "400 unknown_name"
+    expect admin().post(approval, "[]").status() == 400
+    expect admin().post(approval, "5 days", :text).status() == 400
+    for verb in [approval, denial] { expect ann.post(verb, `{"days": 5}`).status() == 403 }
+    expect ann.get(request_path(asked)).text_at("status") == "pending"
+    expect ann.get(path).text_at("last_day") == on_day(90)
+
+    expect approve(asked).status() == 200 and ann.get(path).text_at("last_day") == on_day(120)
+  })
+}
+
+test "withdrawing, declining and issuing a token take no fields" {
+  with_resellers((ann, bo, _) => {
+    registered = register(ann, site(1), lines: [1, 2])
+    _ = (register(ann, company(4)), acquire(6, acquirer_id: 4))
+    path = claim_path(registered)
+    for (caller, wrong_role, route, body) in [
+      (ann, admin(), "{path}/withdraw", `{"product_lines": [2]}`),
+      (admin(), ann, "/acquisitions/1/decline", `{"site_ids": [6]}`),
+      (admin(), ann, "/accounts/2/token", `{"expires": "2027-02-01"}`),
+    ] {
+      expect refusal(caller.post(route, body)) == "400 unknown_name"
+      expect wrong_role.post(route, body).status() == 403
+    }
+
+    expect ann.get(path).body == registered.body
+    expect admin().get("/acquisitions/1").text_at("status") == "pending"
+
+    rivals = bo.post("{path}/withdraw", `{"x": 1}`)
+    nobodys = bo.post("/claims/00000000-0000-4000-8000-000000000000/withdraw", `{"x": 1}`)
+    expect rivals.status() == nobodys.status() and rivals.body == nobodys.body
+
+    // `curl -d` calls any body a form.
+    expect admin().post("/acquisitions/1/decline", "\{}", :form).text_at("status") == "declined"
+  })
+}
+
 // ## What the database itself refuses
 // These send what no route does, as a mistake in a later one might.
 
