@@ -1170,6 +1170,45 @@ test "withdrawing, declining and issuing a token take no fields" {
   })
 }
 
+// This finds each route by itself, including any that are added later. It doesn't know which role
+// and which kind of id a route takes, so it tries them all.
+test "every route that changes something refuses a body that it can't use in full" {
+  with_resellers((ann, _, _) => {
+    for (method, pattern) in scenarios.served_routes() {
+      if method is "GET" | "HEAD" { continue }
+      expect method == "POST"
+      for body in [
+        `{"surplus": 1}`,
+        `{"surplus": null}`,
+        "[]",
+        "null",
+        "5",
+        `"a"`,
+        "a",
+        "\{",
+        " ",
+      ] {
+        replies = ["1", "00000000-0000-4000-8000-000000000000"]
+          .flat_map(
+            id => [admin(), ann].map(caller => caller.post(pattern.replace(":id", id), body))
+          )
+          .filter(reply => reply.status() is not 403 | 404)
+        expect not replies.is_empty() and replies.all(reply => reply.status() == 400)
+        expect replies.all(reply => reply.contains("surplus") == body.contains("surplus"))
+      }
+    }
+  })
+}
+
+test "a claim's target and carve-outs have no field that's ignored" {
+  with_resellers((ann, _, _) => {
+    for unit in [`{"company": 2, "site": 3}`, `{"company": 2, "surplus": 1}`] {
+      expect register(ann, unit).status() == 400
+      expect register(ann, company(1), carve_outs: [unit]).status() == 400
+    }
+  })
+}
+
 // ## What the database itself refuses
 // These send what no route does, as a mistake in a later one might.
 
