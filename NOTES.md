@@ -18,6 +18,7 @@ None.
 12. A rival learns nothing of my requests or their answers, except that slots are still taken.
 13. My unanswered request stays pending for seven days after my claim expires, unless its new last day passes first, and can never be approved after that.
 14. A late approval ends my claim on the same day as a prompt one would have.
+15. A request that changes something is never carried out with a field of its body ignored.
 
 A slot is one product line at one site.
 

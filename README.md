@@ -52,7 +52,7 @@ It listens on `HOST` and `PORT`, by default 127.0.0.1:8080, and `HOSTS` lists an
 | `GET /acquisitions`, `/acquisitions/:id` | Managers | `?status=pending` lists those that wait for an answer |
 | `POST /acquisitions/:id/accept`, `/acquisitions/:id/decline` | Managers | Settles it. Accepting takes the proposal's `version`, and gets 409 `proposal_changed` if that has changed, or else 409 `too_large` if it's over the limit below |
 
-Each item of a proposal has a product line, some sites, their `keeper`, the `others` that overlap there, and a `basis`: `already_protected`, `seniority` or `uncontested`. A list has up to 100 `items`, and a `next` to pass as `?after=`. A write can be retried under an `Idempotency-Key` header.
+Each item of a proposal has a product line, some sites, their `keeper`, the `others` that overlap there, and a `basis`: `already_protected`, `seniority` or `uncontested`. A list has up to 100 `items`, and a `next` to pass as `?after=`. A write can be retried under an `Idempotency-Key` header. One whose body has a field that it doesn't take gets 400 `unknown_name`. Issuing a token, withdrawing, approving, denying and declining take none, so send them `{}` or no body.
 
 ## Limits
 
@@ -94,5 +94,6 @@ Only tested:
 - The limits above. The gate refuses and declines proposals of up to six million slots, and reads claims of three million that are mostly unprotected. It extends a claim of 200,000, and lets it cool off, and approves another late. By hand, slow/grown.py accepts exactly a million at a time, and reads, extends, restores and withdraws three million that are protected. slow/declined.py declines ever larger proposals, until one can't be recorded.
 - That a claim on one site is about as quick inside a pending acquisition of 30,000 sites as outside it.
 - That a new site goes to the oldest claim that covers it.
+- That every route that changes something refuses a field that it doesn't take, and a body that isn't a JSON object (15).
 - That the SQL walks end on a circle of owners.
 - That no route tells a reseller more about its rivals than which sites and product lines are taken. A scene is played with different rivals, values, dates, targets, carve-outs and numbers of claims, and the reseller's replies have to match byte for byte. They also have to match whether a slot is reserved or protected, and whatever extensions a rival asked for or was given, in time or late (12). Nothing checks how long a reply takes, and a slow one can show that someone is making a large change.

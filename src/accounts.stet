@@ -7,7 +7,7 @@ import server/http { Created, Staff }
 import server/row
 import server/verbs { Verbs }
 import ./access { AccountId, Role }
-import ./inputs { Name, Paging }
+import ./inputs { Name, NoFields, Paging }
 
 pub fn add_routes(edit router: http.Router<Text>) {
   router.read("GET /accounts", list_accounts)
@@ -32,7 +32,12 @@ fn add_account(manager: Staff<Text>, edit tx: Tx, new: NewAccount) -> Created<Ac
 }
 
 // The account's last token stops working.
-fn replace_token(manager: Staff<Text>, edit tx: Tx, id: AccountId) -> http.Response {
+fn replace_token(
+  manager: Staff<Text>,
+  edit tx: Tx,
+  id: AccountId,
+  _body: NoFields,
+) -> http.Response {
   token = auth.new_token()
   tx.must_change(
     "update {access.all_accounts(manager)} set token_hash = {token.hash} where id = {id}"

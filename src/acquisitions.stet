@@ -11,7 +11,7 @@ import server/row_ids
 import server/verbs { Verbs }
 import ./access { AccountId, AcquisitionId, ClaimId, CompanyId, SiteId }
 import ./contests
-import ./inputs { Paging }
+import ./inputs { NoFields, Paging }
 import ./proposals { Proposal }
 import ./protections
 import ./scopes
@@ -180,7 +180,7 @@ fn check_size(proposal: Proposal) {
 }
 
 // Every claim keeps what it has, and gains nothing.
-fn decline(manager: Staff<Text>, edit tx: Tx, id: AcquisitionId) -> WithProposal {
+fn decline(manager: Staff<Text>, edit tx: Tx, id: AcquisitionId, _body: NoFields) -> WithProposal {
   claim never uses protections.add
 
   now = turns.wait(edit tx)

@@ -9,7 +9,7 @@ import server/http { MaybeStaff }
 import server/verbs { Verbs }
 import ./access { AccountId, ClaimId, LineId, Reseller, Site, SiteId }
 import ./claims { Claim, Detail, Status, Summary }
-import ./inputs { Paging }
+import ./inputs { NoFields, Paging }
 import ./protections
 import ./scopes
 import ./tree
@@ -63,7 +63,7 @@ fn show_claim(user: MaybeStaff<Text>, edit tx: Tx, id: ClaimId) -> Detail {
 }
 
 // The claim's protection lasts to the end of today, so that no day has two holders.
-fn withdraw(reseller: Reseller, edit tx: Tx, id: ClaimId) -> Summary {
+fn withdraw(reseller: Reseller, edit tx: Tx, id: ClaimId, _body: NoFields) -> Summary {
   now = turns.wait(edit tx)
   today = time.date(now)
   deal = error.found(tx.find<Claim>(access.own_claims(reseller), id))

@@ -12,7 +12,7 @@ import server/verbs { Verbs }
 import ./access { ClaimId, ExtensionId, Reseller }
 import ./claims { Claim }
 import ./extensions { Days, Extension, Refusal, Status }
-import ./inputs { Paging }
+import ./inputs { NoFields, Paging }
 import ./protections
 import ./seniority { Party }
 import ./turns
@@ -85,7 +85,7 @@ fn refusal_error(refusal: Refusal) -> error.Error {
 
 // ## Answering
 
-fn approve(manager: Staff<Text>, edit tx: Tx, id: ExtensionId) -> Extension {
+fn approve(manager: Staff<Text>, edit tx: Tx, id: ExtensionId, _body: NoFields) -> Extension {
   claim never uses protections.add
 
   // The claim and its protection both move to the day that was just approved, and to no other.
@@ -130,7 +130,7 @@ fn approve(manager: Staff<Text>, edit tx: Tx, id: ExtensionId) -> Extension {
   approved
 }
 
-fn deny(manager: Staff<Text>, edit tx: Tx, id: ExtensionId) -> Extension {
+fn deny(manager: Staff<Text>, edit tx: Tx, id: ExtensionId, _body: NoFields) -> Extension {
   now = turns.wait(edit tx)
   answer(edit tx, manager, id, :denied, now)
 }

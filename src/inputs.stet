@@ -1,4 +1,6 @@
 // Inputs that several routes read.
+import json { Json }
+import server/http
 import server/owned
 
 pub type Name = Text
@@ -6,3 +8,18 @@ pub type Name = Text
 
 // A list's `after` and `limit`, from the query string.
 pub type Paging = owned.Wanted<100>
+
+// The body of a change that takes no fields, which has to be `{}` or left out. A handler that reads
+// no body would ignore whatever it was sent.
+pub type NoFields {}
+
+data EmptyObject is Json {}
+
+pub NoFields is http.Input {
+  source = :body
+  fn read(request: http.Request, _name: Str) -> NoFields {
+    sent = request.any_sent()
+    if not sent.body().is_empty() { _ = sent.read<EmptyObject>() }
+    NoFields {}
+  }
+}
