@@ -45,6 +45,10 @@ def register(reseller, company, lines, without=()):
     })
 
 
+def acquire(company, buyer):
+    return ok(ADMIN, "/acquisitions", {"company_id": company, "acquirer_id": buyer})
+
+
 def protected(claim):
     return [(site, group["product_line_id"]) for group in claim["protected"] for site in group["site_ids"]]
 
