@@ -1,0 +1,14 @@
+#!/usr/bin/env python3
+"""However a proposal has grown, declining it works and releases its slots."""
+from support.customers import add_lines
+from support.outgrown import decline_grown
+from support.service import add_reseller, running
+
+with running():
+    ann, _, lines = add_reseller("Ann"), add_reseller("Bo"), add_lines(1_000)
+
+    # Each has far more than README.md's limits allow, in its items, their `others` or both.
+    shapes = [(2_001, 2_000, 5_000, 10), (201, 200, 1_000, 100), (1, 0, 10_000, 1_000)]
+    for sites, held, later_claims, line_count in shapes:
+        chosen = lines[:line_count]
+        assert "proposal" not in decline_grown(ann, chosen, sites, held, later_claims, later_lines=chosen)
