@@ -19,6 +19,7 @@ None.
 13. My unanswered request stays pending for seven days after my claim expires, unless its new last day passes first, and can never be approved after that.
 14. A late approval ends my claim on the same day as a prompt one would have.
 15. A request that changes something is never carried out with a field of its body ignored.
+16. A pending acquisition can always be declined, and that releases what it reserved.
 
 A slot is one product line at one site.
 
@@ -80,6 +81,7 @@ A slot is one product line at one site.
 ### Limits and time
 - A family has at most 100 levels. A claim's product lines times its target's sites, counting any that are carved out, can't exceed 200,000 when it's registered. It may grow past that afterwards.
 - Accepting a proposal that would newly protect more than 1,000,000 slots gets 409 `too_large`, unless its version is stale. Slots that are already protected don't count. The acquisition stays pending, with its reservations, and can be read and declined.
+- A declined acquisition keeps its proposal, unless that's beyond README.md's limits and can't be worked out. It then has no `proposal` field, in the reply or later.
 - A claim is shown in full up to at least 3,000,000 slots, protected and unprotected together.
 - Changes to claims and trees run one at a time, so the largest registration holds the others up for about ten seconds, and accepting, extending or withdrawing a million slots for 45 to 70. A request gets 503 if it isn't done in two minutes, or ten for a withdrawal and twenty for an approval. If 14 or more are in progress on one copy of the server, most of its reads wait too.
 - The date comes from the database's clock, whichever copy of the server answers. If that's set back over midnight, new claims get the earlier date, and changes to claims from the later day fail until it catches up.

@@ -3,6 +3,7 @@ import error
 import format
 import json { Json }
 import sql { Row }
+import tasks
 import time { Date }
 import server/db { Page, Tx }
 import server/http { Created, Staff }
@@ -11,6 +12,7 @@ import server/row_ids
 import server/verbs { Verbs }
 import ./access { AccountId, AcquisitionId, ClaimId, CompanyId, SiteId }
 import ./contests
+import ./fallbacks
 import ./inputs { NoFields, Paging }
 import ./proposals { Proposal }
 import ./protections
@@ -18,16 +20,24 @@ import ./scopes
 import ./tree { Move }
 import ./turns
 
+// What a request may use to work out a proposal. README.md says how large a one that's enough for.
+const max_memory = 2 << 30
+const max_cpu_stretch = 20s
+
 pub fn add_routes(edit router: http.Router<Text>) {
   router.change("POST /acquisitions", record)
   router.read("GET /acquisitions", list_acquisitions)
-
-  // Whatever was recorded has to be answerable, or its slots would stay reserved. Saving a proposal
-  // takes more memory than making it, so these routes get four times what recording does.
-  router.with(http.Options { memory: 1 << 30 }, group => {
+  router.with(http.Options { memory: max_memory, cpu: max_cpu_stretch }, group => {
     group.query("GET /acquisitions/:id", show_acquisition)
     group.change("POST /acquisitions/:id/accept", accept)
-    group.change("POST /acquisitions/:id/decline", decline)
+  })
+
+  // Later claims can grow a proposal without end, and its slots stay reserved until it's answered.
+  // So this request outlasts its own attempt to work the proposal out.
+  limits = tasks.Limits { memory: max_memory, cpu: :per_slice(max_cpu_stretch) }
+  outlasting = http.Options { memory: max_memory, cpu: max_cpu_stretch * 2, time_limit: 10m }
+  router.with(outlasting, group => {
+    fallbacks.change(edit group, "POST /acquisitions/:id/decline", limits, decline, decline_bare)
   })
 }
 
@@ -48,24 +58,18 @@ data Acquisition is Json, Row {
 
 // A proposal is only ever about the sites that changed hands, and the claims that newly covered
 // them.
-data Stored is Row {
-  acquisition: Acquisition,
-  site_ids: List<SiteId>,
-  newcomer_ids: Set<ClaimId>,
-  // While it's pending, it's worked out afresh each time.
-  settled_proposal: json.AsText<Proposal>?,
+data Stored is Row { acquisition: Acquisition, site_ids: List<SiteId>, newcomer_ids: Set<ClaimId> }
+
+fn Stored.proposal(self, edit tx: Tx, manager: Staff<Text>, now: Moment) -> Proposal {
+  contests.proposal(edit tx, manager, @site_ids, now, is_newcomer: id => @newcomer_ids.has(id))
 }
 
-fn Stored.proposal(self, edit tx: Tx, manager: Staff<Text>, today: Date) -> Proposal {
-  contests.proposal(edit tx, manager, @site_ids, today, is_newcomer: id => @newcomer_ids.has(id))
-}
-
-data WithProposal is Json { acquisition: format.Flat<Acquisition>, proposal: Proposal }
+data WithProposal is Json { acquisition: format.Flat<Acquisition>, proposal: Proposal? }
 
 // Nothing that a proposal names is ever deleted, so a repeated request needn't look it all up.
 WithProposal is row_ids.Searchable { skip proposal }
 
-fn Acquisition.with_proposal(self, take proposal: Proposal) -> WithProposal {
+fn Acquisition.with_proposal(self, take proposal: Proposal?) -> WithProposal {
   WithProposal { acquisition: format.Flat(self), proposal }
 }
 
@@ -76,10 +80,9 @@ fn record(manager: Staff<Text>, edit tx: Tx, new: NewAcquisition) -> Created<Wit
   claim never uses protections.add
 
   now = turns.wait(edit tx)
-  today = time.date(now)
   move = tree.move_company(edit tx, manager, new.company_id, new_parent_id: new.acquirer_id)
   site_ids = scopes.site_ids(tree.units_under(edit tx, :company(new.company_id)))
-  newcomer_ids = newcomers(edit tx, manager, move, today)
+  newcomer_ids = newcomers(edit tx, manager, move, time.date(now))
   stored = row.required(tx.execute_one<Stored>("""
     insert into {access.acquisitions(manager)} (
       company_id, acquirer_id, former_parent_id, recorded_by, recorded_at, site_ids, newcomer_ids)
@@ -89,7 +92,7 @@ fn record(manager: Staff<Text>, edit tx: Tx, new: NewAcquisition) -> Created<Wit
     returning *
     """))
 
-  proposal = stored.proposal(edit tx, manager, today)
+  proposal = stored.proposal(edit tx, manager, now)
   if proposal.items.is_empty() {
     id = stored.acquisition.id
     return Created(settle(edit tx, manager, id, :nothing_to_settle, proposal, now))
@@ -116,9 +119,14 @@ fn list_acquisitions(manager: Staff<Text>, filter: Filter, paging: Paging) -> Pa
 
 fn show_acquisition(manager: Staff<Text>, edit tx: Tx, id: AcquisitionId) -> WithProposal {
   stored = error.found(tx.find<Stored>(access.acquisitions(manager), id))
-  proposal =
-    stored.settled_proposal?.value else stored.proposal(edit tx, manager, turns.today(edit tx))
-  stored.acquisition.with_proposal(proposal)
+  if stored.acquisition.status == :pending {
+    return stored.acquisition.with_proposal(stored.proposal(edit tx, manager, turns.now(edit tx)))
+  }
+
+  kept = row.required(tx.one<json.AsText<Proposal>?>("""
+    select coalesce(proposal_text, settled_proposal::text) from {access.acquisitions(manager)} where id = {id}
+    """))
+  stored.acquisition.with_proposal(kept?.value)
 }
 
 data Acceptance is Json { version: Text }
@@ -146,22 +154,21 @@ fn accept(manager: Staff<Text>, edit tx: Tx, id: AcquisitionId, seen: Acceptance
   claim before settle(_, _, settled_id, status, kept, _) {
     settled_id == id
       and status == :accepted
-      and kept.version == seen.version
       and last Proposal.of returned shown
+      and shown.version == seen.version
       and kept == shown
   }
 
   claim if succeeds { protections.add returned _ and settle returned _ }
 
   now = turns.wait(edit tx)
-  today = time.date(now)
-  proposal = find_pending(edit tx, manager, id).proposal(edit tx, manager, today)
+  proposal = find_pending(edit tx, manager, id).proposal(edit tx, manager, now)
   if proposal.version != seen.version {
     fail error.conflict("The proposal has changed, so read it again.", code: "proposal_changed")
   }
 
   check_size(proposal)
-  contests.award(edit tx, manager, proposal, today)
+  contests.award(edit tx, manager, proposal, time.date(now))
   settle(edit tx, manager, id, :accepted, proposal, now)
 }
 
@@ -184,9 +191,22 @@ fn decline(manager: Staff<Text>, edit tx: Tx, id: AcquisitionId, _body: NoFields
   claim never uses protections.add
 
   now = turns.wait(edit tx)
-  today = time.date(now)
-  proposal = find_pending(edit tx, manager, id).proposal(edit tx, manager, today)
+  proposal = find_pending(edit tx, manager, id).proposal(edit tx, manager, now)
   settle(edit tx, manager, id, :declined, proposal, now)
+}
+
+// Declines an acquisition whose proposal is too large to work out or to keep.
+fn decline_bare(
+  manager: Staff<Text>,
+  edit tx: Tx,
+  id: AcquisitionId,
+  _body: NoFields,
+) -> WithProposal {
+  claim never uses protections.add
+
+  now = turns.wait(edit tx)
+  _ = find_pending(edit tx, manager, id)
+  settle(edit tx, manager, id, :declined, none, now)
 }
 
 fn find_pending(edit tx: Tx, manager: Staff<Text>, id: AcquisitionId) -> Stored {
@@ -203,14 +223,15 @@ fn settle(
   manager: Staff<Text>,
   id: AcquisitionId,
   status: Status,
-  proposal: Proposal,
+  take proposal: Proposal?,
   now: Moment,
 ) -> WithProposal {
-  settled = row.required(tx.execute_one<Acquisition>("""
+  // `returning *` would send the whole proposal back.
+  tx.must_change("""
     update {access.acquisitions(manager)}
     set status = {status}, settled_by = {access.account_id(manager)}, settled_at = {now},
-      settled_proposal = {json.AsText(proposal)}
-    where id = {id} returning *
-    """))
-  settled.with_proposal(proposal)
+      proposal_text = {proposal.map(kept => json.AsText(kept))}
+    where id = {id}
+    """)
+  row.required(tx.find<Acquisition>(access.acquisitions(manager), id)).with_proposal(proposal)
 }

@@ -5,11 +5,13 @@ import time { Date }
 import server/db { Tx }
 import server/http { Staff }
 import ./access { ClaimId, SiteId }
+import ./fallbacks
 import ./proposals { Proposal }
 import ./protections { NewProtection }
 import ./scopes { Place, Scope, Slot, Unit }
 import ./seniority { Contender, Party, Ruling, Rulings }
 import ./tree
+import ./turns
 
 pub data ActiveClaim is Row { party: Party, seniority: Int, scope: json.AsText<Scope> }
 
@@ -50,12 +52,15 @@ fn holders(edit tx: Tx, manager: Staff<Text>, site_ids: [SiteId], today: Date) -
   Map.of(held, holding => (holding.slot, holding.party))
 }
 
-// Who would keep each slot that a newcomer covers at these sites, as things stand today.
+// A request that has time to spare still gives up on a proposal after this long.
+const max_proposal_time = 2m
+
+// Who would keep each slot that a newcomer covers at these sites, as things stand now.
 pub fn proposal(
   edit tx: Tx,
   manager: Staff<Text>,
   site_ids: [SiteId],
-  today: Date,
+  now: Moment,
   is_newcomer: fn(ClaimId) -> Bool,
 ) -> Proposal {
   // It has what the seniority rules say of each batch, and nothing else.
@@ -66,8 +71,9 @@ pub fn proposal(
   }
 
   var rulings = Rulings()
-  for batch in tree.batches(site_ids) {
-    rulings.merge(rule_on(edit tx, manager, batch, today, is_newcomer))
+  for at, batch in tree.batches(site_ids) {
+    if at > 0 and turns.now(edit tx) - now > max_proposal_time { fail fallbacks.out_of_time() }
+    rulings.merge(rule_on(edit tx, manager, batch, time.date(now), is_newcomer))
   }
 
   Proposal.of(rulings)

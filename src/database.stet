@@ -314,5 +314,18 @@ pub Migrations is db.Schema {
         """,
     ),
     db_rules.drop("claim_is_only_withdrawn_or_extended"),
+    // A jsonb value can't be as large as a proposal can, so `settled_proposal` only has those that
+    // older builds settled. A declined acquisition may have neither.
+    db.step(
+      "add_acquisition_proposal_text",
+      """
+        alter table acquisition
+          add column proposal_text text,
+          drop constraint acquisition_check,
+          add constraint settlement_keeps_its_proposal check (
+            status = 'declined' or (status = 'pending') = (settled_proposal is null and proposal_text is null))
+            not valid
+        """,
+    ),
   ]
 }

@@ -408,6 +408,37 @@ test "a declined proposal's sites aren't handed out by an earlier acquisition" {
   })
 }
 
+test "declining is for managers, counts once, and can be retried under a key" {
+  with_resellers((ann, _, _) => {
+    _ = (register(ann, company(1)), acquire(4, acquirer_id: 1), acquire(6, acquirer_id: 1))
+    expect ann.post("/acquisitions/1/decline", "").status() == 403
+    expect anonymous().post("/acquisitions/1/decline", "").status() == 401
+    expect admin().post("/acquisitions/3/decline", "").status() == 404
+
+    keyed = admin().with_header("idempotency-key", "the first try")
+    first = keyed.post("/acquisitions/1/decline", "")
+    expect proposed(first) == ["line 1 at [4, 5]: ann, uncontested"]
+    expect keyed.post("/acquisitions/1/decline", "").body == first.body
+    expect refusal(keyed.post("/acquisitions/2/decline", "")) == "409 key_reused"
+    expect refusal(decline(first)) == "409 already_settled"
+
+    statuses = tasks.map_index(3, _ => admin().post("/acquisitions/2/decline", "").status())
+    expect statuses.sorted() == [200, 409, 409]
+  })
+}
+
+test "an acquisition that an older build settled still shows its proposal" {
+  earlier: Sql = """
+    insert into company (name, parent_id) values ('Acme', null), ('Bolt', 1);
+    insert into acquisition (
+      company_id, acquirer_id, recorded_by, recorded_at, site_ids, newcomer_ids, status, settled_proposal)
+    values (2, 1, 1, now(), '\{}', '\{}', 'declined', '\{"version": "as read", "items": []}')
+    """
+  test_db.run(main, database.Migrations.steps[..20], inserts: [earlier], () => {
+    expect admin().get("/acquisitions/1").json_at("proposal") == `{"version":"as read","items":[]}`
+  })
+}
+
 test "an acquisition that touches no claim doesn't wait for a manager" {
   with_resellers((_, _, _) => {
     expect acquire(4, acquirer_id: 1).text_at("status") == "nothing_to_settle"

@@ -18,7 +18,7 @@ pub fn wait(edit tx: Tx) -> Moment {
   )
 }
 
-// The date for a request that only reads, and so takes no turn. It's by the same clock.
-pub fn today(edit tx: Tx) -> Date {
-  time.date(row.required(tx.one<Moment>("select clock_timestamp()")))
-}
+// The time for a request that only reads, and so takes no turn. It's by the same clock.
+pub fn now(edit tx: Tx) -> Moment { row.required(tx.one<Moment>("select clock_timestamp()")) }
+
+pub fn today(edit tx: Tx) -> Date { time.date(now(edit tx)) }
