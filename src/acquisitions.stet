@@ -25,7 +25,11 @@ const max_memory = 2 << 30
 const max_cpu_stretch = 20s
 
 pub fn add_routes(edit router: http.Router<Text>) {
-  router.change("POST /acquisitions", record)
+  // Saving a proposal takes more memory than making it, so recording gets less than answering.
+  router.with(http.Options { memory: max_memory / 2, cpu: max_cpu_stretch }, group => {
+    group.change("POST /acquisitions", record)
+  })
+
   router.read("GET /acquisitions", list_acquisitions)
   router.with(http.Options { memory: max_memory, cpu: max_cpu_stretch }, group => {
     group.query("GET /acquisitions/:id", show_acquisition)

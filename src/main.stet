@@ -45,7 +45,8 @@ claim before turns.wait(_) inside registration.register,
     customers.add_site,
     acquisitions.record,
     acquisitions.accept,
-    acquisitions.decline {
+    acquisitions.decline,
+    acquisitions.decline_bare {
   not (access.companies called
     or access.sites called
     or access.editable_sites called

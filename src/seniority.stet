@@ -66,32 +66,22 @@ fn Rulings.add_all(edit self, new: [Ruling]) {
 }
 
 // Rules on one product line at one site. There's nothing to rule on unless a newcomer covers it.
-fn rule(place: Place, line: LineId, active: [Contender], holders: Map<Slot, Party>) -> Ruling? {
-  proved require every deal in active { deal.scope.reaches(place.path) }
-  claim (result is not none) == is_at_stake(place, line, active)
+fn rule(place: Place, line: LineId, contenders: [Contender], holders: Map<Slot, Party>) -> Ruling? {
+  proved require every deal in contenders { asks_for(deal, place, line) }
+  claim (result is not none) == is_at_stake(place, line, contenders)
   claim if result is some(ruling) {
-    ruling.slot.product_line_id == line and is_fair(ruling, place, active, holders)
+    ruling.slot.product_line_id == line and is_fair(ruling, place, contenders, holders)
   }
 
-  contenders = active.filter(deal => deal.scope.product_lines.has(line))
   if not contenders.any(deal => deal.is_newcomer) { return none }
 
   // A holder keeps its slot, however young its claim is.
   slot = Slot { site_id: place.site_id, product_line_id: line }
   oldest = try contenders.min_by(deal => deal.seniority)
-  prove active.has(oldest) and asks_for(oldest, place, line)
-  prove every deal in active {
-    if asks_for(deal, place, line) { oldest.seniority <= deal.seniority }
-  }
-
   keeper = holders.get(slot) else oldest.party
   others = contenders.map(deal => deal.party).filter(party => party.claim_id != keeper.claim_id)
   prove every party in others {
     any deal in contenders { deal.party == party }
-  }
-
-  prove every party in others {
-    any deal in active { deal.party == party and asks_for(deal, place, line) }
   }
 
   Ruling { slot, keeper, basis: basis(holders.has(slot), not others.is_empty()), others }
@@ -186,9 +176,11 @@ fn rule_on_site(place: Place, nearby: [Contender], holders: Map<Slot, Party>) ->
   claim misses_nothing(result, place, nearby)
   claim every ruling in result { is_fair(ruling, place, nearby, holders) }
 
-  lines = lines_of(nearby)
+  wanting = by_line(nearby)
+  lines = wanting.keys().sorted()
   var rulings = List<Ruling>()
   for at, line in lines {
+    invariant every ruling in rulings { is_fair(ruling, place, nearby, holders) }
     invariant every done in 0..at {
       if is_at_stake(place, lines[done], nearby) {
         any ruling in rulings {
@@ -197,7 +189,15 @@ fn rule_on_site(place: Place, nearby: [Contender], holders: Map<Slot, Party>) ->
       }
     }
 
-    if rule(place, line, nearby, holders) is some(ruling) { rulings.push(ruling) }
+    contenders = wanting.get(line) else panic("it's one of the keys")
+    prove every deal in contenders { nearby.has(deal) and deal.scope.product_lines.has(line) }
+    prove every deal in contenders { deal.scope.reaches(place.path) }
+    prove has_all_asking(contenders, place, line, nearby)
+    prove is_at_stake(place, line, contenders) == is_at_stake(place, line, nearby)
+    if rule(place, line, contenders, holders) is some(ruling) {
+      proof one_lines_claims_are_enough(ruling, place, contenders, nearby, holders)
+      rulings.push(ruling)
+    }
   }
 
   rulings
@@ -232,14 +232,22 @@ fn reaching(place: Place, deals: [Contender]) -> List<Contender> {
   deals.filter(deal => deal.scope.reaches(place.path))
 }
 
-fn lines_of(deals: [Contender]) -> List<LineId> {
-  claim every deal in deals {
-    every line in deal.scope.product_lines { result.has(line) }
+// The claims on each product line, in the same order, so that no line is tried on them all.
+fn by_line(deals: [Contender]) -> Map<LineId, List<Contender>> {
+  claim every line, group in result {
+    every deal in group { deals.has(deal) and deal.scope.product_lines.has(line) }
   }
 
-  var lines = Set<LineId>()
-  for deal in deals { lines.add_all(deal.scope.product_lines) }
-  lines.keys().sorted()
+  claim every deal in deals {
+    every line in deal.scope.product_lines { result.get(line) is some(group) and group.has(deal) }
+  }
+
+  var groups = Map<LineId, List<Contender>>()
+  for deal in deals {
+    for line in deal.scope.product_lines { groups.get_or_insert(line, []).push(deal) }
+  }
+
+  groups
 }
 
 // ## What the claims above mean
@@ -338,4 +346,28 @@ proof fn nearby_claims_are_enough(
   }
 
   claim if misses_nothing(rulings, place, nearby) { misses_nothing(rulings, place, active) }
+}
+
+// Whether `contenders` only leaves out nearby claims that don't ask for the slot.
+spec fn has_all_asking(
+  contenders: [Contender],
+  place: Place,
+  line: LineId,
+  nearby: [Contender],
+) -> Bool {
+  (every deal in contenders { nearby.has(deal) }) and every deal in nearby {
+    if asks_for(deal, place, line) { contenders.has(deal) }
+  }
+}
+
+proof fn one_lines_claims_are_enough(
+  ruling: Ruling,
+  place: Place,
+  contenders: [Contender],
+  nearby: [Contender],
+  holders: Map<Slot, Party>,
+) {
+  require has_all_asking(contenders, place, ruling.slot.product_line_id, nearby)
+  require is_fair(ruling, place, contenders, holders)
+  claim is_fair(ruling, place, nearby, holders)
 }
