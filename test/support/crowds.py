@@ -44,3 +44,15 @@ def claim_each_site(reseller_name, site_ids, lines):
     return add_claims(
         reseller_name, ((scope({"site": site}, lines), [(site, line) for line in lines]) for site in site_ids)
     )
+
+
+def add_pending(buyer, count):
+    """The buyer buys companies of one site each, which all of its claims newly cover. Returns the sites."""
+    return ids_from(f"""
+      with bought as (
+        insert into company (name, parent_id) select 'Bought', {buyer} from generate_series(1, {count}) returning id),
+      sites as (insert into site (name, company_id) select 'Site', id from bought returning id, company_id)
+      insert into acquisition (company_id, acquirer_id, recorded_by, recorded_at, site_ids, newcomer_ids)
+      select company_id, {buyer}, 1, now(), array[id], array(select id from claim where company_id = {buyer})
+      from sites order by id returning site_ids[1]
+    """)

@@ -1,0 +1,43 @@
+#!/usr/bin/env python3
+"""However a family is crowded, a new claim gets just what's free, and a new site its oldest claim."""
+from support.crowds import add_claims, add_pending, scope
+from support.customers import add_family, add_lines, ids_from
+from support.service import ADMIN, add_reseller, call, ok, protected, register, running
+
+
+def claim_and_add_site(claims, lines_each, carve_outs, pending):
+    """Each of Ann's claims starts one product line later than the last, and they go round after 1,000."""
+    buyer, own_sites = add_family(carve_outs + 1)
+    wanted = [lines[at : at + lines_each] for at in range(min(claims, 1_000))]
+    ids = add_claims("Ann", (
+        (scope({"company": buyer}, wanted[at % len(wanted)], without=own_sites[1:]), []) for at in range(claims)
+    ))
+    oldest = {line: claim for claim, chosen in reversed(list(zip(ids, wanted))) for line in chosen}
+    bought = add_pending(buyer, pending)
+
+    # One site on every line, and then every site on a few.
+    on_site = {"target": {"site": bought[0]}, "product_lines": list(oldest), "value_cents": 1}
+    assert call(bo, "/claims", on_site)[1].get("code") == "already_protected"
+    trimmed = ok(bo, "/claims", {**on_site, "product_lines": [*oldest, spare]})
+    assert trimmed["outcome"] == "trimmed" and protected(trimmed) == [(bought[0], spare)]
+    trimmed = register(bo, buyer, [max(oldest), spare])
+    assert protected(trimmed) == (
+        [(site, max(oldest)) for site in own_sites] + [(site, spare) for site in own_sites + bought[1:]]
+    )
+
+    added = ok(ADMIN, f"/companies/{buyer}/sites", {"name": "Annex"})["id"]
+    position = {claim: at for at, claim in enumerate(ids)}
+    assert ids_from(f"""
+      select seniority - (select seniority from claim where id = '{ids[0]}')
+      from protection join claim on claim.id = claim_id
+      where protection.site_id = {added} and product_line_id <> {spare} order by product_line_id
+    """) == [position[oldest[line]] for line in sorted(oldest)]
+
+
+with running():
+    _, bo = add_reseller("Ann"), add_reseller("Bo")
+    *lines, spare = add_lines(11_001)
+    claim_and_add_site(claims=100, lines_each=1, carve_outs=2_000, pending=400)
+    claim_and_add_site(claims=2_000, lines_each=1, carve_outs=0, pending=1_000)
+    claim_and_add_site(claims=100_000, lines_each=1, carve_outs=0, pending=2)
+    claim_and_add_site(claims=500, lines_each=10_000, carve_outs=0, pending=2)
