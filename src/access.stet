@@ -12,7 +12,7 @@ import server/http { MaybeStaff, SignedIn, Staff }
 import server/row_ids { Id }
 import server/tables
 import server/verbs
-import ./scopes { Scope }
+import ./scopes { Scope, Unit }
 
 // ## Callers
 // A handler that takes a Staff is for channel managers alone.
@@ -173,6 +173,43 @@ pub fn all_claims(manager: Staff<Text>) -> sql.Rows<Claims> {
 pub fn visible_claims(user: MaybeStaff<Text>) -> sql.Rows<Claims> {
   if user.staff is some(manager) { return all_claims(manager) }
   Claims.readable(user.caller.owner())
+}
+
+// Each claim's product lines and carve-outs. A family can have any number of claims, each with tens
+// of thousands of carve-outs, so whatever reads other claims than one's own takes only a part.
+type ClaimScopes {}
+ClaimScopes is tables.Shared { name = "claim_scope" }
+
+pub data ScopeSets is Row {
+  claim_id: ClaimId,
+  product_line_ids: List<LineId>,
+  carved_site_ids: List<SiteId>,
+  carved_company_ids: List<CompanyId>,
+}
+
+// It leaves out the carve-outs that aren't among these units. `width_bucket` searches a sorted
+// array by halves, where `= any` may try every item. The slice skips sites that are too low or too
+// high.
+fn scopes_near(units: [Unit]) -> sql.Rows<ScopeSets> {
+  """
+    select claim_id, product_line_ids,
+      array(
+        select id
+        from unnest(claim_scope.carved_site_ids[
+          width_bucket(wanted.sites[1], claim_scope.carved_site_ids) :
+          width_bucket(wanted.sites[cardinality(wanted.sites)], claim_scope.carved_site_ids)]) id
+        where wanted.sites[width_bucket(id, wanted.sites)] = id) as carved_site_ids,
+      array(
+        select id from unnest(claim_scope.carved_company_ids) id
+        where wanted.companies[width_bucket(id, wanted.companies)] = id) as carved_company_ids
+    from {ClaimScopes.rows()}, (
+      select {scopes.site_ids(units).sorted()}::bigint[] as sites,
+        {scopes.company_ids(units).sorted()}::bigint[] as companies) wanted
+    """
+}
+
+pub fn all_scopes_near(_manager: Staff<Text>, units: [Unit]) -> sql.Rows<ScopeSets> {
+  scopes_near(units)
 }
 
 pub type Protections {}

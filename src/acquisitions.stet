@@ -65,7 +65,7 @@ data Acquisition is Json, Row {
 data Stored is Row { acquisition: Acquisition, site_ids: List<SiteId>, newcomer_ids: Set<ClaimId> }
 
 fn Stored.proposal(self, edit tx: Tx, manager: Staff<Text>, now: Moment) -> Proposal {
-  contests.proposal(edit tx, manager, @site_ids, now, is_newcomer: id => @newcomer_ids.has(id))
+  contests.proposal(edit tx, manager, @site_ids, now, @newcomer_ids)
 }
 
 data WithProposal is Json { acquisition: format.Flat<Acquisition>, proposal: Proposal? }
@@ -107,9 +107,9 @@ fn record(manager: Staff<Text>, edit tx: Tx, new: NewAcquisition) -> Created<Wit
 
 // The active claims that reach the company now that it has moved, and didn't before.
 fn newcomers(edit tx: Tx, manager: Staff<Text>, move: Move, today: Date) -> List<ClaimId> {
-  contests.claims_on(edit tx, manager, move.new_path, today)
-    .filter(deal => deal.scope.value.reaches(move.new_path))
-    .filter(deal => not deal.scope.value.reaches(move.old_path))
+  contests.claims_on(edit tx, manager, move.new_path + move.old_path, today)
+    .filter(deal => deal.scope.reaches(move.new_path))
+    .filter(deal => not deal.scope.reaches(move.old_path))
     .map(deal => deal.party.claim_id)
 }
 

@@ -1,33 +1,39 @@
 // Applies the seniority rules to the stored claims, after a manager has changed a family tree.
-import json
 import sql { Row }
 import time { Date }
 import server/db { Tx }
 import server/http { Staff }
-import ./access { ClaimId, SiteId }
+import ./access { ClaimId, LineId, Site, SiteId }
 import ./fallbacks
 import ./proposals { Proposal }
 import ./protections { NewProtection }
-import ./scopes { Place, Scope, Slot, Unit }
+import ./scopes { NearScope, Place, Scope, Slot, Unit }
 import ./seniority { Contender, Party, Ruling, Rulings }
 import ./tree
 import ./turns
 
-pub data ActiveClaim is Row { party: Party, seniority: Int, scope: json.AsText<Scope> }
+pub data ActiveClaim { party: Party, seniority: Int, scope: Scope }
+data FoundClaim is Row { party: Party, seniority: Int, near: NearScope }
 
-// The active claims whose target is one of these units.
+// The active claims whose target is one of these units, with their carve-outs among the same units.
 pub fn claims_on(
   edit tx: Tx,
   manager: Staff<Text>,
   units: [Unit],
   today: Date,
 ) -> List<ActiveClaim> {
-  tx.all<ActiveClaim>("""
-    select id as claim_id, reseller_id, last_day, seniority, scope
+  found = tx.all<FoundClaim>("""
+    select near.*, reseller_id, last_day, seniority, site_id, company_id
     from {access.all_claims(manager)}
+    join {access.all_scopes_near(manager, units)} near on near.claim_id = claim.id
     where (site_id = any({scopes.site_ids(units)}) or company_id = any({scopes.company_ids(units)}))
       and last_day >= {today} and withdrawn_at is null
     """)
+  found.map(deal => ActiveClaim {
+    party: deal.party,
+    seniority: deal.seniority,
+    scope: deal.near.scope(),
+  })
 }
 
 // The active claims whose target is one of these sites, or owns one.
@@ -37,9 +43,7 @@ pub fn claims_over(
   places: [Place],
   today: Date,
 ) -> List<ActiveClaim> {
-  var units = Set<Unit>()
-  for place in places { units.extend(place.path) }
-  claims_on(edit tx, manager, units.keys(), today)
+  claims_on(edit tx, manager, scopes.units_of(places), today)
 }
 
 data Holding is Row { slot: Slot, party: Party }
@@ -61,7 +65,7 @@ pub fn proposal(
   manager: Staff<Text>,
   site_ids: [SiteId],
   now: Moment,
-  is_newcomer: fn(ClaimId) -> Bool,
+  newcomer_ids: Set<ClaimId>,
 ) -> Proposal {
   // It has what the seniority rules say of each batch, and nothing else.
   claim before Proposal.of(shown) {
@@ -73,7 +77,7 @@ pub fn proposal(
   var rulings = Rulings()
   for at, batch in tree.batches(site_ids) {
     if at > 0 and turns.now(edit tx) - now > max_proposal_time { fail fallbacks.out_of_time() }
-    rulings.merge(rule_on(edit tx, manager, batch, time.date(now), is_newcomer))
+    rulings.merge(rule_on(edit tx, manager, batch, time.date(now), newcomer_ids))
   }
 
   Proposal.of(rulings)
@@ -84,14 +88,14 @@ fn rule_on(
   manager: Staff<Text>,
   site_ids: [SiteId],
   today: Date,
-  is_newcomer: fn(ClaimId) -> Bool,
+  newcomer_ids: Set<ClaimId>,
 ) -> Rulings {
   places = tree.places(edit tx, site_ids)
   contenders = claims_over(edit tx, manager, places, today).map(deal => Contender {
     party: deal.party,
     seniority: deal.seniority,
-    scope: Frozen.of(deal.scope.value),
-    is_newcomer: is_newcomer(deal.party.claim_id),
+    scope: Frozen.of(deal.scope),
+    is_newcomer: newcomer_ids.has(deal.party.claim_id),
   })
 
   seniority.propose(places, contenders, holders(edit tx, manager, site_ids, today))
@@ -138,4 +142,31 @@ pub spec fn hands_out(proposal: Proposal, new: [NewProtection], today: Date) -> 
         }
       }
     }
+}
+
+data Oldest is Row { product_line_id: LineId, party: Party }
+
+// Gives each product line at a new site to the oldest active claim that covers it. No claim can
+// have carved out the site itself. The database picks them, since there may be any number of
+// others.
+pub fn protect_new_site(edit tx: Tx, manager: Staff<Text>, site: Site, today: Date) {
+  owners = tree.lineage(edit tx, site.company_id)
+  oldest = tx.all<Oldest>("""
+    select distinct on (product_line_id) product_line_id, claim_id, reseller_id, last_day
+    from {access.all_claims(manager)}
+    join {access.all_scopes_near(manager, owners.map(id => Unit.company(id)))} near on near.claim_id = claim.id
+    cross join unnest(product_line_ids) product_line_id
+    where company_id = any({owners}) and last_day >= {today} and withdrawn_at is null
+      and not carved_company_ids && ({owners}::bigint[])[:array_position({owners}::bigint[], company_id)]
+    order by product_line_id, seniority
+    """)
+  new = oldest.map(found => NewProtection {
+    slot: Slot { site_id: site.id, product_line_id: found.product_line_id },
+    claim_id: found.party.claim_id,
+    reseller_id: found.party.reseller_id,
+    first_day: today,
+    last_day: found.party.last_day,
+  })
+
+  protections.add(edit tx, access.all_protections(manager), new)
 }

@@ -67,14 +67,13 @@ data NewSite is Json { name: Name }
 
 // The oldest active claims that cover the new site protect it at once.
 fn add_site(manager: Staff<Text>, edit tx: Tx, id: CompanyId, new: NewSite) -> Created<Site> {
-  now = turns.wait(edit tx)
+  today = time.date(turns.wait(edit tx))
   company = error.found(tx.find<Company>(access.companies(), id))
   site = row.required(tx.execute_one<Site>("""
     insert into {access.editable_sites(manager)} (company_id, name)
     values ({company.id}, {new.name}) returning *
     """))
 
-  proposal = contests.proposal(edit tx, manager, [site.id], now, is_newcomer: _ => true)
-  contests.award(edit tx, manager, proposal, time.date(now))
+  contests.protect_new_site(edit tx, manager, site, today)
   Created(site)
 }

@@ -327,5 +327,40 @@ pub Migrations is db.Schema {
             not valid
         """,
     ),
+    // The sets in `claim.scope`, as sorted arrays, so that a statement can pick out the part that
+    // it needs. A trigger fills it, which also covers what an older build saves during an upgrade.
+    db.step(
+      "create_claim_scope",
+      """
+        create table claim_scope (
+          claim_id uuid primary key,
+          product_line_ids bigint[] not null,
+          carved_site_ids bigint[] not null,
+          carved_company_ids bigint[] not null);
+        create function sorted_ids(scope jsonb, path jsonpath) returns bigint[] language plpgsql as $$
+          begin
+            return array(
+              select id::bigint from jsonb_array_elements(jsonb_path_query_array(scope, path)) id order by 1);
+          end $$;
+        create function index_claim_scope() returns trigger language plpgsql as $$
+          begin
+            insert into claim_scope values (
+              new.id, sorted_ids(new.scope, '$.product_lines[*]'),
+              sorted_ids(new.scope, '$.carve_outs[*].site'), sorted_ids(new.scope, '$.carve_outs[*].company'));
+            return null;
+          end $$;
+        create trigger index_claim_scope after insert on claim
+          for each row execute function index_claim_scope()
+        """,
+    ),
+    db.step(
+      "fill_claim_scope",
+      """
+        insert into claim_scope
+        select id, sorted_ids(scope, '$.product_lines[*]'),
+          sorted_ids(scope, '$.carve_outs[*].site'), sorted_ids(scope, '$.carve_outs[*].company')
+        from claim on conflict do nothing
+        """,
+    ),
   ]
 }

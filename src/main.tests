@@ -300,6 +300,38 @@ test "a new site goes to the oldest active claim that covers it, until that clai
   })
 }
 
+test "a carve-out keeps a claim from a new site, unless it has become the target's owner" {
+  with_resellers((ann, bo, _) => {
+    _ = register(ann, company(1), carve_outs: [company(3)])
+    _ = register(bo, company(1), lines: [1, 2])
+    expect spans(add_site("Annex", 3)).map(span => span.0) == [3, 3]
+    expect spans(add_site("Depot", 2)).map(span => span.0) == [2, 3]
+
+    _ = (acquire(3, acquirer_id: 6), acquire(1, acquirer_id: 3))
+    expect spans(add_site("Yard", 2)).map(span => span.0) == [2, 3]
+    expect spans(add_site("Mill", 3)).is_empty()
+  })
+}
+
+test "the carve-outs of a claim that an older build saved still count" {
+  // Ann claimed Acme without sites 1 and 4 or Acme East, and Acme then sold Bolt to Cog.
+  earlier: Sql = """
+    insert into account (name, role) values ('ann', 'reseller');
+    insert into product_line (name) values ('Pumps');
+    insert into company (name, parent_id) values ('Acme', null), ('Acme East', 1), ('Cog', null), ('Bolt', 3);
+    insert into site (name, company_id) select 'Site', 4 from generate_series(1, 4);
+    insert into claim (id, reseller_id, scope, value_cents, outcome, registered_at, last_day) values (
+      gen_random_uuid(), 2,
+      '\{"target": \{"company": 1}, "carve_outs": [\{"site": 4}, \{"company": 2}, \{"site": 1}], "product_lines": [1]}',
+      1, 'granted', now(), '2027-05-29')
+    """
+  test_db.run(main, database.Migrations.steps[..20], inserts: [earlier], () => {
+    expect spans(add_site("Annex", 1)).size == 1 and spans(add_site("Depot", 2)).is_empty()
+    expect proposed(acquire(4, acquirer_id: 1)) == ["line 1 at [2, 3]: ann, uncontested"]
+    expect protected(register(add_reseller("bo"), company(4))) == [1, 4]
+  })
+}
+
 // ## Recording acquisitions
 
 test "an acquisition moves a company and finds the overlaps, but changes no protection" {

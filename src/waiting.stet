@@ -59,7 +59,7 @@ fn overlapping(
 
   below = positions_by_unit(places)
   deals.filter(deal => {
-    scope = deal.scope.value
+    scope = deal.scope
     below.get(scope.target) is some(positions) and positions.any(at => {
       held.get(places[at].site_id) is some(lines)
         and lines.has_any(scope.product_lines)
@@ -69,9 +69,9 @@ fn overlapping(
 }
 
 spec fn overlaps(deal: ActiveClaim, place: Place, held: Map<SiteId, Set<LineId>>) -> Bool {
-  deal.scope.value.reaches(place.path)
+  deal.scope.reaches(place.path)
     and held.get(place.site_id) is some(lines)
-    and any line in deal.scope.value.product_lines { lines.has(line) }
+    and any line in deal.scope.product_lines { lines.has(line) }
 }
 
 // Which of the places are at or below each unit, so that a claim on one site isn't tried on them
