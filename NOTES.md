@@ -20,6 +20,7 @@ None.
 14. A late approval ends my claim on the same day as a prompt one would have.
 15. A request that changes something is never carried out with a field of its body ignored.
 16. A pending acquisition can always be declined, and that releases what it reserved.
+17. However many claims, carve-outs and pending proposals a family has, my claim within the limits is granted, trimmed or refused by the rules, and a manager can add a site.
 
 A slot is one product line at one site.
 

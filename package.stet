@@ -14,7 +14,7 @@ limits src/main.stet
 
   // Only a registration asks which slots a reseller's rivals have taken.
   only src/protections may use src/access.taken_slots
-  only src/reservations may use src/access.pending_newcomers
+  only src/reservations may use src/access.pending_sites, src/access.pending_newcomers
   only src/protections may use src/reservations.in_proposals
   only src/registration may use src/protections.taken
 

@@ -12,7 +12,7 @@ import server/http { MaybeStaff, SignedIn, Staff }
 import server/row_ids { Id }
 import server/tables
 import server/verbs
-import ./scopes { Scope, Unit }
+import ./scopes { NearScope, Unit }
 
 // ## Callers
 // A handler that takes a Staff is for channel managers alone.
@@ -299,22 +299,56 @@ pub fn acquisitions(_manager: Staff<Text>) -> sql.Writable<Acquisitions, sql.Eve
 type AcquiredSites {}
 AcquiredSites is tables.Shared { name = "acquired_site" }
 
-data ClaimScope is Row { id: ClaimId, scope: json.AsText<Scope> }
+pub data PendingSite is Row { site_id: SiteId }
 
-// An active claim that a pending acquisition newly brought over some sites.
-pub data Newcomer is Row { scope: json.AsText<Scope>, site_ids: Set<SiteId> }
-
-// The newcomers at these sites. A reseller's request reads what each one covers, and never whose it
-// is, when it ends or what it's worth.
-pub fn pending_newcomers(site_ids: [SiteId], today: Date) -> sql.Rows<Newcomer> {
-  active = Claims.whole().any_owner_read<ClaimScope>("last_day >= {today} and withdrawn_at is null")
+// Those of these sites that a pending acquisition is about.
+pub fn pending_sites(site_ids: [SiteId]) -> sql.Rows<PendingSite> {
   """
-    select active.scope, acquired.site_ids
-    from (
-      select acquisition_id, array_agg(site_id) as site_ids from {AcquiredSites.rows()}
-      where site_id = any({site_ids}) group by acquisition_id) acquired
-    join {Acquisitions.rows()} on acquisition.id = acquired.acquisition_id
-    join {active} active on active.id = any(acquisition.newcomer_ids)
-    where acquisition.status = 'pending'
+    select distinct site_id from {AcquiredSites.rows()}
+    join {Acquisitions.rows()} on acquisition.id = acquisition_id
+    where site_id = any({site_ids}) and status = 'pending'
+    """
+}
+
+data ClaimTarget is Row { id: ClaimId, site_id: SiteId?, company_id: CompanyId? }
+
+// What an active claim covers, and the sites that pending acquisitions newly brought it over.
+pub data PendingScope is Row { near: NearScope, site_ids: Set<SiteId> }
+
+// The newcomers at these units' sites, as far as they bear on those and on these product lines.
+// Claims that are alike that far share a row, and the order is fixed. A reseller's request reads
+// what each one covers, and never whose it is, when it ends or what it's worth.
+pub fn pending_newcomers(
+  units: [Unit],
+  lines: Set<LineId>,
+  today: Date,
+  skipped: Int,
+) -> sql.Rows<PendingScope> {
+  active =
+    Claims.whole().any_owner_read<ClaimTarget>("last_day >= {today} and withdrawn_at is null")
+  """
+    with acquired as materialized (
+      select acquisition_id as id, array_agg(site_id) as site_ids from {AcquiredSites.rows()}
+      where site_id = any({scopes.site_ids(units)}) group by acquisition_id),
+    brought as (
+      select claim_id, array_agg(acquired.id order by acquired.id) as acquisition_ids
+      from acquired join {Acquisitions.rows()} on acquisition.id = acquired.id
+      cross join unnest(newcomer_ids) claim_id
+      where status = 'pending' group by claim_id),
+    alike as (
+      select distinct site_id, company_id, carved_site_ids, carved_company_ids, acquisition_ids,
+        array(
+          select id from unnest(near.product_line_ids) id
+          where asked.lines[width_bucket(id, asked.lines)] = id) as product_line_ids
+      from brought join {active} active on active.id = brought.claim_id
+      join {scopes_near(units)} near on near.claim_id = brought.claim_id
+      cross join (select {lines.keys().sorted()}::bigint[] as lines) asked)
+    select site_id, company_id, product_line_ids, carved_site_ids, carved_company_ids,
+      array(
+        select distinct unnest(acquired.site_ids) from acquired
+        where alike.acquisition_ids[width_bucket(acquired.id, alike.acquisition_ids)] = acquired.id) as site_ids
+    from alike where cardinality(product_line_ids) > 0
+    order by site_id, company_id, carved_site_ids, carved_company_ids, acquisition_ids, product_line_ids
+    offset {skipped}
     """
 }

@@ -15,7 +15,10 @@ import ./scopes { Scope, Slot, Unit }
 import ./tree
 import ./turns
 
-pub fn add_routes(edit router: http.Router<Text>) { router.change("POST /claims", register) }
+pub fn add_routes(edit router: http.Router<Text>) {
+  // One page of reservations can have a thousand claims that each cover all that was asked for.
+  router.with(http.Options { cpu: 30s }, group => group.change("POST /claims", register))
+}
 
 // How long a claim lasts, counting the day that it's registered.
 const term_days = 90

@@ -2,10 +2,16 @@
 // worked out from the claims and the tree, as the proposal is, so the two never drift apart.
 import time { Date }
 import server/db { Tx }
-import ./access { LineId, Newcomer, SiteId }
-import ./scopes { Place, Slot }
+import ./access { LineId, PendingScope, SiteId }
+import ./scopes { Place, Scope, Slot }
 import ./seniority { Contender, Party, Ruling }
 import ./tree
+
+// An active claim that a pending acquisition newly brought over some sites.
+data Newcomer { scope: Scope, site_ids: Set<SiteId> }
+
+// There may be any number of newcomers, so about this many bytes of them are loaded at a time.
+const page_bytes = 16 << 20
 
 // The slots at these sites and on these product lines that a pending proposal has today. Each is
 // either protected or reserved.
@@ -19,13 +25,30 @@ pub fn in_proposals(edit tx: Tx, site_ids: [SiteId], lines: Set<LineId>, today: 
   claim before at_stake(_, _, asked) { identical(asked, lines) }
 
   var slots = Set<Slot>()
-  for batch in tree.batches(site_ids) {
-    newcomers = tx.all<Newcomer>("select * from {access.pending_newcomers(batch, today)}")
-    if newcomers.is_empty() { continue }
-    slots.add_all(at_stake(tree.places(edit tx, batch), newcomers, lines))
+  for batch in tree.batches(pending_among(edit tx, site_ids)) {
+    places = tree.places(edit tx, batch)
+    var done = 0
+    loop {
+      rows = access.pending_newcomers(scopes.units_of(places), lines, today, skipped: done)
+      (page, has_more) = tx.all_up_to_bytes<PendingScope>("select * from {rows}", page_bytes)
+      newcomers =
+        page.map(found => Newcomer { scope: found.near.scope(), site_ids: found.site_ids })
+      slots.add_all(at_stake(places, newcomers, lines))
+      done += page.size
+      if not has_more { break }
+    }
   }
 
   slots
+}
+
+fn pending_among(edit tx: Tx, site_ids: [SiteId]) -> List<SiteId> {
+  var pending = List<SiteId>()
+  for batch in tree.batches(site_ids) {
+    pending.append(tx.all<SiteId>("select site_id from {access.pending_sites(batch)}"))
+  }
+
+  pending
 }
 
 // A proposal has the slots that its newcomers cover, whoever would keep them.
@@ -39,7 +62,7 @@ fn at_stake(places: [Place], newcomers: [Newcomer], lines: Set<LineId>) -> Set<S
 
   var slots = Set<Slot>()
   for newcomer in newcomers {
-    scope = newcomer.scope.value
+    scope = newcomer.scope
     covered = scope.sites(places.filter(place => newcomer.site_ids.has(place.site_id)))
     slots.extend(scopes.slots(covered, lines.intersection(scope.product_lines)))
   }
@@ -50,20 +73,35 @@ fn at_stake(places: [Place], newcomers: [Newcomer], lines: Set<LineId>) -> Set<S
 spec fn covers(newcomer: Newcomer, place: Place, slot: Slot) -> Bool {
   place.site_id == slot.site_id
     and newcomer.site_ids.has(slot.site_id)
-    and newcomer.scope.value.reaches(place.path)
-    and newcomer.scope.value.product_lines.has(slot.product_line_id)
+    and newcomer.scope.reaches(place.path)
+    and newcomer.scope.product_lines.has(slot.product_line_id)
 }
 
-// Whether a registration and an acquisition's proposal loaded the same newcomers for these places.
-spec fn agree(places: [Place], newcomers: [Newcomer], active: [Contender]) -> Bool {
+// Whether two scopes differ only in carve-outs away from these places, and in other product lines.
+spec fn are_alike(one: Scope, other: Scope, places: [Place], lines: Set<LineId>) -> Bool {
+  one.target == other.target
+    and (every line in lines { one.product_lines.has(line) == other.product_lines.has(line) })
+    and every place in places {
+      every unit in place.path { one.carve_outs.has(unit) == other.carve_outs.has(unit) }
+    }
+}
+
+// Whether a registration and an acquisition's proposal loaded the same newcomers for these places
+// and product lines.
+spec fn agree(
+  places: [Place],
+  lines: Set<LineId>,
+  newcomers: [Newcomer],
+  active: [Contender],
+) -> Bool {
   (every deal in active {
-    if deal.is_newcomer {
-      any newcomer in newcomers { identical(newcomer.scope.value, deal.scope.value) }
+    if deal.is_newcomer and any line in lines { deal.scope.product_lines.has(line) } {
+      any newcomer in newcomers { are_alike(newcomer.scope, deal.scope.value, places, lines) }
     }
   })
     and every newcomer in newcomers {
       (every place in places { newcomer.site_ids.has(place.site_id) }) and any deal in active {
-        deal.is_newcomer and identical(newcomer.scope.value, deal.scope.value)
+        deal.is_newcomer and are_alike(newcomer.scope, deal.scope.value, places, lines)
       }
     }
 }
@@ -77,7 +115,7 @@ pub proof fn reservations_match_the_proposal(
   lines: Set<LineId>,
   slot: Slot,
 ) {
-  require agree(places, newcomers, active) and lines.has(slot.product_line_id)
+  require agree(places, lines, newcomers, active) and lines.has(slot.product_line_id)
   claim if at_stake(places, newcomers, lines) returns reserved
       and seniority.propose(places, active, holders) returns proposed {
     reserved.has(slot) == any ruling: Ruling { proposed.has(ruling) and ruling.slot == slot }

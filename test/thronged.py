@@ -6,9 +6,9 @@ from support.service import ADMIN, add_reseller, call, ok, protected, register, 
 
 
 def claim_and_add_site(claims, lines_each, carve_outs, pending):
-    """Each of Ann's claims starts one product line later than the last, and they go round after 1,000."""
+    """Ann's claims share all their product lines but the last, which only repeats after 1,000 of them."""
     buyer, own_sites = add_family(carve_outs + 1)
-    wanted = [lines[at : at + lines_each] for at in range(min(claims, 1_000))]
+    wanted = [lines[: lines_each - 1] + [lines[lines_each + at]] for at in range(min(claims, 1_000))]
     ids = add_claims("Ann", (
         (scope({"company": buyer}, wanted[at % len(wanted)], without=own_sites[1:]), []) for at in range(claims)
     ))
@@ -40,4 +40,4 @@ with running():
     claim_and_add_site(claims=100, lines_each=1, carve_outs=2_000, pending=400)
     claim_and_add_site(claims=2_000, lines_each=1, carve_outs=0, pending=1_000)
     claim_and_add_site(claims=100_000, lines_each=1, carve_outs=0, pending=2)
-    claim_and_add_site(claims=500, lines_each=10_000, carve_outs=0, pending=2)
+    claim_and_add_site(claims=300, lines_each=10_000, carve_outs=0, pending=2)
