@@ -85,4 +85,6 @@ A slot is one product line at one site.
 - A declined acquisition keeps its proposal, unless that's beyond README.md's limits and can't be worked out. It then has no `proposal` field, in the reply or later.
 - A claim is shown in full up to at least 3,000,000 slots, protected and unprotected together.
 - Changes to claims and trees run one at a time, so the largest registration holds the others up for about ten seconds, and accepting, extending or withdrawing a million slots for 45 to 70. A request gets 503 if it isn't done in two minutes, or ten for a withdrawal and twenty for an approval. If 14 or more are in progress on one copy of the server, most of its reads wait too.
+- Declining may take ten minutes, of which it spends at most about two and a half on the proposal. A very large proposal or crowded claim can also hold up other requests on its core, for up to 20 seconds at a time.
+- A copy of the server that freezes during a change holds up the others' changes for a minute.
 - The date comes from the database's clock, whichever copy of the server answers. If that's set back over midnight, new claims get the earlier date, and changes to claims from the later day fail until it catches up.

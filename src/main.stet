@@ -113,6 +113,10 @@ fn main() {
 
   // The changes that have to agree with each other take a lock (turns.stet).
   var opened = db.open_from_settings(db.all_read_committed())
+
+  // A large proposal can take 20 s of CPU time between two statements, and longer on a busy
+  // machine.
+  opened.idle_transaction_timeout = 1m
   opened.migrate<database.Migrations>()
 
   // Up to four cores serve requests. They share what's created above, and the database's

@@ -17,7 +17,7 @@ import ./turns
 
 pub fn add_routes(edit router: http.Router<Text>) {
   // One page of reservations can have a thousand claims that each cover all that was asked for.
-  router.with(http.Options { cpu: 30s }, group => group.change("POST /claims", register))
+  router.with(http.Options { cpu: 20s }, group => group.change("POST /claims", register))
 }
 
 // How long a claim lasts, counting the day that it's registered.

@@ -11,3 +11,6 @@ with running():
             sites, held = 1_000_000 // line_count, held_slots // line_count
             recorded = record(sites, lines[:line_count], lines_per_claim, deep, held)
             assert ok(ADMIN, f"/acquisitions/{recorded['id']}/decline", {})["proposal"] == recorded["proposal"]
+
+    # This is seconds of work with no statement in between.
+    record(1_000, lines[:50], lines_per_claim=50, deep=1_000)

@@ -1,0 +1,20 @@
+#!/usr/bin/env python3
+"""Declines proposals that have come to take too long to work out. It takes a few minutes.
+
+    PROGRAM=tmp/main PORT=8080 DATA=$(mktemp -d) kit/bin/with-database slow/outgrown.py
+"""
+import os
+import sys
+
+sys.path.append(os.path.join(os.path.dirname(__file__), "..", "test"))
+from support.customers import add_lines
+from support.outgrown import decline_grown
+from support.service import add_reseller, running
+
+with running():
+    ann, _, lines = add_reseller("Ann"), add_reseller("Bo"), add_lines(1_000)
+
+    # The first is too slow for one batch of sites, and the second for all of its batches together.
+    for sites, later_claims, line_count in [(1_000, 1_000, 1_000), (200_000, 50_000, 1)]:
+        chosen = lines[:line_count]
+        assert "proposal" not in decline_grown(ann, chosen, sites, 0, later_claims, later_lines=chosen)
