@@ -230,12 +230,29 @@ fn settle(
   take proposal: Proposal?,
   now: Moment,
 ) -> WithProposal {
+  rows = access.acquisitions(manager)
+  if proposal is some(kept) { save_proposal(edit tx, manager, id, kept) }
+
   // `returning *` would send the whole proposal back.
   tx.must_change("""
-    update {access.acquisitions(manager)}
-    set status = {status}, settled_by = {access.account_id(manager)}, settled_at = {now},
-      proposal_text = {proposal.map(kept => json.AsText(kept))}
+    update {rows} set status = {status}, settled_by = {access.account_id(manager)}, settled_at = {now}
     where id = {id}
     """)
-  row.required(tx.find<Acquisition>(access.acquisitions(manager), id)).with_proposal(proposal)
+  row.required(tx.find<Acquisition>(rows, id)).with_proposal(proposal)
+}
+
+// One statement can't have more than 256 MB of values.
+const part_bytes = 200_000_000
+
+fn save_proposal(edit tx: Tx, manager: Staff<Text>, id: AcquisitionId, proposal: Proposal) {
+  text = json.encode(proposal)
+  var rest = text[..]
+  while not rest.is_empty() {
+    part = rest.first_bytes(part_bytes)
+    tx.must_change("""
+      update {access.acquisitions(manager)} set proposal_text = concat(proposal_text, {part}::text)
+      where id = {id}
+      """)
+    rest = rest[part.size..]
+  }
 }

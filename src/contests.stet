@@ -1,10 +1,10 @@
 // Applies the seniority rules to the stored claims, after a manager has changed a family tree.
+import error
 import sql { Row }
 import time { Date }
 import server/db { Tx }
 import server/http { Staff }
 import ./access { ClaimId, LineId, Site, SiteId }
-import ./fallbacks
 import ./proposals { Proposal }
 import ./protections { NewProtection }
 import ./scopes { NearScope, Place, Scope, Slot, Unit }
@@ -76,7 +76,10 @@ pub fn proposal(
 
   var rulings = Rulings()
   for at, batch in tree.batches(site_ids) {
-    if at > 0 and turns.now(edit tx) - now > max_proposal_time { fail fallbacks.out_of_time() }
+    if at > 0 and turns.now(edit tx) - now > max_proposal_time {
+      fail error.other("the proposal takes too long to work out")
+    }
+
     rulings.merge(rule_on(edit tx, manager, batch, time.date(now), newcomer_ids))
   }
 

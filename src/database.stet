@@ -362,5 +362,16 @@ pub Migrations is db.Schema {
         from claim on conflict do nothing
         """,
     ),
+    // A proposal is saved in parts, just before its acquisition is settled.
+    db.step(
+      "save_proposal_in_parts",
+      """
+        alter table acquisition
+          drop constraint settlement_keeps_its_proposal,
+          add constraint settlement_keeps_its_proposal check (
+            status in ('pending', 'declined') or num_nonnulls(settled_proposal, proposal_text) = 1)
+            not valid
+        """,
+    ),
   ]
 }

@@ -14,10 +14,8 @@ import server/verbs
 type Router = http.Router<Text>
 type Manager = Staff<Text>
 
-pub fn out_of_time() -> error.Error { error.unavailable("it takes too long", code: "out_of_time") }
-
-// Like `router.change`, for managers. If `in_full` goes over `limits` or fails with `out_of_time`,
-// it's rolled back, and `fallback` is run in a new transaction.
+// Like `router.change`, for managers. If `in_full` goes over `limits`, or would get 500 for any
+// other reason, it's rolled back, and `fallback` is run in a new transaction.
 pub inline fn change<A: record of Input, O: row_ids.Searchable + verbs.Outcome of db.Recorded>(
   edit router: Router,
   route: Route<A>,
@@ -50,15 +48,14 @@ inline fn if_it_fits(
 ) -> http.Response? {
   tasks.isolated(limits, count_nested: false, work) catch e {
     match e {
-      error.Error(failure) if failure.client_code() == "out_of_time" => return none
-
       // If other requests had most of the server's memory, it may fit when it's sent again.
-      tasks.StopReport(stop) if stop.out_of_shared_memory =>
-        fail error.unavailable("memory is short")
-      tasks.StopReport(stop) if stop.reason is :memory | :cpu => return none
-      tasks.StopReport(stop) => fail error.other("it was stopped by {stop.reason}")
-      error.Error(failure) => fail failure
-      json.Error(failure) => fail failure
+      tasks.StopReport(stop) if stop.out_of_shared_memory or stop.reason is :canceled | :shutdown =>
+        fail error.unavailable("it was stopped by {stop.reason}")
+      error.Error(failure) if failure.status != 500 => fail failure
+      else => {
+        Log.line("a change falls back to its plain form: {e}")
+        return none
+      }
     }
   }
 }

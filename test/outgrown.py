@@ -12,3 +12,7 @@ with running():
     for sites, held, later_claims, line_count in shapes:
         chosen = lines[:line_count]
         assert "proposal" not in decline_grown(ann, chosen, sites, held, later_claims, later_lines=chosen)
+
+    # This one fits in memory, but not in one SQL statement.
+    kept = decline_grown(ann, lines[:10], sites=101, held=100, later_claims=3_000, later_lines=lines[:10])
+    assert [len(item["others"]) for item in kept["proposal"]["items"]] == [3_001] * 1_000 + [3_000] * 10
