@@ -16,5 +16,4 @@ with running():
 
     # The first is too slow for one batch of sites, and the second for all of its batches together.
     for sites, later_claims, line_count in [(1_000, 1_000, 1_000), (200_000, 50_000, 1)]:
-        chosen = lines[:line_count]
-        assert "proposal" not in decline_grown(ann, chosen, sites, 0, later_claims, later_lines=chosen)
+        assert "proposal" not in decline_grown(ann, lines[:line_count], sites, 0, later_claims, is_keyed=True)

@@ -33,6 +33,10 @@ pub fn add_routes(edit router: http.Router<Text>) {
   router.read("GET /acquisitions", list_acquisitions)
   router.with(http.Options { memory: max_memory, cpu: max_cpu_stretch }, group => {
     group.query("GET /acquisitions/:id", show_acquisition)
+  })
+
+  // The largest proposal, with the most free slots, takes nearly two minutes to save.
+  router.with(http.Options { memory: max_memory, cpu: max_cpu_stretch, time_limit: 10m }, group => {
     group.change("POST /acquisitions/:id/accept", accept)
   })
 

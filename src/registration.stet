@@ -16,8 +16,12 @@ import ./tree
 import ./turns
 
 pub fn add_routes(edit router: http.Router<Text>) {
-  // One page of reservations can have a thousand claims that each cover all that was asked for.
-  router.with(http.Options { cpu: 20s }, group => group.change("POST /claims", register))
+  // A target may have millions of companies, whose rows are all loaded. One page of reservations
+  // can have a thousand claims that each cover all that was asked for.
+  router.with(
+    http.Options { memory: 1 << 30, cpu: 20s },
+    group => group.change("POST /claims", register),
+  )
 }
 
 // How long a claim lasts, counting the day that it's registered.

@@ -11,12 +11,12 @@ ADMIN = "the-admin-token-for-scripts"
 PORT = int(os.environ["PORT"])
 
 
-def call(token, path, body=None, port=PORT):
+def call(token, path, body=None, port=PORT, headers={}):
     """Sends a POST if there's a body, or else a GET. Returns the status and the reply's JSON."""
     request = urllib.request.Request(
         f"http://127.0.0.1:{port}{path}",
         data=None if body is None else json.dumps(body).encode(),
-        headers={"authorization": f"Bearer {token}", "content-type": "application/json"},
+        headers={"authorization": f"Bearer {token}", "content-type": "application/json", **headers},
     )
     try:
         with urllib.request.urlopen(request, timeout=660) as reply:
