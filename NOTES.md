@@ -80,11 +80,12 @@ A slot is one product line at one site.
 - Proposals from before there were reservations have them too, but no claim loses what it was granted.
 
 ### Limits and time
+- A body is judged after the caller's role, and before any row is looked up. One that's only white space isn't a JSON object, and gets 400.
 - A family has at most 100 levels. A claim's product lines times its target's sites, counting any that are carved out, can't exceed 200,000 when it's registered. It may grow past that afterwards.
-- Accepting a proposal that would newly protect more than 1,000,000 slots gets 409 `too_large`, unless its version is stale. Slots that are already protected don't count. The acquisition stays pending, with its reservations, and can be read and declined.
-- A declined acquisition keeps its proposal, unless that's beyond README.md's limits and can't be worked out. It then has no `proposal` field, in the reply or later.
+- Accepting a proposal that would newly protect more than 1,000,000 slots gets 409 `too_large`, unless its version is stale. Slots that are already protected don't count. The acquisition stays pending, with its reservations, and can be declined, and read within README.md's limits.
+- A declined acquisition keeps its proposal, unless that's beyond README.md's limits and can't be worked out or saved. It then has no `proposal` field, in the reply or later.
 - A claim is shown in full up to at least 3,000,000 slots, protected and unprotected together.
-- Changes to claims and trees run one at a time, so the largest registration holds the others up for about ten seconds, and accepting, extending or withdrawing a million slots for 45 to 70. A request gets 503 if it isn't done in two minutes, or ten for a withdrawal and twenty for an approval. If 14 or more are in progress on one copy of the server, most of its reads wait too.
-- Declining may take ten minutes, of which it spends at most about two and a half on the proposal. A very large proposal or crowded claim can also hold up other requests on its core, for up to 20 seconds at a time.
+- Changes to claims and trees run one at a time, so the largest registration holds the others up for about ten seconds, and accepting, extending or withdrawing a million slots for 45 to 70. A request gets 503 if it isn't done in two minutes, or ten for withdrawing, accepting or declining, and twenty for an approval. If 14 or more are in progress on one copy of the server, most of its reads wait too.
+- Declining gives up on the proposal after about two minutes. A very large proposal or crowded claim can also hold up other requests on its core, for up to 20 seconds at a time.
 - A copy of the server that freezes during a change holds up the others' changes for a minute.
 - The date comes from the database's clock, whichever copy of the server answers. If that's set back over midnight, new claims get the earlier date, and changes to claims from the later day fail until it catches up.

@@ -10,7 +10,7 @@ It needs Postgres 14 or later, with the btree_gist extension that comes with it.
     export ADMIN_TOKEN=$(openssl rand -hex 16)    # the first manager's token
     kit/bin/with-database tmp/main &              # on a development database, unless DATABASE_URL is set
 
-It listens on `HOST` and `PORT`, by default 127.0.0.1:8080, and `HOSTS` lists any other names that it answers to. Several copies can share a database.
+It listens on `HOST` and `PORT`, by default 127.0.0.1:8080, and `HOSTS` lists any other names that it answers to. Several copies can share a database. When you upgrade, stop the older ones, which may show a settled acquisition's proposal wrongly.
 
     call() { curl -s "127.0.0.1:8080$2" -H "Authorization: Bearer $1" ${3:+--json "$3"}; echo; }
     call $ADMIN_TOKEN /accounts '{"name": "Ann Systems", "role": "reseller"}'
@@ -56,10 +56,27 @@ Each item of a proposal has a product line, some sites, their `keeper`, the `oth
 
 ## Limits
 
-- **Registering.** The target's sites times the product lines can't exceed 200,000. A claim may grow past that afterwards.
-- **Accepting.** A proposal may newly protect at most 1,000,000 slots. Those that are already protected don't count. A larger one stays pending and keeps its reservations, and can be read and declined.
+- **Registering.** The target's sites times the product lines can't exceed 200,000. A claim may grow past that afterwards. There's memory for a target of at least 2,000,000 companies.
+- **Crowded families.** The memory for registering or adding a site doesn't grow with the family's claims, carve-outs or pending proposals. The time does, and a request has two minutes. Each took under 3 s with 100,000 claims, with 8,000,000 carve-outs, and with 1,000 pending acquisitions under 2,000 claims. Each took under 10 s with 500 claims of 10,000 product lines.
+- **Accepting.** A proposal may newly protect at most 1,000,000 slots. Those that are already protected don't count. A larger one stays pending and keeps its reservations, and can be declined.
 - **Reading.** A claim is shown in full up to at least 3,000,000 slots, protected and unprotected together. Withdrawing or extending one that protects that many holds up other changes for three to six minutes.
-- **Memory.** Reading a claim or a request to extend one, or reading or answering an acquisition, may use 1 GiB, and other requests 256 MiB. That's enough to record an acquisition of two million sites, or a proposal of eight million slots. Recording one that doesn't fit gets 500, and changes nothing.
+- **Memory.** Reading or answering an acquisition may use 2 GiB. Recording one, registering or reading a claim, or reading a request to extend one, may use 1 GiB, and other requests 256 MiB.
+
+An acquisition's size depends on its claims as well as its sites. Up to these sizes it can be recorded, read and answered, and keeps its proposal. "Its claims" are the active ones on what's bought, or on its old or new owners.
+
+| What | Up to | Measured with | Seconds to record |
+|-|-|-|-|
+| Sites | 2,000,000 | 99 levels above them | 48 |
+| Companies | 2,000,000 | One site each | 59 |
+| Slots in the proposal | 8,000,000 | 800 sites on 10,000 product lines, and 2,000,000 on four | 3 to 59 |
+| Times that the proposal names a claim, as a `keeper` or among `others` | 2,000,000 | 1,000,000 items, and 1,000,000 free slots | 9 |
+| Protected slots at its sites, on any product line | 1,000,000 | 500 sites on 2,000 lines, and 9,999 on 100 | 9 |
+| Its claims | 100,000 | 200 sites under them all | 7 |
+| Its claims' product lines, added up | 2,000,000 | 200 claims on 10,000 lines each | 5 |
+| Each claim's product lines times the acquired sites under its target, added up | 20,000,000 | 1,000 claims over 20,000 sites, and the two rows above | 7 |
+| Its claims' carve-outs, added up | 8,000,000 with up to 20,000 sites. With more sites it's fewer in proportion, down to 80,000 | Carved-out sites, and carved-out companies | 7 to 59 |
+
+Those were measured on four cores. Beyond them, recording may get 500 or 503, and changes nothing. Later claims can also take a pending proposal beyond them, and then reading or accepting it may fail. It can always be declined, but the declined acquisition may have no `proposal`.
 
 ## What's proved, and what isn't
 
@@ -69,8 +86,8 @@ Proved:
 - **Claims (1, 4).** A claim covers exactly its product lines at the sites under its target, less its carve-outs. A new claim gets each of those slots that isn't cooling off or taken (protected or reserved), from that day until it ends, and nothing else. Rivals only get it refused if no slot is left. The reason is cooling off just when it covers some slots and all of them are cooling off. Its 90 days, each refusal's code and the checks on a request's input are only tested.
 - **Refusals (3).** A registration's reply, whether it grants or refuses, says just one thing about rivals: which of the slots that it asked for are taken. It doesn't say whether they're protected or reserved. That other routes reveal nothing is only tested.
 - **Proposals (2, 5).** A proposal has each acquired slot that a claim newly covers, and no others. A protected slot stays with its holder, and a free one goes to the oldest active claim that covers it. The other active claims that cover it are its `others`. Deciding which claims newly cover a slot is only tested.
-- **Reservations (9).** A new claim is kept from every slot of a pending proposal, provided that the registration finds the same sites and claims as the proposal does. That it finds them, and counts no other slot as reserved, is only tested.
-- **Settling (2, 8).** Accepting a proposal protects exactly its free slots, each for its keeper, from that day until the keeper's claim ends. That proposal has the version that the manager sent, which is a SHA-256 hash of everything in it. Accepting never protects more than 1,000,000 slots, and only gets `too_large` if the version is right and there are more free slots than that. Recording or declining an acquisition adds no protection, and no acquisition ends any. It isn't proved that a pending proposal can always be settled, and REVIEWS.md has one that can't.
+- **Reservations (9).** A new claim is kept from every slot of a pending proposal, provided that the registration finds the same sites and claims as the proposal does. It may leave out other product lines, and carve-outs elsewhere. That it finds them, and counts no other slot as reserved, is only tested.
+- **Settling (2, 8).** Accepting a proposal protects exactly its free slots, each for its keeper, from that day until the keeper's claim ends. That proposal has the version that the manager sent, which is a SHA-256 hash of everything in it. Accepting never protects more than 1,000,000 slots, and only gets `too_large` if the version is right and there are more free slots than that. Recording or declining an acquisition adds no protection, and no acquisition ends any. That a pending proposal can always be declined (16) is only tested.
 - **Asking for more days (10).** A request gets the first refusal that applies. Otherwise its new last day is later by exactly the days asked for, and no later than the claim's 270th.
 - **Approving (14).** An approval, prompt or late, ends the claim on the request's new last day. Protection that has already ended starts again on the day of the approval. Which slots it keeps or gives back, and until when (11), is only tested, and so is when a request lapses (13). That nothing else adds days to a claim, such as a withdrawal, isn't proved, but the database checks it.
 - **Who's waiting.** A rival's claim counts as waiting just when it covers a slot that the asking claim holds. Telling which claims are rivals', and listing each once with the oldest first, are only tested.
@@ -90,8 +107,10 @@ Checked by the database on every write, though not of rows that were stored befo
 
 Only tested:
 - The SQL that walks the trees, takes turns, and loads and saves claims, and that valid requests succeed. Random histories are compared with a plain model of the rules, including reservations, extensions, late answers, who's waiting, cooling off, each proposal in full and who held each site on past days. Two real copies of the server are raced.
-- That large families fit in a request's memory: up to 200,000 sites, 100 levels, 100 product lines or 100 overlapping claims, and a million sites times product lines. slow/held.py, which is run by hand, tries that many that are already protected. A family whose sites are held by thousands of separate claims may not fit (REVIEWS.md).
-- The limits above. The gate refuses and declines proposals of up to six million slots, and reads claims of three million that are mostly unprotected. It extends a claim of 200,000, and lets it cool off, and approves another late. By hand, slow/grown.py accepts exactly a million at a time, and reads, extends, restores and withdraws three million that are protected. slow/declined.py declines ever larger proposals, until one can't be recorded.
+- That large families fit in a request's memory: up to 200,000 sites, 100 levels, 100 product lines or 100 overlapping claims, and a million sites times product lines. slow/held.py, which is run by hand, tries that many that are already protected.
+- The limits above. The gate refuses and declines proposals of up to six million slots, and reads claims of three million that are mostly unprotected. It extends a claim of 200,000, and lets it cool off, and approves another late. By hand, slow/grown.py accepts exactly a million at a time, and reads, extends, restores and withdraws three million that are protected. slow/declined.py declines ever larger proposals, until one can't be recorded, and slow/limits.py takes an acquisition of each size in the table through each route.
+- That an acquisition can always be declined, and that this releases its slots (16). The gate grows proposals until they're too large for memory, and slow/outgrown.py until they take too long.
+- That claims and new sites follow the rules in a crowded family (17), with up to 100,000 claims, 8,000,000 carve-outs or 1,000 pending acquisitions.
 - That a claim on one site is about as quick inside a pending acquisition of 30,000 sites as outside it.
 - That a new site goes to the oldest claim that covers it.
 - That every route that changes something refuses a field that it doesn't take, and a body that isn't a JSON object (15).

@@ -1,5 +1,7 @@
 # Reviews
 
+The five bugs below have since been fixed, and so has the ignored body. Each review says how things stood at its own commit.
+
 ## 2027-01-08, at 1ff822b
 
 ### What was tried
