@@ -57,7 +57,7 @@ Each item of a proposal has a product line, some sites, their `keeper`, the `oth
 ## Limits
 
 - **Registering.** The target's sites times the product lines can't exceed 200,000. A claim may grow past that afterwards. There's memory for a target of at least 2,000,000 companies.
-- **Crowded families.** The memory for registering or adding a site doesn't grow with the family's claims, carve-outs or pending proposals. The time does, and a request has two minutes. Each took under 3 s with 100,000 claims, with 8,000,000 carve-outs, and with 1,000 pending acquisitions under 2,000 claims. Each took under 10 s with 500 claims of 10,000 product lines.
+- **Crowded families.** The memory for registering or adding a site doesn't grow with the family's claims, carve-outs or pending proposals. The time does, and a request has two minutes. Each took under 3 s with 100,000 claims, with 8,000,000 carve-outs, and with 1,000 pending acquisitions under 2,000 claims. They took up to 10 s with 500 claims of 10,000 product lines, and registering took 23 s with 100,000 sites pending under 8,000,000 carve-outs.
 - **Accepting.** A proposal may newly protect at most 1,000,000 slots. Those that are already protected don't count. A larger one stays pending and keeps its reservations, and can be declined.
 - **Reading.** A claim is shown in full up to at least 3,000,000 slots, protected and unprotected together. Withdrawing or extending one that protects that many holds up other changes for three to six minutes.
 - **Memory.** Reading or answering an acquisition may use 2 GiB. Recording one, registering or reading a claim, or reading a request to extend one, may use 1 GiB, and other requests 256 MiB.
