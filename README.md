@@ -76,7 +76,7 @@ An acquisition's size depends on its claims as well as its sites. Up to these si
 | Each claim's product lines times the acquired sites under its target, added up | 20,000,000 | 1,000 claims over 20,000 sites, and the two rows above | 7 |
 | Its claims' carve-outs, added up | 8,000,000 with up to 20,000 sites. With more sites it's fewer in proportion, down to 80,000 | Carved-out sites, and carved-out companies | 7 to 59 |
 
-Those were measured on four cores. Beyond them, recording may get 500 or 503, and changes nothing. Later claims can also take a pending proposal beyond them, and then reading or accepting it may fail. It can always be declined, but the declined acquisition may have no `proposal`.
+Those were measured on four cores, and a busy machine can take several times as long. Beyond them, recording may get 500 or 503, and changes nothing. Later claims can also take a pending proposal beyond them, and then reading or accepting it may fail. It can always be declined, but the declined acquisition may have no `proposal`.
 
 ## What's proved, and what isn't
 

@@ -1,5 +1,5 @@
 #!/usr/bin/env python3
-"""Whatever can be recorded can be read and declined. It takes a few minutes.
+"""Whatever can be recorded can be read and declined. It takes half an hour.
 
     PROGRAM=tmp/main PORT=8080 DATA=$(mktemp -d) kit/bin/with-database slow/declined.py
 """
