@@ -56,10 +56,13 @@ Each item of a proposal has a product line, some sites, their `keeper`, the `oth
 
 ## Limits
 
-- **Registering.** The target's sites times the product lines can't exceed 200,000. A claim may grow past that afterwards. There's memory for a target of at least 2,000,000 companies.
+- **Bodies.** A request's body can't be larger than 1 MiB.
+- **Families.** A family has at most 100 levels.
+- **Registering.** The target's sites, counting any that are carved out, times the product lines can't exceed 200,000. A claim may grow past that afterwards. There's memory for a target of at least 2,000,000 companies. Retrying a very large claim under its `Idempotency-Key` gets 409 `already_done`, and not the first reply.
 - **Crowded families.** The memory for registering or adding a site doesn't grow with the family's claims, carve-outs or pending proposals. The time does, and a request has two minutes. Each took under 3 s with 100,000 claims, with 8,000,000 carve-outs, and with 1,000 pending acquisitions under 2,000 claims. They took up to 10 s with 500 claims of 10,000 product lines, and registering took 23 s with 100,000 sites pending under 8,000,000 carve-outs.
 - **Accepting.** A proposal may newly protect at most 1,000,000 slots. Those that are already protected don't count. A larger one stays pending and keeps its reservations, and can be declined.
-- **Reading.** A claim is shown in full up to at least 3,000,000 slots, protected and unprotected together. Withdrawing or extending one that protects that many holds up other changes for three to six minutes.
+- **Reading.** A claim is shown in full up to at least 3,000,000 slots, protected and unprotected together. Withdrawing or extending one that protects that many holds up other changes for three to six minutes. `GET /claims` can get 507 when claims have huge carve-outs, and then needs a smaller `limit`.
+- **Time.** A request gets 503 if it isn't done in two minutes. Withdrawing, accepting and declining get ten minutes, and approving gets twenty.
 - **Memory.** Reading or answering an acquisition may use 2 GiB. Recording one, registering or reading a claim, or reading a request to extend one, may use 1 GiB, and other requests 256 MiB.
 
 An acquisition's size depends on its claims as well as its sites. Up to these sizes it can be recorded, read and answered, and keeps its proposal. "Its claims" are the active ones on what's bought, or on its old or new owners.
@@ -87,9 +90,9 @@ Proved:
 - **Refusals (3).** A registration's reply, whether it grants or refuses, says just one thing about rivals: which of the slots that it asked for are taken. It doesn't say whether they're protected or reserved. That other routes reveal nothing is only tested.
 - **Proposals (2, 5).** A proposal has each acquired slot that a claim newly covers, and no others. A protected slot stays with its holder, and a free one goes to the oldest active claim that covers it. The other active claims that cover it are its `others`. Deciding which claims newly cover a slot is only tested.
 - **Reservations (9).** A new claim is kept from every slot of a pending proposal, provided that the registration finds the same sites and claims as the proposal does. It may leave out other product lines, and carve-outs elsewhere. That it finds them, and counts no other slot as reserved, is only tested.
-- **Settling (2, 8).** Accepting a proposal protects exactly its free slots, each for its keeper, from that day until the keeper's claim ends. That proposal has the version that the manager sent, which is a SHA-256 hash of everything in it. Accepting never protects more than 1,000,000 slots, and only gets `too_large` if the version is right and there are more free slots than that. Recording or declining an acquisition adds no protection, and no acquisition ends any. That a pending proposal can always be declined (16) is only tested.
+- **Settling (2, 8).** Accepting a proposal protects exactly its free slots, each for its keeper, from that day until the keeper's claim ends. That proposal has the version that the manager sent, which is a SHA-256 hash of everything in it. Accepting never protects more than 1,000,000 slots, and only gets `too_large` if the version is right and there are more free slots than that. Recording or declining an acquisition adds no protection, and no acquisition ends any. That a pending proposal can always be declined (14) is only tested.
 - **Asking for more days (10).** A request gets the first refusal that applies. Otherwise its new last day is later by exactly the days asked for, and no later than the claim's 270th.
-- **Approving (14).** An approval, prompt or late, ends the claim on the request's new last day. Protection that has already ended starts again on the day of the approval. Which slots it keeps or gives back, and until when (11), is only tested, and so is when a request lapses (13). That nothing else adds days to a claim, such as a withdrawal, isn't proved, but the database checks it.
+- **Approving (10).** An approval, prompt or late, ends the claim on the request's new last day. Protection that has already ended starts again on the day of the approval. Which slots it keeps or gives back, and until when (11), is only tested, and so is when a request lapses (12). That nothing else adds days to a claim, such as a withdrawal, isn't proved, but the database checks it.
 - **Who's waiting.** A rival's claim counts as waiting just when it covers a slot that the asking claim holds. Telling which claims are rivals', and listing each once with the oldest first, are only tested.
 - **Owners (6).** A company is never moved under itself or a company that it owns, so a move makes no circle of owners.
 - **Turns.** A request waits for its turn before it changes protection, adds a site, adds or moves a company, answers a request for more days, or settles an acquisition. The routes that do those, or ask for more days, also wait before they read the trees, claims, requests or acquisitions. No route reads its own machine's clock.
@@ -99,8 +102,8 @@ Checked by the database on every write, though not of rows that were stored befo
 - Protection is never deleted or moved, and only ends early if its claim is withdrawn (2).
 - Protection is for one of its claim's product lines, never starts in the past or before the claim, and ends when the claim does. Once it has ended it never changes, even if the claim is approved late (7). The database doesn't check that the claim covers the site.
 - A claim is withdrawn at most once, and that neither adds days nor takes away any that have passed (7).
-- A claim's last day only moves later by the days of an approved request, once for each, and never past its 270th day (10, 14). All of its protection that hasn't ended by the commit moves with it (11).
-- A claim isn't extended once it's withdrawn, or by a transaction that begins more than seven days after its last day, or after its new one (13).
+- A claim's last day only moves later by the days of an approved request, once for each, and never past its 270th day (10). All of its protection that hasn't ended by the commit moves with it (11).
+- A claim isn't extended once it's withdrawn, or by a transaction that begins more than seven days after its last day, or after its new one (12).
 - A claim has at most one pending request. A request is answered at most once, in a manager's name, and is never deleted (10).
 - A settled acquisition isn't changed (8).
 - No company owns itself (6).
@@ -109,10 +112,10 @@ Only tested:
 - The SQL that walks the trees, takes turns, and loads and saves claims, and that valid requests succeed. Random histories are compared with a plain model of the rules, including reservations, extensions, late answers, who's waiting, cooling off, each proposal in full and who held each site on past days. Two real copies of the server are raced.
 - That large families fit in a request's memory: up to 200,000 sites, 100 levels, 100 product lines or 100 overlapping claims, and a million sites times product lines. slow/held.py, which is run by hand, tries that many that are already protected.
 - The limits above. The gate refuses and declines proposals of up to six million slots, and reads claims of three million that are mostly unprotected. It extends a claim of 200,000, and lets it cool off, and approves another late. By hand, slow/grown.py accepts exactly a million at a time, and reads, extends, restores and withdraws three million that are protected. slow/declined.py declines ever larger proposals, until one can't be recorded, and slow/limits.py takes an acquisition of each size in the table through each route.
-- That an acquisition can always be declined, and that this releases its slots (16). The gate grows proposals until they're too large for memory, and slow/outgrown.py until they take too long.
-- That claims and new sites follow the rules in a crowded family (17), with up to 100,000 claims, 8,000,000 carve-outs or 1,000 pending acquisitions.
+- That an acquisition can always be declined, and that this releases its slots (14). The gate grows proposals until they're too large for memory, and slow/outgrown.py until they take too long.
+- That claims and new sites follow the rules in a crowded family (15), with up to 100,000 claims, 8,000,000 carve-outs or 1,000 pending acquisitions.
 - That a claim on one site is about as quick inside a pending acquisition of 30,000 sites as outside it.
 - That a new site goes to the oldest claim that covers it.
-- That every route that changes something refuses a field that it doesn't take, and a body that isn't a JSON object (15).
+- That every route that changes something refuses a field that it doesn't take, and a body that isn't a JSON object (13).
 - That the SQL walks end on a circle of owners.
-- That no route tells a reseller more about its rivals than which sites and product lines are taken. A scene is played with different rivals, values, dates, targets, carve-outs and numbers of claims, and the reseller's replies have to match byte for byte. They also have to match whether a slot is reserved or protected, and whatever extensions a rival asked for or was given, in time or late (12). Nothing checks how long a reply takes, and a slow one can show that someone is making a large change.
+- That no route tells a reseller more about its rivals than which sites and product lines are taken. A scene is played with different rivals, values, dates, targets, carve-outs and numbers of claims, and the reseller's replies have to match byte for byte. They also have to match whether a slot is reserved or protected, and whatever extensions a rival asked for or was given, in time or late (3). Nothing checks how long a reply takes, and a slow one can show that someone is making a large change. Refusing a reserved slot also takes slightly longer than refusing a protected one.
