@@ -38,6 +38,10 @@ test "only managers see accounts and hand out tokens, and a new token ends the l
   })
 }
 
+test "the health check needs no token" {
+  with_server(() => { expect anonymous().get("/healthz").status() == 200 })
+}
+
 // ## Customers and product lines
 
 test "resellers browse the customers, and only managers add to them" {
@@ -60,6 +64,15 @@ test "resellers browse the customers, and only managers add to them" {
     expect refusal(admin().post("/companies", `{"name":"New","parent_id":7}`))
       == "400 unknown_company"
     expect admin().post("/companies/7/sites", `{"name":"New"}`).status() == 404
+  })
+}
+
+test "a search by name ignores case, and has no wildcards" {
+  with_server(() => {
+    for name in ["100% Steel", "100 Steel", "A_B", "AxB"] { _ = add_company(name) }
+    expect in_list(admin().get("/companies?name=%25"), "name") == ["100% Steel"]
+    expect in_list(admin().get("/companies?name=a_b"), "name") == ["A_B"]
+    expect in_list(admin().get("/companies?name=STEEL"), "name") == ["100% Steel", "100 Steel"]
   })
 }
 
@@ -86,6 +99,19 @@ test "a family has at most 100 levels" {
 fn with_resellers(scene: fn(TestClient, TestClient, TestClient)) {
   with_server(() => {
     add_customers()
+    scene(add_reseller("ann"), add_reseller("bo"), add_reseller("cy"))
+  })
+}
+
+// Like `with_resellers`, but Acme, Bolt and Cog are independent companies 1 to 3. Each has one
+// site, whose id is the same as its own.
+fn with_independent_companies(scene: fn(TestClient, TestClient, TestClient)) {
+  with_server(() => {
+    _ = add_line("Pumps")
+    for (name, town) in [("Acme", "Akron"), ("Bolt", "Boise"), ("Cog", "Cary")] {
+      _ = add_site(town, add_company(name))
+    }
+
     scene(add_reseller("ann"), add_reseller("bo"), add_reseller("cy"))
   })
 }
@@ -129,6 +155,14 @@ test "a claim has to come from a reseller, and name things that exist" {
     for unit in [company(1), company(2), site(4), site(7)] {
       expect refusal(register(ann, company(2), carve_outs: [unit])) == "400 bad_carve_out"
     }
+  })
+}
+
+test "a deal's value has at most 15 digits, and comes back exactly" {
+  with_resellers((ann, _, _) => {
+    expect register(ann, site(1), value_cents: 1_000_000_000_000_000).status() == 400
+    largest = register(ann, site(1), value_cents: 999_999_999_999_999)
+    expect largest.status() == 201 and largest.json_at("value_cents") == "999999999999999"
   })
 }
 
@@ -377,6 +411,34 @@ test "a purchase by a carved-out subsidiary, or a move inside a claim, brings no
   })
 }
 
+// Sites are loaded a thousand at a time, so these carve-outs are at the ends of their batches.
+test "carve-outs count wherever they fall among thousands of sites, in any order" {
+  with_server(() => {
+    _ = add_line("Pumps")
+    acme = add_company("Acme")
+    (bolt, cog) = (add_company("Bolt", acme), add_company("Cog"))
+    expect attempt([
+      "insert into site (name, company_id) select 'Site', {bolt} from generate_series(1, 2001)",
+    ]) == "saved"
+    _ = (add_site("Akron", acme), add_site("Cary", cog))
+    (ann, bo, cy) = (add_reseller("ann"), add_reseller("bo"), add_reseller("cy"))
+
+    carved: List<Int> = [2001, 1, 1001, 1000]
+    path = claim_path(register(bo, company(bolt)))
+    expect register(ann, company(acme), carve_outs: carved.map(site)).text_at("outcome")
+      == "trimmed"
+    _ = bo.post("{path}/withdraw", "")
+    skip_days(1)
+    expect acquire(bolt, acquirer_id: cog).text_at("status") == "nothing_to_settle"
+
+    rest = List.filled_by(2001, at => at + 1).filter(id => not carved.has(id))
+    expect proposed(acquire(bolt, acquirer_id: acme)) == ["line 1 at {rest}: ann, uncontested"]
+    trimmed = register(cy, company(bolt))
+    expect trimmed.status() == 201 and trimmed.text_at("outcome") == "trimmed"
+    expect protected(trimmed) == carved.sorted()
+  })
+}
+
 test "no company comes to own itself, even if two acquisitions are recorded at once" {
   with_resellers((_, _, _) => {
     expect refusal(acquire(1, acquirer_id: 1)) == "409 circular_ownership"
@@ -426,6 +488,51 @@ test "a proposal that has changed has to be read again" {
     expect accept(admin().get("/acquisitions/1")).status() == 200
     expect protected(ann.get(older)) == [1, 2, 3, 4, 5]
     expect protected(bo.get(younger)) == [] and protected(bo.get(younger), line: 2) == [5]
+  })
+}
+
+test "a proposal that has lost its only claim stays pending, and accepting it protects nothing" {
+  with_independent_companies((ann, _, _) => {
+    path = claim_path(register(ann, company(1)))
+    recorded = acquire(2, acquirer_id: 1)
+    _ = ann.post("{path}/withdraw", "")
+    emptied = admin().get("/acquisitions/1")
+    expect emptied.text_at("status") == "pending" and proposed(emptied) == []
+    expect refusal(accept(recorded)) == "409 proposal_changed"
+
+    accepted = accept(emptied)
+    expect accepted.status() == 200 and accepted.text_at("status") == "accepted"
+    expect spans(2) == []
+  })
+}
+
+test "a claim whose proposal was declined can win the same site by seniority in another" {
+  with_independent_companies((ann, bo, cy) => {
+    (older, _) = (register(ann, company(1)), register(bo, company(3)))
+    (first, _) = (acquire(2, acquirer_id: 1), acquire(1, acquirer_id: 3))
+    expect decline(first).status() == 200
+    expect refusal(register(cy, site(2))) == "409 already_protected"
+
+    second = admin().get("/acquisitions/2")
+    expect proposed(second)
+      == ["line 1 at [1]: ann over bo, already_protected", "line 1 at [2]: ann over bo, seniority"]
+    expect accept(second).status() == 200 and protected(ann.get(claim_path(older))) == [1, 2]
+  })
+}
+
+test "a bought company's new sites are protected at once, whatever becomes of the proposal" {
+  with_independent_companies((ann, _, cy) => {
+    path = claim_path(register(ann, company(1)))
+    recorded = acquire(2, acquirer_id: 1)
+    butte = add_site("Butte", 2)
+    expect protected(ann.get(path)) == [1, butte]
+    expect admin().get("/acquisitions/1").body == recorded.body
+
+    expect decline(recorded).status() == 200
+    bend = add_site("Bend", 2)
+    expect protected(ann.get(path)) == [1, butte, bend]
+    granted = register(cy, site(2))
+    expect granted.status() == 201 and granted.text_at("outcome") == "granted"
   })
 }
 
