@@ -105,7 +105,7 @@ Checked by the database on every write, though not of rows that were stored befo
 - A claim's last day only moves later by the days of an approved request, once for each, and never past its 270th day (10). All of its protection that hasn't ended by the commit moves with it (11).
 - A claim isn't extended once it's withdrawn, or by a transaction that begins more than seven days after its last day, or after its new one (12).
 - A claim has at most one pending request. A request is answered at most once, in a manager's name, and is never deleted (10).
-- A settled acquisition isn't changed (8).
+- A settled acquisition isn't changed, and a pending one has no stored proposal (8).
 - No company owns itself (6).
 
 Only tested:

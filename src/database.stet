@@ -373,5 +373,20 @@ pub Migrations is db.Schema {
             not valid
         """,
     ),
+    // Nothing reads a pending acquisition's stored proposal, and settling would add to it. So any
+    // that was written by hand is cleared, or the next step would keep the server from starting.
+    db.step(
+      "clear_pending_proposals",
+      """
+        update acquisition set settled_proposal = null, proposal_text = null
+        where status = 'pending' and num_nonnulls(settled_proposal, proposal_text) > 0
+        """,
+    ),
+    // A constraint won't do, since it couldn't wait for the commit while the parts are saved.
+    db_rules.always(
+      "pending_has_no_stored_proposal",
+      "acquisition",
+      "status <> 'pending' or num_nonnulls(settled_proposal, proposal_text) = 0",
+    ),
   ]
 }

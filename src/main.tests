@@ -1569,6 +1569,39 @@ test "the database keeps a settled acquisition as it was" {
   })
 }
 
+test "the database refuses a pending acquisition that has a stored proposal" {
+  with_resellers((ann, _, _) => {
+    _ = register(ann, company(1))
+    recorded = acquire(4, acquirer_id: 1)
+    rule = "pending_has_no_stored_proposal"
+    expect attempt(["update acquisition set proposal_text = 'by hand'"]) == rule
+    expect attempt(["update acquisition set settled_proposal = '[]'"]) == rule
+    expect attempt([
+      """
+        insert into acquisition (
+          company_id, acquirer_id, recorded_by, recorded_at, site_ids, newcomer_ids, proposal_text)
+        values (6, 1, 1, now(), '\{}', '\{}', 'by hand')
+        """,
+    ]) == rule
+
+    expect decline(recorded).status() == 200
+    expect proposed(admin().get("/acquisitions/1")) == proposed(recorded)
+  })
+}
+
+test "a pending acquisition that was given a proposal before that rule is declined and read" {
+  earlier: Sql = """
+    insert into company (name, parent_id) values ('Acme', null), ('Bolt', 1);
+    insert into acquisition (
+      company_id, acquirer_id, recorded_by, recorded_at, site_ids, newcomer_ids, proposal_text)
+    values (2, 1, 1, now(), '\{}', '\{}', 'by hand')
+    """
+  test_db.run(main, database.Migrations.steps[..39], inserts: [earlier], () => {
+    declined = decline(admin().get("/acquisitions/1"))
+    expect declined.status() == 200 and admin().get("/acquisitions/1").body == declined.body
+  })
+}
+
 fn set_parent(id: Int, parent_id: Int) -> Text {
   attempt(["update company set parent_id = {parent_id} where id = {id}"])
 }
