@@ -12,7 +12,8 @@ import server/http { MaybeStaff, SignedIn, Staff }
 import server/row_ids { Id }
 import server/tables
 import server/verbs
-import ./scopes { NearScope, Unit }
+import ./reservations { Newcomer }
+import ./scopes { Unit }
 
 // ## Callers
 // A handler that takes a Staff is for channel managers alone.
@@ -312,9 +313,6 @@ pub fn pending_sites(site_ids: [SiteId]) -> sql.Rows<PendingSite> {
 
 data ClaimTarget is Row { id: ClaimId, site_id: SiteId?, company_id: CompanyId? }
 
-// What an active claim covers, and the sites that pending acquisitions newly brought it over.
-pub data PendingScope is Row { near: NearScope, site_ids: Set<SiteId> }
-
 // The newcomers at these units' sites, as far as they bear on those and on these product lines.
 // Claims that are alike that far share a row, and the order is fixed. A reseller's request reads
 // what each one covers, and never whose it is, when it ends or what it's worth.
@@ -323,7 +321,7 @@ pub fn pending_newcomers(
   lines: Set<LineId>,
   today: Date,
   skipped: Int,
-) -> sql.Rows<PendingScope> {
+) -> sql.Rows<Newcomer> {
   active =
     Claims.whole().any_owner_read<ClaimTarget>("last_day >= {today} and withdrawn_at is null")
   """

@@ -7,13 +7,10 @@ import server/http { Staff }
 import ./access { ClaimId, LineId, Site, SiteId }
 import ./proposals { Proposal }
 import ./protections { NewProtection }
-import ./scopes { NearScope, Place, Scope, Slot, Unit }
-import ./seniority { Contender, Party, Ruling, Rulings }
+import ./scopes { Place, Slot, Unit }
+import ./seniority { ActiveClaim, Party, Ruling, Rulings }
 import ./tree
 import ./turns
-
-pub data ActiveClaim { party: Party, seniority: Int, scope: Scope }
-data FoundClaim is Row { party: Party, seniority: Int, near: NearScope }
 
 // The active claims whose target is one of these units, with their carve-outs among the same units.
 pub fn claims_on(
@@ -22,18 +19,13 @@ pub fn claims_on(
   units: [Unit],
   today: Date,
 ) -> List<ActiveClaim> {
-  found = tx.all<FoundClaim>("""
+  tx.all<ActiveClaim>("""
     select near.*, reseller_id, last_day, seniority, site_id, company_id
     from {access.all_claims(manager)}
     join {access.all_scopes_near(manager, units)} near on near.claim_id = claim.id
     where (site_id = any({scopes.site_ids(units)}) or company_id = any({scopes.company_ids(units)}))
       and last_day >= {today} and withdrawn_at is null
     """)
-  found.map(deal => ActiveClaim {
-    party: deal.party,
-    seniority: deal.seniority,
-    scope: deal.near.scope(),
-  })
 }
 
 // The active claims whose target is one of these sites, or owns one.
@@ -94,14 +86,9 @@ fn rule_on(
   newcomer_ids: Set<ClaimId>,
 ) -> Rulings {
   places = tree.places(edit tx, site_ids)
-  contenders = claims_over(edit tx, manager, places, today).map(deal => Contender {
-    party: deal.party,
-    seniority: deal.seniority,
-    scope: Frozen.of(deal.scope),
-    is_newcomer: newcomer_ids.has(deal.party.claim_id),
-  })
-
-  seniority.propose(places, contenders, holders(edit tx, manager, site_ids, today))
+  var active = claims_over(edit tx, manager, places, today)
+  for edit deal in active { deal.is_newcomer = newcomer_ids.has(deal.party.claim_id) }
+  seniority.propose(places, active, holders(edit tx, manager, site_ids, today))
 }
 
 // Protects each free slot for its keeper, from today until that claim ends.

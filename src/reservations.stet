@@ -1,14 +1,18 @@
 // A pending proposal reserves the free slots that it offers. Reservations aren't stored. They're
 // worked out from the claims and the tree, as the proposal is, so the two never drift apart.
+import sql { Row }
 import time { Date }
 import server/db { Tx }
-import ./access { LineId, PendingScope, SiteId }
-import ./scopes { Place, Scope, Slot }
-import ./seniority { Contender, Party, Ruling }
+import ./access { LineId, SiteId }
+import ./partial_scopes { PartialScope }
+import ./scopes { Place, Slot }
+import ./seniority { ActiveClaim, Party, Ruling }
 import ./tree
 
 // An active claim that a pending acquisition newly brought over some sites.
-data Newcomer { scope: Scope, site_ids: Set<SiteId> }
+// A reseller's request reads this, so it doesn't say whose the claim is, when it ends or what it's
+// worth.
+pub data Newcomer is Row { scope: PartialScope, site_ids: Set<SiteId> }
 
 // There may be any number of newcomers, so about this many bytes of them are loaded at a time.
 const page_bytes = 16 << 20
@@ -30,11 +34,9 @@ pub fn in_proposals(edit tx: Tx, site_ids: [SiteId], lines: Set<LineId>, today: 
     var done = 0
     loop {
       rows = access.pending_newcomers(scopes.units_of(places), lines, today, skipped: done)
-      (page, has_more) = tx.all_up_to_bytes<PendingScope>("select * from {rows}", page_bytes)
-      newcomers =
-        page.map(found => Newcomer { scope: found.near.scope(), site_ids: found.site_ids })
+      (newcomers, has_more) = tx.all_up_to_bytes<Newcomer>("select * from {rows}", page_bytes)
       slots.add_all(at_stake(places, newcomers, lines))
-      done += page.size
+      done += newcomers.size
       if not has_more { break }
     }
   }
@@ -64,7 +66,7 @@ fn at_stake(places: [Place], newcomers: [Newcomer], lines: Set<LineId>) -> Set<S
   for newcomer in newcomers {
     scope = newcomer.scope
     covered = scope.sites(places.filter(place => newcomer.site_ids.has(place.site_id)))
-    slots.extend(scopes.slots(covered, lines.intersection(scope.product_lines)))
+    slots.extend(scopes.slots(covered, lines.intersection(scope.product_lines())))
   }
 
   slots
@@ -74,15 +76,22 @@ spec fn covers(newcomer: Newcomer, place: Place, slot: Slot) -> Bool {
   place.site_id == slot.site_id
     and newcomer.site_ids.has(slot.site_id)
     and newcomer.scope.reaches(place.path)
-    and newcomer.scope.product_lines.has(slot.product_line_id)
+    and newcomer.scope.product_lines().has(slot.product_line_id)
 }
 
 // Whether two scopes differ only in carve-outs away from these places, and in other product lines.
-spec fn are_alike(one: Scope, other: Scope, places: [Place], lines: Set<LineId>) -> Bool {
-  one.target == other.target
-    and (every line in lines { one.product_lines.has(line) == other.product_lines.has(line) })
+spec fn are_alike(
+  one: PartialScope,
+  other: PartialScope,
+  places: [Place],
+  lines: Set<LineId>,
+) -> Bool {
+  one.target() == other.target()
+    and (every line in lines {
+      one.product_lines().has(line) == other.product_lines().has(line)
+    })
     and every place in places {
-      every unit in place.path { one.carve_outs.has(unit) == other.carve_outs.has(unit) }
+      every unit in place.path { one.carves_out(unit) == other.carves_out(unit) }
     }
 }
 
@@ -92,16 +101,16 @@ spec fn agree(
   places: [Place],
   lines: Set<LineId>,
   newcomers: [Newcomer],
-  active: [Contender],
+  active: [ActiveClaim],
 ) -> Bool {
   (every deal in active {
-    if deal.is_newcomer and any line in lines { deal.scope.product_lines.has(line) } {
-      any newcomer in newcomers { are_alike(newcomer.scope, deal.scope.value, places, lines) }
+    if deal.is_newcomer and any line in lines { deal.scope.product_lines().has(line) } {
+      any newcomer in newcomers { are_alike(newcomer.scope, deal.scope, places, lines) }
     }
   })
     and every newcomer in newcomers {
       (every place in places { newcomer.site_ids.has(place.site_id) }) and any deal in active {
-        deal.is_newcomer and are_alike(newcomer.scope, deal.scope.value, places, lines)
+        deal.is_newcomer and are_alike(newcomer.scope, deal.scope, places, lines)
       }
     }
 }
@@ -110,7 +119,7 @@ spec fn agree(
 pub proof fn reservations_match_the_proposal(
   places: [Place],
   newcomers: [Newcomer],
-  active: [Contender],
+  active: [ActiveClaim],
   holders: Map<Slot, Party>,
   lines: Set<LineId>,
   slot: Slot,

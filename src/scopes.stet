@@ -18,27 +18,6 @@ pub fn company_ids(units: [Unit]) -> List<CompanyId> {
 pub data Scope { target: Unit, carve_outs: Set<Unit>, product_lines: Set<LineId> }
 pub Scope is Json { is_saved = true }
 
-// A stored scope with only those of its carve-outs that are among some units. It covers the same
-// of those units as the whole scope, which can be far larger.
-pub data NearScope is Row {
-  site_id: SiteId?,
-  company_id: CompanyId?,
-  product_line_ids: List<LineId>,
-  carved_site_ids: List<SiteId>,
-  carved_company_ids: List<CompanyId>,
-}
-
-pub fn NearScope.scope(self) -> Scope {
-  target = @site_id.map(id => Unit.site(id)) else @company_id.map(id => Unit.company(id))
-  carve_outs =
-    @carved_site_ids.map(id => Unit.site(id)) + @carved_company_ids.map(id => Unit.company(id))
-  Scope {
-    target: target else panic("a claim names a site or a company"),
-    carve_outs: Set.of(carve_outs),
-    product_lines: Set.of(@product_line_ids),
-  }
-}
-
 // A site and its path up the tree: the site, its company, and then that company's owners.
 pub data Place { site_id: SiteId, path: List<Unit> }
 

@@ -3,18 +3,21 @@ import json { Json }
 import sql { Row }
 import time { Date }
 import ./access { AccountId, ClaimId, LineId, SiteId }
-import ./scopes { Place, Scope, Slot, Unit }
+import ./partial_scopes { PartialScope }
+import ./scopes { Place, Slot, Unit }
 
 // A claim, as a ruling names it.
 pub data Party is Json, Row { claim_id: ClaimId, reseller_id: AccountId, last_day: Date }
 
-// An active claim. The lower its seniority, the earlier it was registered.
-pub data Contender {
+// The lower a claim's seniority, the earlier it was registered.
+pub data ActiveClaim {
   party: Party,
   seniority: Int,
-  scope: Frozen<Scope>,
-  is_newcomer: Bool,  // It covers the sites in question only because the tree has changed.
+  scope: PartialScope,
+  is_newcomer: Bool = false,  // A proposal sets this if its acquisition brought the claim here.
 }
+
+pub ActiveClaim is Row { skip is_newcomer }
 
 pub type Basis = already_protected | seniority | uncontested
 pub Basis is Json
@@ -66,7 +69,12 @@ fn Rulings.add_all(edit self, new: [Ruling]) {
 }
 
 // Rules on one product line at one site. There's nothing to rule on unless a newcomer covers it.
-fn rule(place: Place, line: LineId, contenders: [Contender], holders: Map<Slot, Party>) -> Ruling? {
+fn rule(
+  place: Place,
+  line: LineId,
+  contenders: [ActiveClaim],
+  holders: Map<Slot, Party>,
+) -> Ruling? {
   proved require every deal in contenders { asks_for(deal, place, line) }
   claim (result is not none) == is_at_stake(place, line, contenders)
   claim if result is some(ruling) {
@@ -94,7 +102,7 @@ table basis(is_held: Bool, is_contested: Bool) -> Basis {
 }
 
 // Rules on every slot that a newcomer covers at these places.
-pub fn propose(places: [Place], active: [Contender], holders: Map<Slot, Party>) -> Rulings {
+pub fn propose(places: [Place], active: [ActiveClaim], holders: Map<Slot, Party>) -> Rulings {
   // Nobody loses a slot that they protect.
   claim every ruling: Ruling {
     if result.has(ruling) { respects_holder(ruling, holders) }
@@ -108,7 +116,7 @@ pub fn propose(places: [Place], active: [Contender], holders: Map<Slot, Party>) 
     }
   }
 
-  by_target = active.group_by(deal => deal.scope.target)
+  by_target = active.group_by(deal => deal.scope.target())
   var rulings = Rulings()
   for at, place in places {
     invariant every done in 0..at { settles(rulings, places[done], active) }
@@ -121,11 +129,11 @@ pub fn propose(places: [Place], active: [Contender], holders: Map<Slot, Party>) 
     named = on_path(place, by_target)
     prove every deal in named { active.has(deal) }
     prove every deal in active {
-      by_target.get(deal.scope.target) is some(deals) and deals.has(deal)
+      by_target.get(deal.scope.target()) is some(deals) and deals.has(deal)
     }
 
     prove every deal in active {
-      if deal.scope.reaches(place.path) { place.path.has(deal.scope.target) }
+      if deal.scope.reaches(place.path) { place.path.has(deal.scope.target()) }
     }
 
     prove every deal in active {
@@ -144,11 +152,11 @@ pub fn propose(places: [Place], active: [Contender], holders: Map<Slot, Party>) 
 // A free site that my claim covers never goes to a younger claim.
 pub proof fn no_younger_claim_gets_my_site(
   places: [Place],
-  active: [Contender],
+  active: [ActiveClaim],
   holders: Map<Slot, Party>,
   place: Place,
-  mine: Contender,
-  younger: Contender,
+  mine: ActiveClaim,
+  younger: ActiveClaim,
 ) {
   require active.has(mine) and mine.seniority < younger.seniority
 
@@ -171,7 +179,7 @@ pub proof fn no_younger_claim_gets_my_site(
   }
 }
 
-fn rule_on_site(place: Place, nearby: [Contender], holders: Map<Slot, Party>) -> List<Ruling> {
+fn rule_on_site(place: Place, nearby: [ActiveClaim], holders: Map<Slot, Party>) -> List<Ruling> {
   proved require every deal in nearby { deal.scope.reaches(place.path) }
   claim misses_nothing(result, place, nearby)
   claim every ruling in result { is_fair(ruling, place, nearby, holders) }
@@ -190,7 +198,7 @@ fn rule_on_site(place: Place, nearby: [Contender], holders: Map<Slot, Party>) ->
     }
 
     contenders = wanting.get(line) else panic("it's one of the keys")
-    prove every deal in contenders { nearby.has(deal) and deal.scope.product_lines.has(line) }
+    prove every deal in contenders { nearby.has(deal) and deal.scope.product_lines().has(line) }
     prove every deal in contenders { deal.scope.reaches(place.path) }
     prove has_all_asking(contenders, place, line, nearby)
     prove is_at_stake(place, line, contenders) == is_at_stake(place, line, nearby)
@@ -204,7 +212,7 @@ fn rule_on_site(place: Place, nearby: [Contender], holders: Map<Slot, Party>) ->
 }
 
 // The claims that name the site or one of its owners, oldest first. No other can cover it.
-fn on_path(place: Place, by_target: Map<Unit, List<Contender>>) -> List<Contender> {
+fn on_path(place: Place, by_target: Map<Unit, List<ActiveClaim>>) -> List<ActiveClaim> {
   claim every deal in result {
     any unit in place.path { by_target.get(unit) is some(deals) and deals.has(deal) }
   }
@@ -215,7 +223,7 @@ fn on_path(place: Place, by_target: Map<Unit, List<Contender>>) -> List<Contende
     }
   }
 
-  var found = List<Contender>()
+  var found = List<ActiveClaim>()
   for unit in place.path {
     if by_target.get(unit) is some(deals) { found.extend(deals) }
   }
@@ -223,7 +231,7 @@ fn on_path(place: Place, by_target: Map<Unit, List<Contender>>) -> List<Contende
   found.sorted_by(deal => deal.seniority)
 }
 
-fn reaching(place: Place, deals: [Contender]) -> List<Contender> {
+fn reaching(place: Place, deals: [ActiveClaim]) -> List<ActiveClaim> {
   claim every deal in result { deals.has(deal) and deal.scope.reaches(place.path) }
   claim every deal in deals {
     if deal.scope.reaches(place.path) { result.has(deal) }
@@ -233,18 +241,18 @@ fn reaching(place: Place, deals: [Contender]) -> List<Contender> {
 }
 
 // The claims on each product line, in the same order, so that no line is tried on them all.
-fn by_line(deals: [Contender]) -> Map<LineId, List<Contender>> {
+fn by_line(deals: [ActiveClaim]) -> Map<LineId, List<ActiveClaim>> {
   claim every line, group in result {
-    every deal in group { deals.has(deal) and deal.scope.product_lines.has(line) }
+    every deal in group { deals.has(deal) and deal.scope.product_lines().has(line) }
   }
 
   claim every deal in deals {
-    every line in deal.scope.product_lines { result.get(line) is some(group) and group.has(deal) }
+    every line in deal.scope.product_lines() { result.get(line) is some(group) and group.has(deal) }
   }
 
-  var groups = Map<LineId, List<Contender>>()
+  var groups = Map<LineId, List<ActiveClaim>>()
   for deal in deals {
-    for line in deal.scope.product_lines { groups.get_or_insert(line, []).push(deal) }
+    for line in deal.scope.product_lines() { groups.get_or_insert(line, []).push(deal) }
   }
 
   groups
@@ -260,12 +268,12 @@ spec fn respects_holder(ruling: Ruling, holders: Map<Slot, Party>) -> Bool {
   }
 }
 
-spec fn asks_for(deal: Contender, place: Place, line: LineId) -> Bool {
-  deal.scope.reaches(place.path) and deal.scope.product_lines.has(line)
+spec fn asks_for(deal: ActiveClaim, place: Place, line: LineId) -> Bool {
+  deal.scope.reaches(place.path) and deal.scope.product_lines().has(line)
 }
 
 // The keeper asks for the slot, and no older claim does.
-spec fn goes_to_oldest(ruling: Ruling, place: Place, active: [Contender]) -> Bool {
+spec fn goes_to_oldest(ruling: Ruling, place: Place, active: [ActiveClaim]) -> Bool {
   line = ruling.slot.product_line_id
   any winner in active {
     winner.party == ruling.keeper and asks_for(winner, place, line) and every other in active {
@@ -275,7 +283,7 @@ spec fn goes_to_oldest(ruling: Ruling, place: Place, active: [Contender]) -> Boo
 }
 
 // The others are exactly the claims that ask for the slot and don't get it.
-spec fn lists_overlaps(ruling: Ruling, place: Place, active: [Contender]) -> Bool {
+spec fn lists_overlaps(ruling: Ruling, place: Place, active: [ActiveClaim]) -> Bool {
   line = ruling.slot.product_line_id
   (every deal in active {
     if asks_for(deal, place, line) {
@@ -288,14 +296,14 @@ spec fn lists_overlaps(ruling: Ruling, place: Place, active: [Contender]) -> Boo
     }
 }
 
-spec fn is_at_stake(place: Place, line: LineId, active: [Contender]) -> Bool {
+spec fn is_at_stake(place: Place, line: LineId, active: [ActiveClaim]) -> Bool {
   any deal in active { deal.is_newcomer and asks_for(deal, place, line) }
 }
 
 spec fn is_fair(
   ruling: Ruling,
   place: Place,
-  active: [Contender],
+  active: [ActiveClaim],
   holders: Map<Slot, Party>,
 ) -> Bool {
   ruling.slot.site_id == place.site_id
@@ -305,7 +313,7 @@ spec fn is_fair(
     and lists_overlaps(ruling, place, active)
 }
 
-spec fn misses_nothing(rulings: [Ruling], place: Place, active: [Contender]) -> Bool {
+spec fn misses_nothing(rulings: [Ruling], place: Place, active: [ActiveClaim]) -> Bool {
   every line: LineId {
     if is_at_stake(place, line, active) {
       any ruling in rulings {
@@ -315,7 +323,7 @@ spec fn misses_nothing(rulings: [Ruling], place: Place, active: [Contender]) -> 
   }
 }
 
-spec fn settles(rulings: Rulings, place: Place, active: [Contender]) -> Bool {
+spec fn settles(rulings: Rulings, place: Place, active: [ActiveClaim]) -> Bool {
   every line: LineId {
     if is_at_stake(place, line, active) {
       any ruling: Ruling {
@@ -327,7 +335,7 @@ spec fn settles(rulings: Rulings, place: Place, active: [Contender]) -> Bool {
 }
 
 // Whether `nearby` only leaves out active claims that don't reach the place.
-spec fn has_all_reaching(nearby: [Contender], place: Place, active: [Contender]) -> Bool {
+spec fn has_all_reaching(nearby: [ActiveClaim], place: Place, active: [ActiveClaim]) -> Bool {
   (every deal in nearby { active.has(deal) }) and every deal in active {
     if deal.scope.reaches(place.path) { nearby.has(deal) }
   }
@@ -336,8 +344,8 @@ spec fn has_all_reaching(nearby: [Contender], place: Place, active: [Contender])
 proof fn nearby_claims_are_enough(
   rulings: [Ruling],
   place: Place,
-  nearby: [Contender],
-  active: [Contender],
+  nearby: [ActiveClaim],
+  active: [ActiveClaim],
   holders: Map<Slot, Party>,
 ) {
   require has_all_reaching(nearby, place, active)
@@ -350,10 +358,10 @@ proof fn nearby_claims_are_enough(
 
 // Whether `contenders` only leaves out nearby claims that don't ask for the slot.
 spec fn has_all_asking(
-  contenders: [Contender],
+  contenders: [ActiveClaim],
   place: Place,
   line: LineId,
-  nearby: [Contender],
+  nearby: [ActiveClaim],
 ) -> Bool {
   (every deal in contenders { nearby.has(deal) }) and every deal in nearby {
     if asks_for(deal, place, line) { contenders.has(deal) }
@@ -363,8 +371,8 @@ spec fn has_all_asking(
 proof fn one_lines_claims_are_enough(
   ruling: Ruling,
   place: Place,
-  contenders: [Contender],
-  nearby: [Contender],
+  contenders: [ActiveClaim],
+  nearby: [ActiveClaim],
   holders: Map<Slot, Party>,
 ) {
   require has_all_asking(contenders, place, ruling.slot.product_line_id, nearby)

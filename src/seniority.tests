@@ -1,5 +1,6 @@
 import uuid { Uuid }
 import ./access { CompanyId, SiteId }
+import ./scopes { Scope }
 
 const site = Unit.site(SiteId(1))
 const buyer = Unit.company(CompanyId(2))
@@ -15,17 +16,17 @@ fn party_of(seniority: u8) -> Party {
 }
 
 // The claims on the buyer are the newcomers.
-fn contender(seniority: u8, target: Unit, carve_outs: [Unit] = []) -> Contender {
+fn contender(seniority: u8, target: Unit, carve_outs: [Unit] = []) -> ActiveClaim {
   scope = Scope { target, carve_outs: Set.of(carve_outs), product_lines: Set.of([LineId(1)]) }
-  Contender {
+  ActiveClaim {
     party: party_of(seniority),
     seniority,
-    scope: Frozen.of(scope),
+    scope: PartialScope.of(scope),
     is_newcomer: target == buyer,
   }
 }
 
-fn rule_on_plant(active: [Contender], holders: Map<Slot, Party>) -> List<Ruling> {
+fn rule_on_plant(active: [ActiveClaim], holders: Map<Slot, Party>) -> List<Ruling> {
   propose([plant], active, holders).sites.entry_list().flat_map(entry => {
     Terms { product_line_id, keeper, basis, others } = entry.key
     entry.value.map(site_id => Ruling {
@@ -62,7 +63,7 @@ test "a slot that no newcomer covers is left alone" {
 }
 
 test "a tie in seniority still has just one keeper" {
-  twin = Contender { ..contender(2, buyer), seniority: 1 }
+  twin = ActiveClaim { ..contender(2, buyer), seniority: 1 }
   expect rule_on_plant([contender(1, buyer), twin], Map())
     == [Ruling { slot: pumps, keeper: party_of(1), basis: :seniority, others: [party_of(2)] }]
 }

@@ -4,10 +4,10 @@ import time { Date }
 import server/db { Tx }
 import server/http { Staff }
 import ./access { LineId, SiteId }
-import ./contests { ActiveClaim }
+import ./contests
 import ./extensions { Extension }
 import ./scopes { Place, Unit }
-import ./seniority { Party }
+import ./seniority { ActiveClaim, Party }
 import ./tree
 
 data LinesAtSite is Row { site_id: SiteId, lines: Set<LineId> }
@@ -60,9 +60,9 @@ fn overlapping(
   below = positions_by_unit(places)
   deals.filter(deal => {
     scope = deal.scope
-    below.get(scope.target) is some(positions) and positions.any(at => {
+    below.get(scope.target()) is some(positions) and positions.any(at => {
       held.get(places[at].site_id) is some(lines)
-        and lines.has_any(scope.product_lines)
+        and lines.has_any(scope.product_lines())
         and scope.reaches(places[at].path)
     })
   })
@@ -71,7 +71,7 @@ fn overlapping(
 spec fn overlaps(deal: ActiveClaim, place: Place, held: Map<SiteId, Set<LineId>>) -> Bool {
   deal.scope.reaches(place.path)
     and held.get(place.site_id) is some(lines)
-    and any line in deal.scope.product_lines { lines.has(line) }
+    and any line in deal.scope.product_lines() { lines.has(line) }
 }
 
 // Which of the places are at or below each unit, so that a claim on one site isn't tried on them
