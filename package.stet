@@ -14,9 +14,13 @@ limits src/main.stet
 
   // Only a registration asks which slots a reseller's rivals have taken.
   only src/protections may use src/access.taken_slots
-  only src/reservations may use src/access.pending_sites, src/access.pending_newcomers
+  only src/reservations may use src/access.pending_sites, src/scope_queries.pending_newcomers
   only src/protections may use src/reservations.in_proposals
   only src/registration may use src/protections.taken
+
+  // These reach every reseller's rows, and src/scope_queries takes out what a rival mustn't read.
+  only src/scope_queries may use src/access.active_targets, src/access.all_scopes
+  only src/scope_queries may use src/access.pending_acquisitions, src/access.acquired_sites
 
   // A copy's own clock may be wrong, so every date comes from the database's (src/turns.stet).
   only deps/server may use Clock.now

@@ -12,8 +12,6 @@ import server/http { MaybeStaff, SignedIn, Staff }
 import server/row_ids { Id }
 import server/tables
 import server/verbs
-import ./reservations { Newcomer }
-import ./scopes { Unit }
 
 // ## Callers
 // A handler that takes a Staff is for channel managers alone.
@@ -176,42 +174,18 @@ pub fn visible_claims(user: MaybeStaff<Text>) -> sql.Rows<Claims> {
   Claims.readable(user.caller.owner())
 }
 
-// Each claim's product lines and carve-outs. A family can have any number of claims, each with tens
-// of thousands of carve-outs, so whatever reads other claims than one's own takes only a part.
-type ClaimScopes {}
+pub data ClaimTarget is Row { id: ClaimId, site_id: SiteId?, company_id: CompanyId? }
+
+// What every active claim names, and not whose it is, when it ends or what it's worth.
+pub fn active_targets(today: Date) -> sql.Rows<ClaimTarget> {
+  Claims.whole().any_owner_read<ClaimTarget>("last_day >= {today} and withdrawn_at is null")
+}
+
+// Each claim's product lines and carve-outs, as sorted arrays.
+pub type ClaimScopes {}
 ClaimScopes is tables.Shared { name = "claim_scope" }
 
-pub data ScopeSets is Row {
-  claim_id: ClaimId,
-  product_line_ids: List<LineId>,
-  carved_site_ids: List<SiteId>,
-  carved_company_ids: List<CompanyId>,
-}
-
-// It leaves out the carve-outs that aren't among these units. `width_bucket` searches a sorted
-// array by halves, where `= any` may try every item. The slice skips sites that are too low or too
-// high.
-fn scopes_near(units: [Unit]) -> sql.Rows<ScopeSets> {
-  """
-    select claim_id, product_line_ids,
-      array(
-        select id
-        from unnest(claim_scope.carved_site_ids[
-          width_bucket(wanted.sites[1], claim_scope.carved_site_ids) :
-          width_bucket(wanted.sites[cardinality(wanted.sites)], claim_scope.carved_site_ids)]) id
-        where wanted.sites[width_bucket(id, wanted.sites)] = id) as carved_site_ids,
-      array(
-        select id from unnest(claim_scope.carved_company_ids) id
-        where wanted.companies[width_bucket(id, wanted.companies)] = id) as carved_company_ids
-    from {ClaimScopes.rows()}, (
-      select {scopes.site_ids(units).sorted()}::bigint[] as sites,
-        {scopes.company_ids(units).sorted()}::bigint[] as companies) wanted
-    """
-}
-
-pub fn all_scopes_near(_manager: Staff<Text>, units: [Unit]) -> sql.Rows<ScopeSets> {
-  scopes_near(units)
-}
+pub fn all_scopes() -> sql.Rows<ClaimScopes> { ClaimScopes.rows().read_only() }
 
 pub type Protections {}
 
@@ -297,8 +271,17 @@ pub fn acquisitions(_manager: Staff<Text>) -> sql.Writable<Acquisitions, sql.Eve
   Acquisitions.rows()
 }
 
-type AcquiredSites {}
+pub data PendingAcquisition is Row { id: AcquisitionId, newcomer_ids: List<ClaimId> }
+
+pub fn pending_acquisitions() -> sql.Rows<PendingAcquisition> {
+  "select id, newcomer_ids from {Acquisitions.rows()} where status = 'pending'"
+}
+
+// The sites that each acquisition bought.
+pub type AcquiredSites {}
 AcquiredSites is tables.Shared { name = "acquired_site" }
+
+pub fn acquired_sites() -> sql.Rows<AcquiredSites> { AcquiredSites.rows().read_only() }
 
 pub data PendingSite is Row { site_id: SiteId }
 
@@ -308,45 +291,5 @@ pub fn pending_sites(site_ids: [SiteId]) -> sql.Rows<PendingSite> {
     select distinct site_id from {AcquiredSites.rows()}
     join {Acquisitions.rows()} on acquisition.id = acquisition_id
     where site_id = any({site_ids}) and status = 'pending'
-    """
-}
-
-data ClaimTarget is Row { id: ClaimId, site_id: SiteId?, company_id: CompanyId? }
-
-// The newcomers at these units' sites, as far as they bear on those and on these product lines.
-// Claims that are alike that far share a row, and the order is fixed. A reseller's request reads
-// what each one covers, and never whose it is, when it ends or what it's worth.
-pub fn pending_newcomers(
-  units: [Unit],
-  lines: Set<LineId>,
-  today: Date,
-  skipped: Int,
-) -> sql.Rows<Newcomer> {
-  active =
-    Claims.whole().any_owner_read<ClaimTarget>("last_day >= {today} and withdrawn_at is null")
-  """
-    with acquired as materialized (
-      select acquisition_id as id, array_agg(site_id) as site_ids from {AcquiredSites.rows()}
-      where site_id = any({scopes.site_ids(units)}) group by acquisition_id),
-    brought as (
-      select claim_id, array_agg(acquired.id order by acquired.id) as acquisition_ids
-      from acquired join {Acquisitions.rows()} on acquisition.id = acquired.id
-      cross join unnest(newcomer_ids) claim_id
-      where status = 'pending' group by claim_id),
-    alike as (
-      select distinct site_id, company_id, carved_site_ids, carved_company_ids, acquisition_ids,
-        array(
-          select id from unnest(near.product_line_ids) id
-          where asked.lines[width_bucket(id, asked.lines)] = id) as product_line_ids
-      from brought join {active} active on active.id = brought.claim_id
-      join {scopes_near(units)} near on near.claim_id = brought.claim_id
-      cross join (select {lines.keys().sorted()}::bigint[] as lines) asked)
-    select site_id, company_id, product_line_ids, carved_site_ids, carved_company_ids,
-      array(
-        select distinct unnest(acquired.site_ids) from acquired
-        where alike.acquisition_ids[width_bucket(acquired.id, alike.acquisition_ids)] = acquired.id) as site_ids
-    from alike where cardinality(product_line_ids) > 0
-    order by site_id, company_id, carved_site_ids, carved_company_ids, acquisition_ids, product_line_ids
-    offset {skipped}
     """
 }

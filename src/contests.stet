@@ -7,6 +7,7 @@ import server/http { Staff }
 import ./access { ClaimId, LineId, Site, SiteId }
 import ./proposals { Proposal }
 import ./protections { NewProtection }
+import ./scope_queries
 import ./scopes { Place, Slot, Unit }
 import ./seniority { ActiveClaim, Party, Ruling, Rulings }
 import ./tree
@@ -20,9 +21,9 @@ pub fn claims_on(
   today: Date,
 ) -> List<ActiveClaim> {
   tx.all<ActiveClaim>("""
-    select near.*, reseller_id, last_day, seniority, site_id, company_id
+    select part.*, reseller_id, last_day, seniority, site_id, company_id
     from {access.all_claims(manager)}
-    join {access.all_scopes_near(manager, units)} near on near.claim_id = claim.id
+    join {scope_queries.parts_for(manager, units)} part on part.claim_id = claim.id
     where (site_id = any({scopes.site_ids(units)}) or company_id = any({scopes.company_ids(units)}))
       and last_day >= {today} and withdrawn_at is null
     """)
@@ -144,7 +145,7 @@ pub fn protect_new_site(edit tx: Tx, manager: Staff<Text>, site: Site, today: Da
   oldest = tx.all<Oldest>("""
     select distinct on (product_line_id) product_line_id, claim_id, reseller_id, last_day
     from {access.all_claims(manager)}
-    join {access.all_scopes_near(manager, owners.map(id => Unit.company(id)))} near on near.claim_id = claim.id
+    join {scope_queries.parts_for(manager, owners.map(id => Unit.company(id)))} part on part.claim_id = claim.id
     cross join unnest(product_line_ids) product_line_id
     where company_id = any({owners}) and last_day >= {today} and withdrawn_at is null
       and not carved_company_ids && ({owners}::bigint[])[:array_position({owners}::bigint[], company_id)]

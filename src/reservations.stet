@@ -5,6 +5,7 @@ import time { Date }
 import server/db { Tx }
 import ./access { LineId, SiteId }
 import ./partial_scopes { PartialScope }
+import ./scope_queries
 import ./scopes { Place, Slot }
 import ./seniority { ActiveClaim, Party, Ruling }
 import ./tree
@@ -31,12 +32,12 @@ pub fn in_proposals(edit tx: Tx, site_ids: [SiteId], lines: Set<LineId>, today: 
   var slots = Set<Slot>()
   for batch in tree.batches(pending_among(edit tx, site_ids)) {
     places = tree.places(edit tx, batch)
-    var done = 0
+    var rows_read = 0
     loop {
-      rows = access.pending_newcomers(scopes.units_of(places), lines, today, skipped: done)
+      rows = scope_queries.pending_newcomers(scopes.units_of(places), lines, today, rows_read)
       (newcomers, has_more) = tx.all_up_to_bytes<Newcomer>("select * from {rows}", page_bytes)
       slots.add_all(at_stake(places, newcomers, lines))
-      done += newcomers.size
+      rows_read += newcomers.size
       if not has_more { break }
     }
   }
