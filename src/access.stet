@@ -12,6 +12,7 @@ import server/http { MaybeStaff, SignedIn, Staff }
 import server/row_ids { Id }
 import server/tables
 import server/verbs
+import ./claims
 
 // ## Callers
 // A handler that takes a Staff is for channel managers alone.
@@ -178,7 +179,7 @@ pub data ClaimTarget is Row { id: ClaimId, site_id: SiteId?, company_id: Company
 
 // What every active claim names, and not whose it is, when it ends or what it's worth.
 pub fn active_targets(today: Date) -> sql.Rows<ClaimTarget> {
-  Claims.whole().any_owner_read<ClaimTarget>("last_day >= {today} and withdrawn_at is null")
+  Claims.whole().any_owner_read<ClaimTarget>(claims.has_status(:active, today))
 }
 
 // Each claim's product lines and carve-outs, as sorted arrays.

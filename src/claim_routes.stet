@@ -41,14 +41,7 @@ fn list_claims(
   today = turns.today(edit tx)
   var rows = access.visible_claims(user)
   if filter.ends_by is some(day) { rows = rows.where("last_day <= {day}") }
-  if filter.status is some(status) {
-    rows = rows.where(match status {
-      :active => "withdrawn_at is null and last_day >= {today}"
-      :expired => "withdrawn_at is null and last_day < {today}"
-      :withdrawn => "withdrawn_at is not null"
-    })
-  }
-
+  if filter.status is some(status) { rows = rows.where(claims.has_status(status, today)) }
   page = tx.page<Claim>(rows, "registered_at desc, id desc", paging.page())
   Page { items: page.items.map(deal => deal.summary(today)), next: page.next }
 }

@@ -5,9 +5,10 @@ import json { Json }
 import sql { Row }
 import time { Date }
 import server/row_ids
-import ./access { AccountId, ClaimId, SiteId }
+import ./access { AccountId, ClaimId, Claims, SiteId }
 import ./grants { Outcome }
 import ./scopes { LineAtSites, Scope }
+import ./seniority { Party }
 
 pub data Claim is Row {
   id: ClaimId,
@@ -30,6 +31,19 @@ pub fn Claim.status(self, today: Date) -> Status {
   } else {
     :active
   }
+}
+
+// `Claim.status` in SQL, for every statement that picks claims by it.
+pub fn has_status(status: Status, today: Date) -> sql.Where<Claims> {
+  match status {
+    :active => "withdrawn_at is null and last_day >= {today}"
+    :expired => "withdrawn_at is null and last_day < {today}"
+    :withdrawn => "withdrawn_at is not null"
+  }
+}
+
+pub fn Claim.party(self) -> Party {
+  Party { claim_id: @id, reseller_id: @reseller_id, last_day: @last_day }
 }
 
 pub data Summary is Json {

@@ -4,7 +4,8 @@ import sql { Row }
 import time { Date }
 import server/db { Tx }
 import server/http { Staff }
-import ./access { ClaimId, LineId, Site, SiteId }
+import ./access { ClaimId, Claims, LineId, Site, SiteId }
+import ./claims
 import ./proposals { Proposal }
 import ./protections { NewProtection }
 import ./scope_queries
@@ -12,6 +13,10 @@ import ./scopes { Place, Slot, Unit }
 import ./seniority { ActiveClaim, Party, Ruling, Rulings }
 import ./tree
 import ./turns
+
+fn active_claims(manager: Staff<Text>, today: Date) -> sql.Rows<Claims> {
+  access.all_claims(manager).where(claims.has_status(:active, today))
+}
 
 // The active claims whose target is one of these units, with their carve-outs among the same units.
 pub fn claims_on(
@@ -22,10 +27,9 @@ pub fn claims_on(
 ) -> List<ActiveClaim> {
   tx.all<ActiveClaim>("""
     select part.*, reseller_id, last_day, seniority, site_id, company_id
-    from {access.all_claims(manager)}
+    from {active_claims(manager, today)}
     join {scope_queries.parts_for(manager, units)} part on part.claim_id = claim.id
-    where (site_id = any({scopes.site_ids(units)}) or company_id = any({scopes.company_ids(units)}))
-      and last_day >= {today} and withdrawn_at is null
+    where site_id = any({scopes.site_ids(units)}) or company_id = any({scopes.company_ids(units)})
     """)
 }
 
@@ -105,12 +109,8 @@ fn gains(proposal: Proposal, today: Date) -> List<NewProtection> {
   for at, item in proposal.items {
     invariant new.size == proposal.items[..at].sum(done => done.free_sites().size)
 
-    new.append(item.free_sites().map(site_id => NewProtection {
-      slot: Slot { site_id, product_line_id: item.product_line_id },
-      claim_id: item.keeper.claim_id,
-      reseller_id: item.keeper.reseller_id,
-      first_day: today,
-      last_day: item.keeper.last_day,
+    new.append(item.free_sites().map(site_id => {
+      NewProtection(Slot { site_id, product_line_id: item.product_line_id }, item.keeper, today)
     }))
   }
 
@@ -137,26 +137,21 @@ pub spec fn hands_out(proposal: Proposal, new: [NewProtection], today: Date) -> 
 
 data Oldest is Row { product_line_id: LineId, party: Party }
 
-// Gives each product line at a new site to the oldest active claim that covers it. No claim can
-// have carved out the site itself. The database picks them, since there may be any number of
-// others.
+// Gives each product line at a new site to the oldest active claim that covers it. The database
+// picks them, since there may be any number of others.
 pub fn protect_new_site(edit tx: Tx, manager: Staff<Text>, site: Site, today: Date) {
   owners = tree.lineage(edit tx, site.company_id)
   oldest = tx.all<Oldest>("""
     select distinct on (product_line_id) product_line_id, claim_id, reseller_id, last_day
-    from {access.all_claims(manager)}
+    from {active_claims(manager, today)}
     join {scope_queries.parts_for(manager, owners.map(id => Unit.company(id)))} part on part.claim_id = claim.id
     cross join unnest(product_line_ids) product_line_id
-    where company_id = any({owners}) and last_day >= {today} and withdrawn_at is null
-      and not carved_company_ids && ({owners}::bigint[])[:array_position({owners}::bigint[], company_id)]
+    where {scope_queries.reaches_new_site(owners)}
     order by product_line_id, seniority
     """)
-  new = oldest.map(found => NewProtection {
-    slot: Slot { site_id: site.id, product_line_id: found.product_line_id },
-    claim_id: found.party.claim_id,
-    reseller_id: found.party.reseller_id,
-    first_day: today,
-    last_day: found.party.last_day,
+  new = oldest.map(found => {
+    slot = Slot { site_id: site.id, product_line_id: found.product_line_id }
+    NewProtection(slot, found.party, today)
   })
 
   protections.add(edit tx, access.all_protections(manager), new)

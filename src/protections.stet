@@ -70,6 +70,17 @@ pub data NewProtection is Row {
   last_day: Date,
 }
 
+// All new protection starts today, and ends when its keeper's claim does.
+pub fn NewProtection.new(slot: Slot, keeper: Party, today: Date) -> NewProtection {
+  NewProtection {
+    slot,
+    claim_id: keeper.claim_id,
+    reseller_id: keeper.reseller_id,
+    first_day: today,
+    last_day: keeper.last_day,
+  }
+}
+
 // Whether this protects the slot for the keeper, from today until the keeper's claim ends.
 pub spec fn NewProtection.gives(self, slot: Slot, keeper: Party, today: Date) -> Bool {
   @slot == slot

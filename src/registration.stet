@@ -149,16 +149,7 @@ fn register(reseller: Reseller, edit tx: Tx, new: NewClaim) -> Created<Detail> {
   taken = protections.taken(edit tx, site_ids, scope.product_lines, today)
   grant = grant_or_refuse(wanted, taken, cooling)
   deal = save_claim(edit tx, reseller, new, grant.outcome, now)
-  new_protections = grant.slots.map(slot => {
-    NewProtection {
-      slot,
-      claim_id: deal.id,
-      reseller_id: deal.reseller_id,
-      first_day: today,
-      last_day: deal.last_day,
-    }
-  })
-
+  new_protections = grant.slots.map(slot => NewProtection(slot, deal.party(), today))
   protections.add(edit tx, access.own_protections(reseller), new_protections)
   Created(deal.detail(today, covered, protected: scopes.by_line(grant.slots)))
 }

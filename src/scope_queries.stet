@@ -45,6 +45,16 @@ fn cut_down_to(units: [Unit]) -> sql.Rows<ScopeSets> {
 // These rows name their claims, so they're for managers alone.
 pub fn parts_for(_manager: Staff<Text>, units: [Unit]) -> sql.Rows<ScopeSets> { cut_down_to(units) }
 
+// `Scope.reaches` in SQL, for a new site that has these owners, nearest first. No claim can name or
+// carve out the site itself yet. The slice has the owners as far up as the claim's target, so a
+// carve-out above that doesn't count.
+pub fn reaches_new_site(owners: [CompanyId]) -> sql.Fragment<ScopeSets> {
+  """
+    company_id = any({owners})
+      and not carved_company_ids && ({owners}::bigint[])[:array_position({owners}::bigint[], company_id)]
+    """
+}
+
 // The newcomers at these units' sites, as far as they bear on those units and on these product
 // lines. The order is fixed, so that the rows can be read in pages. It's built in four stages:
 // - `acquired` has, for each acquisition, those of the sites that it bought.

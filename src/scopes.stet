@@ -46,6 +46,7 @@ pub fn by_line(listed: [Slot]) -> List<LineAtSites> {
 
 // Whether a walk up the path comes to the target before any carve-out. A carve-out that has since
 // become the target's owner is never reached, so it doesn't empty the scope.
+// `scope_queries.reaches_new_site` is the same rule in SQL, so change both together.
 pub fn Scope.reaches(self, path: [Unit]) -> Bool {
   claim result == any at in 0..path.size {
     path[at] == @target and every below in 0..=at { not @carve_outs.has(path[below]) }
