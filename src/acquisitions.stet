@@ -3,7 +3,6 @@ import error
 import format
 import json { Json }
 import sql { Row }
-import tasks
 import time { Date }
 import server/db { Page, Tx }
 import server/http { Created, Staff }
@@ -11,6 +10,7 @@ import server/row
 import server/row_ids
 import server/verbs { Verbs }
 import ./access { AccountId, AcquisitionId, ClaimId, CompanyId, SiteId }
+import ./budgets
 import ./contests
 import ./fallbacks
 import ./inputs { NoFields, Paging }
@@ -20,32 +20,22 @@ import ./scopes
 import ./tree { Move }
 import ./turns
 
-// What a request may use to work out a proposal. README.md says how large a one that's enough for.
-const max_memory = 2 << 30
-const max_cpu_stretch = 20s
-
 pub fn add_routes(edit router: http.Router<Text>) {
-  // Saving a proposal takes more memory than making it, so recording gets less than answering.
-  router.with(http.Options { memory: max_memory / 2, cpu: max_cpu_stretch }, group => {
-    group.change("POST /acquisitions", record)
-  })
-
+  router.with(budgets.recording, group => group.change("POST /acquisitions", record))
   router.read("GET /acquisitions", list_acquisitions)
-  router.with(http.Options { memory: max_memory, cpu: max_cpu_stretch }, group => {
+  router.with(budgets.reading_a_proposal, group => {
     group.query("GET /acquisitions/:id", show_acquisition)
   })
 
-  // The largest proposal, with the most free slots, takes nearly two minutes to save.
-  router.with(http.Options { memory: max_memory, cpu: max_cpu_stretch, time_limit: 10m }, group => {
-    group.change("POST /acquisitions/:id/accept", accept)
-  })
-
-  // Later claims can grow a proposal without end, and its slots stay reserved until it's answered.
-  // So this request outlasts its own attempt to work the proposal out.
-  limits = tasks.Limits { memory: max_memory, cpu: :per_slice(max_cpu_stretch) }
-  outlasting = http.Options { memory: max_memory, cpu: max_cpu_stretch * 2, time_limit: 10m }
-  router.with(outlasting, group => {
-    fallbacks.change(edit group, "POST /acquisitions/:id/decline", limits, decline, decline_bare)
+  router.with(budgets.accepting, group => group.change("POST /acquisitions/:id/accept", accept))
+  router.with(budgets.declining, group => {
+    fallbacks.change(
+      edit group,
+      "POST /acquisitions/:id/decline",
+      budgets.declining_in_full,
+      decline,
+      decline_bare,
+    )
   })
 }
 

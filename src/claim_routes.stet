@@ -8,6 +8,7 @@ import server/db { Page, Tx }
 import server/http { MaybeStaff }
 import server/verbs { Verbs }
 import ./access { AccountId, ClaimId, LineId, Reseller, Site, SiteId }
+import ./budgets
 import ./claims { Claim, Detail, Status, Summary }
 import ./inputs { NoFields, Paging }
 import ./protections
@@ -17,15 +18,8 @@ import ./turns
 
 pub fn add_routes(edit router: http.Router<Text>) {
   router.query("GET /claims", list_claims)
-
-  // A grown claim may have millions of sites, and as many companies, whose rows are all loaded.
-  router.with(http.Options { memory: 1 << 30 }, group => group.query("GET /claims/:id", show_claim))
-
-  // A withdrawal updates every slot that the claim protects, at about a million in 45 seconds.
-  router.with(http.Options { time_limit: 10m }, group => {
-    group.change("POST /claims/:id/withdraw", withdraw)
-  })
-
+  router.with(budgets.reading_a_claim, group => group.query("GET /claims/:id", show_claim))
+  router.with(budgets.withdrawing, group => group.change("POST /claims/:id/withdraw", withdraw))
   router.query("GET /sites/:id/protections", list_protections)
 }
 

@@ -5,6 +5,7 @@ import time { Date }
 import server/db { Tx }
 import server/http { Staff }
 import ./access { ClaimId, Claims, LineId, Site, SiteId }
+import ./budgets
 import ./claims
 import ./proposals { Proposal }
 import ./protections { NewProtection }
@@ -53,9 +54,6 @@ fn holders(edit tx: Tx, manager: Staff<Text>, site_ids: [SiteId], today: Date) -
   Map.of(held, holding => (holding.slot, holding.party))
 }
 
-// A request that has time to spare still gives up on a proposal after this long.
-const max_proposal_time = 2m
-
 // Who would keep each slot that a newcomer covers at these sites, as things stand now.
 pub fn proposal(
   edit tx: Tx,
@@ -73,7 +71,7 @@ pub fn proposal(
 
   var rulings = Rulings()
   for at, batch in tree.batches(site_ids) {
-    if at > 0 and turns.now(edit tx) - now > max_proposal_time {
+    if at > 0 and turns.now(edit tx) - now > budgets.proposal_time {
       fail error.other("the proposal takes too long to work out")
     }
 

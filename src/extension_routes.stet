@@ -10,6 +10,7 @@ import server/http { Created, MaybeStaff, Staff }
 import server/row
 import server/verbs { Verbs }
 import ./access { ClaimId, ExtensionId, Reseller }
+import ./budgets
 import ./claims { Claim }
 import ./extensions { Days, Extension, Refusal, Status }
 import ./inputs { NoFields, Paging }
@@ -22,17 +23,8 @@ pub fn add_routes(edit router: http.Router<Text>) {
   router.change("POST /claims/:id/extensions", ask)
   router.query("GET /extensions", list_extensions)
   router.change("POST /extensions/:id/deny", deny)
-
-  // A grown claim may protect millions of sites, whose ids are all loaded.
-  router.with(http.Options { memory: 1 << 30 }, group => {
-    group.query("GET /extensions/:id", show_extension)
-  })
-
-  // An approval writes as many rows as a withdrawal. It gets twice as long, so that any claim
-  // that can be withdrawn can be extended.
-  router.with(http.Options { time_limit: 20m }, group => {
-    group.change("POST /extensions/:id/approve", approve)
-  })
+  router.with(budgets.reading_a_claim, group => group.query("GET /extensions/:id", show_extension))
+  router.with(budgets.approving, group => group.change("POST /extensions/:id/approve", approve))
 }
 
 // ## Asking

@@ -11,6 +11,7 @@ import server/http
 import ./access { Role }
 import ./accounts
 import ./acquisitions
+import ./budgets
 import ./claim_routes
 import ./customers
 import ./database
@@ -100,11 +101,10 @@ fn main() {
     fail config.invalid("ADMIN_TOKEN", "it's under 16 bytes, so it could be guessed")
   }
 
-  // One claim or settlement can cover hundreds of thousands of slots.
   http_config = http.Config {
-    max_body: 1 << 20,
-    cpu: 2s,
-    time_limit: 2m,
+    max_body: budgets.max_body,
+    cpu: budgets.usual_cpu,
+    time_limit: budgets.usual_time,
     staff_role: Int(Role.manager),
   }
 
@@ -113,10 +113,7 @@ fn main() {
 
   // The changes that have to agree with each other take a lock (turns.stet).
   var opened = db.open_from_settings(db.all_read_committed())
-
-  // A large proposal can take 20 s of CPU time between two statements, and longer on a busy
-  // machine.
-  opened.idle_transaction_timeout = 1m
+  opened.idle_transaction_timeout = budgets.idle_transaction
   opened.migrate<database.Migrations>()
 
   // Up to four cores serve requests. They share what's created above, and the database's

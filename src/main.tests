@@ -1370,6 +1370,14 @@ test "every route that changes something refuses a body that it can't use in ful
   })
 }
 
+test "a body may have 1 MiB, and no more" {
+  with_server(() => {
+    body = `{"name":"Acme"}`
+    expect admin().post("/companies", body.pad_end(1_048_576)).status() == 201
+    expect admin().post("/companies", body.pad_end(1_048_577)).status() == 413
+  })
+}
+
 test "a claim's target and carve-outs have no field that's ignored" {
   with_resellers((ann, _, _) => {
     for unit in [`{"company": 2, "site": 3}`, `{"company": 2, "surplus": 1}`] {

@@ -8,6 +8,7 @@ import server/http { Created }
 import server/row
 import server/verbs { Verbs }
 import ./access { LineId, Reseller }
+import ./budgets
 import ./claims { Claim, Detail }
 import ./grants { Grant, Outcome, Refusal }
 import ./protections { NewProtection }
@@ -16,12 +17,7 @@ import ./tree
 import ./turns
 
 pub fn add_routes(edit router: http.Router<Text>) {
-  // A target may have millions of companies, whose rows are all loaded. One page of reservations
-  // can have a thousand claims that each cover all that was asked for.
-  router.with(
-    http.Options { memory: 1 << 30, cpu: 20s },
-    group => group.change("POST /claims", register),
-  )
+  router.with(budgets.registering, group => group.change("POST /claims", register))
 }
 
 // How long a claim lasts, counting the day that it's registered.
