@@ -14,31 +14,45 @@ import server/verbs
 type Router = http.Router<Text>
 type Manager = Staff<Text>
 
-// Like `router.change`, for managers. If `in_full` goes over `limits`, or would get 500 for any
-// other reason, it's rolled back, and `fallback` is run in a new transaction.
+pub type Attempt = in_full | fallback
+
+// Like `router.change`, for managers, but the handler is told which attempt this is. If the one in
+// full goes over `limits`, or would get 500 for any other reason, it's rolled back, and the
+// fallback is run in a new transaction.
 pub inline fn change<A: record of Input, O: row_ids.Searchable + verbs.Outcome of db.Recorded>(
   edit router: Router,
   route: Route<A>,
   limits: tasks.Limits,
-  in_full: pure fn(Manager, edit Tx, ..A) -> O fails error.Error | json.Error allowing marks.InTx,
-  fallback: pure fn(Manager, edit Tx, ..A) -> O fails error.Error | json.Error allowing marks.InTx,
+  handler: pure fn(
+    Manager,
+    edit Tx,
+    Attempt,
+    ..A,
+  ) -> O fails error.Error | json.Error allowing marks.InTx,
 ) {
-  from in_full, fallback
+  from handler
 
   use = router.use_of_keys<O>(:optional)
   router.writes(route.planned, call => {
-    if_it_fits(limits, () => run<A, O>(call, use, in_full)) else run<A, O>(call, use, fallback)
+    if_it_fits(limits, () => run<A, O>(call, use, :in_full, handler))
+      else run<A, O>(call, use, :fallback, handler)
   })
 }
 
 inline fn run<A: record of Input, O: row_ids.Searchable + verbs.Outcome of db.Recorded>(
   call: http.Call<Manager>,
   use: repeats.Use,
-  handler: pure fn(Manager, edit Tx, ..A) -> O fails error.Error | json.Error allowing marks.InTx,
+  attempt: Attempt,
+  handler: pure fn(
+    Manager,
+    edit Tx,
+    Attempt,
+    ..A,
+  ) -> O fails error.Error | json.Error allowing marks.InTx,
 ) -> http.Response {
   key = repeats.key_sent(call, use)
   verbs.change_once<Router, Manager, A, O>(call, key, use, (manager, tx) => {
-    handler(manager, edit tx, ..call.inputs<A>())
+    handler(manager, edit tx, attempt, ..call.inputs<A>())
   })
 }
 

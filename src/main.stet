@@ -10,7 +10,7 @@ import server/db { Db, Tx }
 import server/http
 import ./access { Role }
 import ./accounts
-import ./acquisitions
+import ./acquisition_routes
 import ./budgets
 import ./claim_routes
 import ./customers
@@ -19,6 +19,7 @@ import ./extension_routes
 import ./product_lines
 import ./protections
 import ./registration
+import ./settlements
 import ./tree
 import ./turns
 
@@ -34,7 +35,7 @@ claim before access.editable_claims(_) inside db.change { turns.wait returned _ 
 claim before access.all_extensions(_) inside db.change { turns.wait returned _ }
 claim before access.editable_companies(_) inside db.change { turns.wait returned _ }
 claim before access.editable_sites(_) inside db.change { turns.wait returned _ }
-claim before acquisitions.settle(_, _, _, _, _, _) inside db.change { turns.wait returned _ }
+claim before settlements.settle(_, _, _, _, _, _) inside db.change { turns.wait returned _ }
 
 // None of them acts on something that it read before its turn.
 claim before turns.wait(_) inside registration.register,
@@ -44,10 +45,9 @@ claim before turns.wait(_) inside registration.register,
     extension_routes.deny,
     customers.add_company,
     customers.add_site,
-    acquisitions.record,
-    acquisitions.accept,
-    acquisitions.decline,
-    acquisitions.decline_bare {
+    acquisition_routes.record,
+    settlements.accept,
+    settlements.decline {
   not (access.companies called
     or access.sites called
     or access.editable_sites called
@@ -87,7 +87,7 @@ fn add_routes(edit router: http.Router<Text>) {
   registration.add_routes(edit router)
   claim_routes.add_routes(edit router)
   extension_routes.add_routes(edit router)
-  acquisitions.add_routes(edit router)
+  acquisition_routes.add_routes(edit router)
   router.health("/healthz", () => true)
 }
 
