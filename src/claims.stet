@@ -7,8 +7,8 @@ import time { Date }
 import server/row_ids
 import ./access { AccountId, ClaimId, Claims, SiteId }
 import ./grants { Outcome }
+import ./partial_scopes { PartialScope }
 import ./scopes { LineAtSites, Scope }
-import ./seniority { Party }
 
 pub data Claim is Row {
   id: ClaimId,
@@ -42,9 +42,22 @@ pub fn has_status(status: Status, today: Date) -> sql.Where<Claims> {
   }
 }
 
+// A claim, as a ruling names it.
+pub data Party is Json, Row { claim_id: ClaimId, reseller_id: AccountId, last_day: Date }
+
 pub fn Claim.party(self) -> Party {
   Party { claim_id: @id, reseller_id: @reseller_id, last_day: @last_day }
 }
+
+// A claim, as it's weighed against others. The lower its seniority, the earlier it was registered.
+pub data ActiveClaim {
+  party: Party,
+  seniority: Int,
+  scope: PartialScope,
+  is_newcomer: Bool = false,  // A proposal sets this if its acquisition brought the claim here.
+}
+
+pub ActiveClaim is Row { skip is_newcomer }
 
 pub data Summary is Json {
   id: ClaimId,

@@ -6,12 +6,13 @@ import server/db { Tx }
 import server/http { Staff }
 import ./access { ClaimId, Claims, LineId, Site, SiteId }
 import ./budgets
-import ./claims
+import ./claims { ActiveClaim, Party }
+import ./overlaps
 import ./proposals { Proposal }
 import ./protections { NewProtection }
+import ./rulings { Ruling, Rulings }
 import ./scope_queries
 import ./scopes { Place, Slot, Unit }
-import ./seniority { ActiveClaim, Party, Ruling, Rulings }
 import ./tree
 import ./turns
 
@@ -65,7 +66,7 @@ pub fn proposal(
   // It has what the seniority rules say of each batch, and nothing else.
   claim before Proposal.of(shown) {
     every ruling: Ruling {
-      shown.has(ruling) == any seniority.propose returned part { part.has(ruling) }
+      shown.has(ruling) == any overlaps.propose returned part { part.has(ruling) }
     }
   }
 
@@ -75,13 +76,13 @@ pub fn proposal(
       fail error.other("the proposal takes too long to work out")
     }
 
-    rulings.merge(rule_on(edit tx, manager, batch, time.date(now), newcomer_ids))
+    rulings.merge(load_and_propose(edit tx, manager, batch, time.date(now), newcomer_ids))
   }
 
   Proposal.of(rulings)
 }
 
-fn rule_on(
+fn load_and_propose(
   edit tx: Tx,
   manager: Staff<Text>,
   site_ids: [SiteId],
@@ -91,7 +92,7 @@ fn rule_on(
   places = tree.places(edit tx, site_ids)
   var active = claims_over(edit tx, manager, places, today)
   for edit deal in active { deal.is_newcomer = newcomer_ids.has(deal.party.claim_id) }
-  seniority.propose(places, active, holders(edit tx, manager, site_ids, today))
+  overlaps.propose(places, active, holders(edit tx, manager, site_ids, today))
 }
 
 // Protects each free slot for its keeper, from today until that claim ends.

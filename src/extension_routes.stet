@@ -11,11 +11,10 @@ import server/row
 import server/verbs { Verbs }
 import ./access { ClaimId, ExtensionId, Reseller }
 import ./budgets
-import ./claims { Claim }
+import ./claims { Claim, Party }
 import ./extensions { Days, Extension, Refusal, Status }
 import ./inputs { NoFields, Paging }
 import ./protections
-import ./seniority { Party }
 import ./turns
 import ./waiting
 

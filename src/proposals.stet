@@ -3,7 +3,8 @@ import codec
 import json { Json }
 import sha256
 import ./access { LineId, SiteId }
-import ./seniority { Basis, Party, Ruling, Rulings }
+import ./claims { Party }
+import ./rulings { Basis, Ruling, Rulings }
 
 pub data Item is Json {
   product_line_id: LineId,

@@ -4,10 +4,10 @@ import time { Date }
 import server/db { Tx }
 import server/http { MaybeStaff, Staff }
 import ./access { AccountId, ClaimId, LineId, Protections, Reseller, SiteId }
+import ./claims { Party }
 import ./extensions { Extension }
 import ./reservations
 import ./scopes { LineAtSites, Slot }
-import ./seniority { Party }
 
 // The slots at these sites and on these product lines that anyone protects today or later, or that
 // are reserved. It doesn't say which.

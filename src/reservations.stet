@@ -4,10 +4,12 @@ import sql { Row }
 import time { Date }
 import server/db { Tx }
 import ./access { LineId, SiteId }
+import ./claims { ActiveClaim, Party }
+import ./overlaps
 import ./partial_scopes { PartialScope }
+import ./rulings { Ruling }
 import ./scope_queries
 import ./scopes { Place, Slot }
-import ./seniority { ActiveClaim, Party, Ruling }
 import ./tree
 
 // An active claim that a pending acquisition newly brought over some sites.
@@ -127,7 +129,7 @@ pub proof fn reservations_match_the_proposal(
 ) {
   require agree(places, lines, newcomers, active) and lines.has(slot.product_line_id)
   claim if at_stake(places, newcomers, lines) returns reserved
-      and seniority.propose(places, active, holders) returns proposed {
+      and overlaps.propose(places, active, holders) returns proposed {
     reserved.has(slot) == any ruling: Ruling { proposed.has(ruling) and ruling.slot == slot }
   }
 }

@@ -4,10 +4,10 @@ import time { Date }
 import server/db { Tx }
 import server/http { Staff }
 import ./access { LineId, SiteId }
+import ./claims { ActiveClaim, Party }
 import ./contests
 import ./extensions { Extension }
 import ./scopes { Place, Unit }
-import ./seniority { ActiveClaim, Party }
 import ./tree
 
 data LinesAtSite is Row { site_id: SiteId, lines: Set<LineId> }

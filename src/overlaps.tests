@@ -1,5 +1,8 @@
+import time { Date }
 import uuid { Uuid }
-import ./access { CompanyId, SiteId }
+import ./access { AccountId, ClaimId, CompanyId, SiteId }
+import ./partial_scopes { PartialScope }
+import ./rulings { Terms }
 import ./scopes { Scope }
 
 const site = Unit.site(SiteId(1))
@@ -16,7 +19,7 @@ fn party_of(seniority: u8) -> Party {
 }
 
 // The claims on the buyer are the newcomers.
-fn contender(seniority: u8, target: Unit, carve_outs: [Unit] = []) -> ActiveClaim {
+fn active_claim(seniority: u8, target: Unit, carve_outs: [Unit] = []) -> ActiveClaim {
   scope = Scope { target, carve_outs: Set.of(carve_outs), product_lines: Set.of([LineId(1)]) }
   ActiveClaim {
     party: party_of(seniority),
@@ -26,7 +29,7 @@ fn contender(seniority: u8, target: Unit, carve_outs: [Unit] = []) -> ActiveClai
   }
 }
 
-fn rule_on_plant(active: [ActiveClaim], holders: Map<Slot, Party>) -> List<Ruling> {
+fn propose_at_plant(active: [ActiveClaim], holders: Map<Slot, Party>) -> List<Ruling> {
   propose([plant], active, holders).sites.entry_list().flat_map(entry => {
     Terms { product_line_id, keeper, basis, others } = entry.key
     entry.value.map(site_id => Ruling {
@@ -40,36 +43,36 @@ fn rule_on_plant(active: [ActiveClaim], holders: Map<Slot, Party>) -> List<Rulin
 
 test "a young claim keeps what it protects against an older newcomer" {
   holders = Map.of_pairs([(pumps, party_of(2))])
-  rulings = rule_on_plant([contender(1, buyer), contender(2, site)], holders)
+  rulings = propose_at_plant([active_claim(1, buyer), active_claim(2, site)], holders)
   expect rulings == [
     Ruling { slot: pumps, keeper: party_of(2), basis: :already_protected, others: [party_of(1)] },
   ]
 }
 
 test "a free slot goes to the oldest claim that covers it, newcomer or not" {
-  active = [contender(3, buyer), contender(1, buyer, [site]), contender(2, site)]
-  expect rule_on_plant(active, Map())
+  active = [active_claim(3, buyer), active_claim(1, buyer, [site]), active_claim(2, site)]
+  expect propose_at_plant(active, Map())
     == [Ruling { slot: pumps, keeper: party_of(2), basis: :seniority, others: [party_of(3)] }]
 }
 
 test "a newcomer with no rival gets a free slot" {
-  rulings = rule_on_plant([contender(1, buyer)], Map())
+  rulings = propose_at_plant([active_claim(1, buyer)], Map())
   expect rulings == [Ruling { slot: pumps, keeper: party_of(1), basis: :uncontested, others: [] }]
 }
 
 test "a slot that no newcomer covers is left alone" {
-  expect rule_on_plant([contender(1, site), contender(2, buyer, [site])], Map()).is_empty()
-  expect rule_on_plant([], Map()).is_empty()
+  expect propose_at_plant([active_claim(1, site), active_claim(2, buyer, [site])], Map()).is_empty()
+  expect propose_at_plant([], Map()).is_empty()
 }
 
 test "a tie in seniority still has just one keeper" {
-  twin = ActiveClaim { ..contender(2, buyer), seniority: 1 }
-  expect rule_on_plant([contender(1, buyer), twin], Map())
+  twin = ActiveClaim { ..active_claim(2, buyer), seniority: 1 }
+  expect propose_at_plant([active_claim(1, buyer), twin], Map())
     == [Ruling { slot: pumps, keeper: party_of(1), basis: :seniority, others: [party_of(2)] }]
 }
 
 test "a claim that was withdrawn today keeps its slot, though it's no longer active" {
-  expect rule_on_plant([contender(1, buyer)], Map.of_pairs([(pumps, party_of(2))])) == [
+  expect propose_at_plant([active_claim(1, buyer)], Map.of_pairs([(pumps, party_of(2))])) == [
     Ruling { slot: pumps, keeper: party_of(2), basis: :already_protected, others: [party_of(1)] },
   ]
 }
