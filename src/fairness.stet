@@ -118,7 +118,7 @@ pub proof fn no_younger_claim_gets_my_site(
 // overlaps.stet may narrow down the active claims, since that changes no ruling.
 
 // Whether `reaching` only leaves out active claims that don't reach the place.
-spec fn has_all_reaching(reaching: [ActiveClaim], place: Place, active: [ActiveClaim]) -> Bool {
+pub spec fn has_all_reaching(reaching: [ActiveClaim], place: Place, active: [ActiveClaim]) -> Bool {
   (every deal in reaching { active.has(deal) }) and every deal in active {
     if deal.scope.reaches(place.path) { reaching.has(deal) }
   }

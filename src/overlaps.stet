@@ -51,6 +51,11 @@ pub fn propose(places: [Place], active: [ActiveClaim], holders: Map<Slot, Party>
     }
 
     reaching = claims_reaching(place, on_path)
+    prove every deal in reaching { active.has(deal) }
+    prove every deal in active {
+      if deal.scope.reaches(place.path) { reaching.has(deal) }
+    }
+
     here = at_place(place, reaching, holders)
     proof fairness.reaching_claims_are_enough(here, place, reaching, active, holders)
     rulings.add_all(here)
