@@ -110,9 +110,9 @@ Checked by the database on every write, though not of rows that were stored befo
 
 Only tested:
 - The SQL that walks the trees, takes turns, and loads and saves claims, and that valid requests succeed. Random histories are compared with a plain model of the rules, including reservations, extensions, late answers, who's waiting, cooling off, each proposal in full and who held each site on past days. Two real copies of the server are raced.
-- That large families fit in a request's memory: up to 200,000 sites, 100 levels, 100 product lines or 100 overlapping claims, and a million sites times product lines. slow/held.py, which is run by hand, tries that many that are already protected.
-- The limits above. The gate refuses and declines proposals of up to six million slots, and reads claims of three million that are mostly unprotected. It extends a claim of 200,000, and lets it cool off, and approves another late. By hand, slow/grown.py accepts exactly a million at a time, and reads, extends, restores and withdraws three million that are protected. slow/declined.py declines ever larger proposals, until one can't be recorded, and slow/limits.py takes an acquisition of each size in the table through each route.
-- That an acquisition can always be declined, and that this releases its slots (14). The gate grows proposals until they're too large for memory, and slow/outgrown.py until they take too long.
+- That large families fit in a request's memory: up to 200,000 sites, 100 levels, 100 product lines or 100 overlapping claims, and a million sites times product lines. slow/resell_a_million_protected_slots.py, which is run by hand, tries that many that are already protected.
+- The limits above. The gate refuses and declines proposals of up to six million slots, and reads claims of three million that are mostly unprotected. It extends a claim of 200,000, and lets it cool off, and approves another late. By hand, slow/extend_three_million_slots.py accepts exactly a million at a time, and reads, extends, restores and withdraws three million that are protected. slow/decline_whatever_was_recorded.py declines ever larger proposals, until one can't be recorded, and slow/settle_at_each_size_limit.py takes an acquisition of each size in the table through each route.
+- That an acquisition can always be declined, and that this releases its slots (14). The gate grows proposals until they're too large for memory, and slow/decline_beyond_time_limit.py until they take too long.
 - That claims and new sites follow the rules in a crowded family (15), with up to 100,000 claims, 8,000,000 carve-outs or 1,000 pending acquisitions.
 - That a claim on one site is about as quick inside a pending acquisition of 30,000 sites as outside it.
 - That a new site goes to the oldest claim that covers it.

@@ -1,5 +1,5 @@
 #!/usr/bin/env python3
-"""However a family is crowded, a new claim gets just what's free, and a new site its oldest claim."""
+"""Rule 15: under up to 100,000 claims, a new claim gets just what's free, and a new site its oldest claim."""
 from support.crowds import add_claims, add_pending, scope
 from support.customers import add_family, add_lines, ids_from
 from support.service import ADMIN, add_reseller, call, ok, protected, register, running

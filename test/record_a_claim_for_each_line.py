@@ -1,5 +1,5 @@
 #!/usr/bin/env python3
-"""Records and declines an acquisition of 1,000 sites by a buyer with 1,000 claims, each on its own line."""
+"""The limits on an acquisition: 1,000 sites are recorded and declined under 1,000 claims, each on its own line."""
 from support.customers import add_family, add_lines
 from support.service import ADMIN, acquire, add_reseller, ok, register, running
 

@@ -1,5 +1,5 @@
 #!/usr/bin/env python3
-"""Extends the largest claim that can be registered, with rivals waiting, and lets it cool off."""
+"""Rule 11, at the limit on registering: a claim of 200,000 slots is extended with rivals waiting, and cools off."""
 from support.aging import backdate
 from support.customers import add_family, add_lines
 from support.service import ADMIN, add_reseller, call, ok, protected, register, running

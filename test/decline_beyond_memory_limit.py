@@ -1,5 +1,5 @@
 #!/usr/bin/env python3
-"""However a proposal has grown, declining it works and releases its slots."""
+"""Rule 14: a proposal that has grown too large for memory is declined, and its slots are released."""
 from support.customers import add_lines
 from support.outgrown import decline_grown
 from support.service import add_reseller, running

@@ -1,5 +1,5 @@
 #!/usr/bin/env python3
-"""Reads claims that have come to cover three million slots, in each mix of sites and product lines."""
+"""The limit on reading: a claim of three million slots is shown in full, in each mix of sites and product lines."""
 from support.customers import add_family, add_lines
 from support.service import ADMIN, add_reseller, ok, on_each_line, register, running
 

@@ -1,5 +1,5 @@
 #!/usr/bin/env python3
-"""Answers proposals that would newly protect more than a million slots."""
+"""The limit on accepting: a proposal with over a million free slots is refused, stays pending and can be declined."""
 from support.customers import add_family, add_lines
 from support.service import ADMIN, add_reseller, call, ok, protected, register, running
 

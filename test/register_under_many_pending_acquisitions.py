@@ -1,5 +1,5 @@
 #!/usr/bin/env python3
-"""Claims a buyer that has 400 small acquisitions pending, under claims with many carve-outs."""
+"""Rules 9 and 15: a buyer can be claimed with 400 acquisitions pending, under claims with many carve-outs."""
 from support.customers import add_family, add_lines
 from support.service import acquire, add_reseller, call, protected, register, running
 

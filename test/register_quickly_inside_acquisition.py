@@ -1,5 +1,5 @@
 #!/usr/bin/env python3
-"""Claims single sites, and then the whole family, inside a pending acquisition of 30,000 sites."""
+"""Rule 9: a claim on one site is about as quick inside a pending acquisition of 30,000 sites as outside it."""
 import statistics
 import time
 

@@ -1,5 +1,5 @@
 #!/usr/bin/env python3
-"""Records and declines a million slots, however they're shared out among sites, lines and claims."""
+"""The limits on an acquisition: a million slots are recorded and declined, in any mix of sites, lines and claims."""
 from support.customers import add_lines
 from support.service import ADMIN, add_reseller, ok, running
 from support.shapes import record

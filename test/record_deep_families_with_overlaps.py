@@ -1,5 +1,5 @@
 #!/usr/bin/env python3
-"""Claims and buys families whose sites have many owners, product lines or claims over them."""
+"""The limit on memory: a million slots can be recorded, read and declined, 99 levels down or under 100 claims."""
 import itertools
 
 from support.customers import add_family, add_lines

@@ -1,7 +1,9 @@
 #!/usr/bin/env python3
-"""Declines proposals that have come to take too long to work out. It takes a few minutes.
+"""Rule 14: a proposal that has come to take too long to work out is declined, and its slots are released.
 
-    PROGRAM=tmp/main PORT=8080 DATA=$(mktemp -d) kit/bin/with-database slow/outgrown.py
+It takes a few minutes.
+
+    PROGRAM=tmp/main PORT=8080 DATA=$(mktemp -d) kit/bin/with-database slow/decline_beyond_time_limit.py
 """
 import os
 import sys

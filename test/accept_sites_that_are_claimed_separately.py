@@ -1,5 +1,5 @@
 #!/usr/bin/env python3
-"""Records and accepts an acquisition of 4,000 sites that are claimed separately on 100 product lines."""
+"""The limits on an acquisition: 4,000 sites, each held by its own claim on 100 lines, are recorded and accepted."""
 from support.crowds import claim_each_site
 from support.customers import add_family, add_lines
 from support.service import ADMIN, acquire, add_reseller, ok, register, running

@@ -1,7 +1,9 @@
 #!/usr/bin/env python3
-"""Takes a family with a million protected slots through each route. It takes a few minutes.
+"""Rule 2, at the limit on protected slots: a family with a million of them is claimed and sold again.
 
-    PROGRAM=tmp/main PORT=8080 DATA=$(mktemp -d) kit/bin/with-database slow/held.py
+It takes a few minutes.
+
+    PROGRAM=tmp/main PORT=8080 DATA=$(mktemp -d) kit/bin/with-database slow/resell_a_million_protected_slots.py
 """
 import os
 import sys

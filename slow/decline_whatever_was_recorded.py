@@ -1,7 +1,9 @@
 #!/usr/bin/env python3
-"""Whatever can be recorded can be read and declined. It takes half an hour.
+"""Rule 14: whatever can be recorded can be read and declined, up to 8,000,000 slots and beyond.
 
-    PROGRAM=tmp/main PORT=8080 DATA=$(mktemp -d) kit/bin/with-database slow/declined.py
+It takes half an hour.
+
+    PROGRAM=tmp/main PORT=8080 DATA=$(mktemp -d) kit/bin/with-database slow/decline_whatever_was_recorded.py
 """
 import os
 import sys

@@ -1,5 +1,5 @@
 #!/usr/bin/env python3
-"""Resellers race for one family's sites through two copies of the server."""
+"""Rule 1: resellers race for one family's sites through two copies of the server, and each slot goes to one."""
 import random
 from concurrent.futures import ThreadPoolExecutor
 

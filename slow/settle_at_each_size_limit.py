@@ -1,7 +1,9 @@
 #!/usr/bin/env python3
-"""Records, reads and answers an acquisition at each of README.md's limits. It takes about 20 minutes.
+"""The limits on an acquisition: one of each size in README.md's table is recorded, read and answered.
 
-    PROGRAM=tmp/main PORT=8080 DATA=$(mktemp -d) kit/bin/with-database slow/limits.py [SHAPE...]
+It takes about 20 minutes.
+
+    PROGRAM=tmp/main PORT=8080 DATA=$(mktemp -d) kit/bin/with-database slow/settle_at_each_size_limit.py [SIZE...]
 """
 import os
 import sys

@@ -1,5 +1,5 @@
 #!/usr/bin/env python3
-"""Approves the largest claim that can be registered after it has expired, and a rival has taken half."""
+"""Rule 11, at the limit on registering: a late approval gives back the half of 200,000 slots that no rival took."""
 from support.aging import backdate
 from support.customers import add_family, add_lines
 from support.service import ADMIN, add_reseller, ok, on_each_line, register, running

@@ -1,5 +1,5 @@
 #!/usr/bin/env python3
-"""Accepts a proposal that names thousands of claims."""
+"""Rules 2 and 8: a proposal that names 9,000 claims is accepted, and each keeps what it holds."""
 from support.customers import ids_from
 from support.separate import grow_proposal
 from support.service import ADMIN, ok, on_each_line, running

@@ -1,5 +1,5 @@
 #!/usr/bin/env python3
-"""Declines a proposal that fits in memory, but not in one SQL statement, and reads it back."""
+"""Rule 14: a proposal that fits in memory, but not in one SQL statement, is declined and kept."""
 from support.customers import add_lines
 from support.outgrown import decline_grown
 from support.service import add_reseller, running

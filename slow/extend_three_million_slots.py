@@ -1,7 +1,9 @@
 #!/usr/bin/env python3
-"""Grows claims to three million slots, extends them in time and late, and withdraws them. It takes half an hour.
+"""The limits on accepting and reading: claims grow by exactly a million slots at a time, to three million.
 
-    PROGRAM=tmp/main PORT=8080 DATA=$(mktemp -d) kit/bin/with-database slow/grown.py
+They're then extended in time and late, and withdrawn. It takes half an hour.
+
+    PROGRAM=tmp/main PORT=8080 DATA=$(mktemp -d) kit/bin/with-database slow/extend_three_million_slots.py
 """
 import os
 import sys

@@ -1,5 +1,5 @@
 #!/usr/bin/env python3
-"""Declines a proposal that names thousands of claims."""
+"""Rule 14: a proposal that names 9,000 claims is declined and kept, and its slots are released."""
 from support.separate import grow_proposal
 from support.service import ADMIN, add_reseller, ok, on_each_line, running
 

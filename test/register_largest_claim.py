@@ -1,5 +1,5 @@
 #!/usr/bin/env python3
-"""Takes the largest claim through each route, while other resellers keep registering."""
+"""The limit on registering: a claim of 200,000 slots goes through each route, while others keep registering."""
 import os
 import subprocess
 import threading

@@ -1,5 +1,8 @@
 #!/usr/bin/env python3
-"""Keeps a customer up to date under 400 claims that each carve out all but one of its 20,000 sites."""
+"""Rule 15: a manager can add a site, and record a purchase, under 8,000,000 carve-outs.
+
+Each of 400 claims carves out all but one of a customer's 20,000 sites.
+"""
 from support.crowds import add_claims, scope
 from support.customers import add_family, add_lines
 from support.service import ADMIN, acquire, add_reseller, ok, running
