@@ -374,7 +374,7 @@ pub Migrations is db.Schema {
         """,
     ),
     // Nothing reads a pending acquisition's stored proposal, and settling would add to it. So any
-    // that was written by hand is cleared, or the next step would keep the server from starting.
+    // that was written by hand is cleared.
     db.step(
       "clear_pending_proposals",
       """
@@ -382,11 +382,26 @@ pub Migrations is db.Schema {
         where status = 'pending' and num_nonnulls(settled_proposal, proposal_text) > 0
         """,
     ),
-    // A constraint won't do, since it couldn't wait for the commit while the parts are saved.
-    db_rules.always(
-      "pending_has_no_stored_proposal",
-      "acquisition",
-      "status <> 'pending' or num_nonnulls(settled_proposal, proposal_text) = 0",
+    // This waits for the commit, which a check constraint can't, since the parts are saved while
+    // the acquisition is pending. A step from db_rules would copy the whole proposal at each write.
+    db.step(
+      "refuse_pending_proposals",
+      """
+        create function refuse_pending_proposal() returns trigger language plpgsql as $$
+          begin
+            if exists (
+              select 1 from acquisition
+              where id = new.id and status = 'pending' and num_nonnulls(settled_proposal, proposal_text) > 0)
+            then
+              raise check_violation using constraint = tg_name, message = 'a pending acquisition has a stored proposal';
+            end if;
+            return null;
+          end $$;
+        create constraint trigger pending_has_no_stored_proposal after insert or update on acquisition
+          deferrable initially deferred
+          for each row when (new.status = 'pending' and num_nonnulls(new.settled_proposal, new.proposal_text) > 0)
+          execute function refuse_pending_proposal()
+        """,
     ),
   ]
 }

@@ -1394,7 +1394,7 @@ test "a claim's target and carve-outs have no field that's ignored" {
 fn attempt(statements: [sql.Statement]) -> Text {
   with db.Pool = db.new_pool(), db.Db = test_db.of_scene() {
     db.transaction(tx => for statement in statements { tx.execute(statement) }) catch e {
-      if e.cause is :duplicate(constraint) { return constraint }
+      if e.cause is :duplicate(name) | :constraint(name) { return name }
       return "{e}".trim_prefix("it broke the rule ")
     }
   }
