@@ -9,13 +9,14 @@ import os
 import sys
 
 sys.path.append(os.path.join(os.path.dirname(__file__), "..", "test"))
-from support.customers import add_lines
-from support.outgrown import decline_grown
-from support.service import add_reseller, running
+from support.grown_proposals import grow_and_decline
+from support.routes import add_reseller
+from support.seeding import add_lines
+from support.service import running
 
 with running():
     ann, _, lines = add_reseller("Ann"), add_reseller("Bo"), add_lines(1_000)
 
     # The first is too slow for one batch of sites, and the second for all of its batches together.
     for sites, later_claims, line_count in [(1_000, 1_000, 1_000), (200_000, 50_000, 1)]:
-        assert "proposal" not in decline_grown(ann, lines[:line_count], sites, 0, later_claims, is_keyed=True)
+        assert "proposal" not in grow_and_decline(ann, lines[:line_count], sites, 0, later_claims, is_keyed=True)

@@ -9,8 +9,9 @@ import os
 import sys
 
 sys.path.append(os.path.join(os.path.dirname(__file__), "..", "test"))
-from support.customers import add_family, add_lines
-from support.service import ADMIN, add_reseller, call, ok, register, running
+from support.routes import accept, add_reseller, decline, read_acquisition, record_acquisition, register
+from support.seeding import add_family, add_lines
+from support.service import ADMIN, Refused, call, refusal, running
 
 
 def answer_ever_larger(reseller, lines):
@@ -18,17 +19,17 @@ def answer_ever_larger(reseller, lines):
     slots, largest = 1_500_000, 0
     while True:
         (buyer, _), (bought, _) = add_family(1), add_family(slots // len(lines))
-        register(reseller, buyer, lines)
-        status, recorded = call(ADMIN, "/acquisitions", {"company_id": bought, "acquirer_id": buyer})
-        if status != 201:
-            assert "parent_id" not in ok(ADMIN, f"/companies/{bought}")
+        register(reseller, {"company": buyer}, lines)
+        try:
+            recorded = record_acquisition(bought, buyer)
+        except Refused:
+            assert "parent_id" not in call(ADMIN, f"/companies/{bought}")
             return largest
 
-        path, proposal = f"/acquisitions/{recorded['id']}", recorded["proposal"]
-        assert ok(ADMIN, path) == recorded
-        assert call(ADMIN, f"{path}/accept", {"version": proposal["version"]})[1]["code"] == "too_large"
-        assert ok(ADMIN, f"{path}/decline", {})["proposal"] == proposal
-        assert ok(ADMIN, path)["proposal"] == proposal
+        assert read_acquisition(recorded) == recorded
+        assert refusal(accept, recorded) == "409 too_large"
+        assert decline(recorded)["proposal"] == recorded["proposal"]
+        assert read_acquisition(recorded)["proposal"] == recorded["proposal"]
         slots, largest = slots * 4 // 3, slots
 
 

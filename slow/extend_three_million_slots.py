@@ -7,76 +7,66 @@ They're then extended in time and late, and withdrawn. It takes half an hour.
 """
 import os
 import sys
-import time
 
 sys.path.append(os.path.join(os.path.dirname(__file__), "..", "test"))
-from support.aging import backdate
-from support.customers import add_family, add_lines
-from support.service import ADMIN, add_reseller, ok, on_each_line, register, running
+from support.routes import (
+    accept, add_reseller, approve, ask_for_days, on_each_line, protections, read_claim, record_acquisition, register,
+    waiting_behind, withdraw,
+)
+from support.seeding import add_family, add_lines, backdate
+from support.service import running, timed
 
 
-def acquire(company, buyer):
-    recorded = ok(ADMIN, "/acquisitions", {"company_id": company, "acquirer_id": buyer})
-    ok(ADMIN, f"/acquisitions/{recorded['id']}/accept", {"version": recorded["proposal"]["version"]})
+def expect_claim(reseller, claim, lines, protected_sites, unprotected_sites):
+    shown = read_claim(reseller, claim)
+    assert shown["protected"] == on_each_line(lines, protected_sites)
+    assert shown["unprotected"] == on_each_line(lines, unprotected_sites)
 
 
-def expect_claim(reseller, path, lines, protected, unprotected):
-    shown = ok(reseller, path)
-    assert shown["protected"] == on_each_line(lines, protected)
-    assert shown["unprotected"] == on_each_line(lines, unprotected)
-
-
-def timed(token, path, body=None):
-    started = time.monotonic()
-    reply = ok(token, path, body)
-    seconds = time.monotonic() - started
-    print(f"{path}: {seconds:.1f} s", flush=True)
-    return reply, seconds
-
-
-def grow(ann, bo, lines, spare):
+def grow_and_extend(ann, bo, lines, spare):
     sites = 1_000_000 // len(lines)
     acme, owned = add_family(1)
-    claim = register(ann, acme, lines)
-    path = f"/claims/{claim['id']}"
+    claim = register(ann, {"company": acme}, lines)
     backdate(claim, 60)
 
     # Bo's site doesn't count, which leaves exactly a million slots.
     bought, (bos, *free) = add_family(sites + 1)
-    ok(bo, "/claims", {"target": {"site": bos}, "product_lines": lines, "value_cents": 1})
-    acquire(bought, acme)
+    register(bo, {"site": bos}, lines)
+    accept(record_acquisition(bought, acme))
     owned += free
-    expect_claim(ann, path, lines, owned, [bos])
+    expect_claim(ann, claim, lines, owned, [bos])
 
     for _ in range(2):
         bought, free = add_family(sites)
-        acquire(bought, acme)
+        accept(record_acquisition(bought, acme))
         owned += free
-        expect_claim(ann, path, lines, owned, [bos])
+        expect_claim(ann, claim, lines, owned, [bos])
 
-    rival = ok(bo, "/claims", {"target": {"site": owned[-1]}, "product_lines": [lines[-1], spare], "value_cents": 1})
-    asked = ok(ann, f"{path}/extensions", {"days": 90, "reason": "The tender is late"})
-    shown, _ = timed(ADMIN, f"/extensions/{asked['id']}")
-    assert [other["claim_id"] for other in shown["waiting"]] == [rival["id"]]
-    _, approving = timed(ADMIN, f"/extensions/{asked['id']}/approve", {})
-    assert ok(ann, f"/sites/{owned[-1]}/protections?on={asked['new_last_day']}")["items"]
+    rival = register(bo, {"site": owned[-1]}, [lines[-1], spare])
+    asked = ask_for_days(ann, claim, 90)
+    with timed("read the request"):
+        assert waiting_behind(asked) == [rival["id"]]
+    with timed("approve") as approving:
+        approve(asked)
+    assert protections(ann, owned[-1], on=asked["new_last_day"])
 
     backdate(claim, 90)
-    asked = ok(ann, f"{path}/extensions", {"days": 90, "reason": "The tender is later"})
+    asked = ask_for_days(ann, claim, 90)
     backdate(claim, 33)
-    shown, _ = timed(ADMIN, f"/extensions/{asked['id']}")
-    assert [other["claim_id"] for other in shown["waiting"]] == [rival["id"]]
-    timed(ADMIN, f"/extensions/{asked['id']}/approve", {})
-    expect_claim(ann, path, lines, owned, [bos])
+    with timed("read the request late"):
+        assert waiting_behind(asked) == [rival["id"]]
+    with timed("approve late"):
+        approve(asked)
+    expect_claim(ann, claim, lines, owned, [bos])
 
-    withdrawn, withdrawing = timed(ann, f"{path}/withdraw", {})
-    assert approving < 1.5 * withdrawing
-    held = ok(ann, f"/sites/{owned[-1]}/protections?on={withdrawn['last_day']}")["items"]
-    assert {protection["last_day"] for protection in held} == {withdrawn["last_day"]}
+    with timed("withdraw") as withdrawing:
+        last_day = withdraw(ann, claim)["last_day"]
+    assert approving.seconds < 1.5 * withdrawing.seconds
+    assert {held["last_day"] for held in protections(ann, owned[-1], on=last_day)} == {last_day}
 
 
 with running():
     ann, bo = add_reseller("Ann"), add_reseller("Bo")
     *lines, spare = add_lines(101)
-    grow(ann, bo, lines, spare)
-    grow(ann, bo, lines[:1], spare)
+    grow_and_extend(ann, bo, lines, spare)
+    grow_and_extend(ann, bo, lines[:1], spare)

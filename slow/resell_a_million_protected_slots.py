@@ -9,19 +9,15 @@ import os
 import sys
 
 sys.path.append(os.path.join(os.path.dirname(__file__), "..", "test"))
-from support.customers import add_family, add_lines
-from support.service import ADMIN, add_reseller, ok, protected, register, running
+from support.routes import accept, add_reseller, keepers, protected, read_claim, record_acquisition, register, withdraw
+from support.seeding import add_family, add_lines
+from support.service import running
 
 
 def sell(company, reseller, lines):
-    """Sells it to a new company that the reseller has claimed. Returns both records."""
+    """Sells it to a new company that the reseller has claimed. Returns the claim and the acquisition."""
     buyer, _ = add_family(1)
-    claim = register(reseller, buyer, lines)
-    return claim, ok(ADMIN, "/acquisitions", {"company_id": company, "acquirer_id": buyer})
-
-
-def accept(recorded):
-    ok(ADMIN, f"/acquisitions/{recorded['id']}/accept", {"version": recorded["proposal"]["version"]})
+    return register(reseller, {"company": buyer}, lines), record_acquisition(company, buyer)
 
 
 with running():
@@ -31,12 +27,10 @@ with running():
 
     first, recorded = sell(family, ann, lines)
     accept(recorded)
-    assert len(protected(ok(ann, f"/claims/{first['id']}"))) == 100 + 1_000_000
-    assert len(protected(register(bo, family, [lines[0], spare]))) == 10_000
+    assert len(protected(read_claim(ann, first))) == 100 + 1_000_000
+    assert len(protected(register(bo, {"company": family}, [lines[0], spare]))) == 10_000
 
     _, recorded = sell(family, bo, lines)
-    items = recorded["proposal"]["items"]
-    assert [item["product_line_id"] for item in items] == lines
-    assert all(item["site_ids"] == site_ids and item["keeper"]["claim_id"] == first["id"] for item in items)
+    assert keepers(recorded) == [(site_ids, line, first["id"], "already_protected") for line in lines]
     accept(recorded)
-    ok(ann, f"/claims/{first['id']}/withdraw", {})
+    withdraw(ann, first)

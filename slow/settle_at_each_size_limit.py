@@ -7,26 +7,11 @@ It takes about 20 minutes.
 """
 import os
 import sys
-import time
 
 sys.path.append(os.path.join(os.path.dirname(__file__), "..", "test"))
-from support.crowds import add_claims, claim_each_site, scope
-from support.customers import add_family, add_lines, ids_from
-from support.service import ADMIN, add_reseller, call, ok, running
-
-
-def add_group(companies):
-    """Returns a company, and its subsidiaries, which have one site each."""
-    top, _ = add_family(0)
-    return top, ids_from(f"""
-      with added as (
-        insert into company (name, parent_id) select 'Company', {top} from generate_series(1, {companies}) returning id)
-      insert into site (name, company_id) select 'Site', id from added returning company_id
-    """)
-
-
-def without_companies(target, chosen, company_ids):
-    return {**scope({"company": target}, chosen), "carve_outs": [{"company": id} for id in company_ids]}
+from support.routes import accept, add_reseller, decline, read_acquisition, record_acquisition, register, scope
+from support.seeding import add_claims, add_family, add_group, add_lines, claim_each_site
+from support.service import refusal, running, timed
 
 
 def buyer_with(claims, line_count):
@@ -35,88 +20,87 @@ def buyer_with(claims, line_count):
     return buyer
 
 
-def companies():
-    bought, _ = add_group(2_000_000)
-    refused = call(ann, "/claims", {"target": {"company": bought}, "product_lines": lines[:1], "value_cents": 1})
-    assert refused[1].get("code") == "too_large", refused
-    buyer, company_ids = add_group(20_000)
-    add_claims("Ann", [(without_companies(buyer, [line], company_ids), []) for line in lines[:4]])
-    return bought, buyer
+# Each of these is named for its row of the table, and returns a company and its buyer.
 
 
-def levels():
+def most_sites():
     return add_family(2_000_000, levels=99)[0], buyer_with(1, 4)
 
 
-def slots():
+def most_companies():
+    bought, _ = add_group(2_000_000)
+    assert refusal(register, ann, {"company": bought}, lines[:1]) == "400 too_large"
+    buyer, company_ids = add_group(20_000)
+    add_claims("Ann", [(scope({"company": buyer}, [line], without_companies=company_ids), []) for line in lines[:4]])
+    return bought, buyer
+
+
+def most_slots():
     return add_family(800)[0], buyer_with(1, 10_000)
 
 
-def items():
+def most_named_claims():
     bought, site_ids = add_family(19_999)
     claim_each_site("Bo", site_ids[:9_999], lines[:100])
     return bought, buyer_with(1, 100)
 
 
-def protected():
+def most_protected_slots():
     bought, site_ids = add_family(1_000)
     claim_each_site("Bo", site_ids[:500], lines[:2_000])
     return bought, buyer_with(1, 2_000)
 
 
-def own_lines():
-    buyer, _ = add_family(1)
-    add_claims("Ann", [(scope({"company": buyer}, lines), [])] * 200)
-    return add_family(10)[0], buyer
-
-
-def claims():
+def most_claims():
     return add_family(200)[0], buyer_with(100_000, 1)
 
 
-def overlaps():
+def most_product_lines():
+    return add_family(10)[0], buyer_with(200, 10_000)
+
+
+def most_lines_times_sites():
     return add_family(20_000, levels=99)[0], buyer_with(1_000, 1)
 
 
-def carved_sites():
+def most_carved_sites():
     bought, site_ids = add_family(20_000)
-    add_claims("Bo", [(scope({"company": bought}, lines[:1], without=site_ids[1:]), [])] * 400)
+    add_claims("Bo", [(scope({"company": bought}, lines[:1], without_sites=site_ids[1:]), [])] * 400)
     return bought, buyer_with(1, 1)
 
 
-def carved_companies():
+def most_carved_companies():
     bought, company_ids = add_group(20_000)
-    add_claims("Bo", [(without_companies(bought, lines[:1], company_ids[1:]), [])] * 400)
+    add_claims("Bo", [(scope({"company": bought}, lines[:1], without_companies=company_ids[1:]), [])] * 400)
     return bought, buyer_with(1, 1)
 
 
-def timed(path, body=None):
-    started = time.monotonic()
-    reply = ok(ADMIN, path, body)
-    print(f"  {path}: {time.monotonic() - started:.1f} s", flush=True)
-    return reply
-
-
-def settle(shape):
+def settle(bought, buyer):
     """Accepts the proposal if it can be, or else declines it."""
-    bought, buyer = shape()
-    recorded = timed("/acquisitions", {"company_id": bought, "acquirer_id": buyer})
-    path, proposal = f"/acquisitions/{recorded['id']}", recorded["proposal"]
+    with timed("  record"):
+        recorded = record_acquisition(bought, buyer)
+    proposal = recorded["proposal"]
     free = sum(len(item["site_ids"]) for item in proposal["items"] if item["basis"] != "already_protected")
     names = sum(1 + len(item["others"]) for item in proposal["items"])
     print(f"  {free} free slots, {len(proposal['items'])} items, {names} names")
 
-    assert timed(path) == recorded
-    answer = ("accept", {"version": proposal["version"]}) if free <= 1_000_000 else ("decline", {})
-    assert timed(f"{path}/{answer[0]}", answer[1])["proposal"] == proposal
-    assert timed(path)["proposal"] == proposal
+    with timed("  read"):
+        assert read_acquisition(recorded) == recorded
+    answer = accept if free <= 1_000_000 else decline
+    with timed(f"  {answer.__name__}"):
+        assert answer(recorded)["proposal"] == proposal
+    with timed("  read again"):
+        assert read_acquisition(recorded)["proposal"] == proposal
 
 
-SHAPES = [companies, levels, slots, items, protected, own_lines, claims, overlaps, carved_sites, carved_companies]
+SIZES = [
+    most_companies, most_sites, most_slots, most_named_claims, most_protected_slots, most_product_lines, most_claims,
+    most_lines_times_sites, most_carved_sites, most_carved_companies,
+]
 
 with running():
     ann, _, lines = add_reseller("Ann"), add_reseller("Bo"), add_lines(10_000)
-    for shape in SHAPES:
-        if shape.__name__ in sys.argv[1:] or not sys.argv[1:]:
-            print(shape.__name__, flush=True)
-            settle(shape)
+    for size in SIZES:
+        if size.__name__ in sys.argv[1:] or not sys.argv[1:]:
+            print(size.__name__, flush=True)
+            settle(*size())

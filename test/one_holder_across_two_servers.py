@@ -3,24 +3,27 @@
 import random
 from concurrent.futures import ThreadPoolExecutor
 
-from support.service import ADMIN, PORT, add_reseller, call, ok, protected, running
+from support.routes import add, add_reseller, protected, register
+from support.service import PORT, Refused, running
+
+
+def slots_won(attempt):
+    reseller, port, company, line = attempt
+    try:
+        return protected(register(reseller, {"company": company}, [line], port=port))
+    except Refused as refused:
+        assert refused.reason == "409 already_protected", refused
+        return []
+
 
 with running(), running(PORT + 1):
     rng = random.Random(1)
     resellers = [add_reseller(f"Reseller {n}") for n in range(8)]
-    lines = [ok(ADMIN, "/product-lines", {"name": f"Line {n}"})["id"] for n in range(10)]
+    lines = [add("/product-lines", f"Line {n}") for n in range(10)]
     companies, sites = [], []
     for _ in range(30):
-        parent = rng.choice(companies) if companies else None
-        companies.append(ok(ADMIN, "/companies", {"name": "Company", "parent_id": parent})["id"])
-        sites.append(ok(ADMIN, f"/companies/{companies[-1]}/sites", {"name": "Site"})["id"])
-
-    def register(attempt):
-        reseller, port, company, line = attempt
-        body = {"target": {"company": company}, "product_lines": [line], "value_cents": 1}
-        status, reply = call(reseller, "/claims", body, port)
-        assert status == 201 or reply["code"] == "already_protected", (status, reply)
-        return protected(reply) if status == 201 else []
+        companies.append(add("/companies", "Company", parent_id=rng.choice(companies) if companies else None))
+        sites.append(add(f"/companies/{companies[-1]}/sites", "Site"))
 
     attempts = [
         (rng.choice(resellers), PORT + rng.randrange(2), company, line)
@@ -28,6 +31,6 @@ with running(), running(PORT + 1):
         for company in reversed(companies)
     ]
     with ThreadPoolExecutor(16) as pool:
-        promised = [slot for slots in pool.map(register, attempts) for slot in slots]
+        promised = [slot for slots in pool.map(slots_won, attempts) for slot in slots]
 
     assert sorted(promised) == [(site, line) for site in sites for line in lines]

@@ -1,30 +1,27 @@
 #!/usr/bin/env python3
 """The limit on accepting: a proposal with over a million free slots is refused, stays pending and can be declined."""
-from support.customers import add_family, add_lines
-from support.service import ADMIN, add_reseller, call, ok, protected, register, running
-
-
-def refusal(token, path, body):
-    status, reply = call(token, path, body)
-    return status, reply.get("code")
+from support.routes import (
+    accept, add_reseller, decline, protected, read_acquisition, read_claim, record_acquisition, register,
+)
+from support.seeding import add_family, add_lines
+from support.service import refusal, running
 
 
 def offer(ann, cy, sites, lines):
     buyer, [own_site] = add_family(1)
-    claim = register(ann, buyer, lines)
+    claim = register(ann, {"company": buyer}, lines)
     bought, site_ids = add_family(sites)
-    recorded = ok(ADMIN, "/acquisitions", {"company_id": bought, "acquirer_id": buyer})
-    path, version = f"/acquisitions/{recorded['id']}", recorded["proposal"]["version"]
+    recorded = record_acquisition(bought, buyer)
 
-    assert refusal(ADMIN, f"{path}/accept", {"version": "stale"}) == (409, "proposal_changed")
-    assert refusal(ADMIN, f"{path}/accept", {"version": version}) == (409, "too_large")
-    assert ok(ADMIN, path) == recorded and recorded["status"] == "pending"
-    assert protected(ok(ann, f"/claims/{claim['id']}")) == [(own_site, line) for line in lines]
+    assert refusal(accept, recorded, version="stale") == "409 proposal_changed"
+    assert refusal(accept, recorded) == "409 too_large"
+    assert read_acquisition(recorded) == recorded and recorded["status"] == "pending"
+    assert protected(read_claim(ann, claim)) == [(own_site, line) for line in lines]
 
-    late = {"target": {"site": site_ids[-1]}, "product_lines": lines[:1], "value_cents": 1}
-    assert refusal(cy, "/claims", late) == (409, "already_protected")
-    assert ok(ADMIN, f"{path}/decline", {})["proposal"] == recorded["proposal"]
-    assert ok(cy, "/claims", late)["outcome"] == "granted"
+    reserved = {"site": site_ids[-1]}
+    assert refusal(register, cy, reserved, lines[:1]) == "409 already_protected"
+    assert decline(recorded)["proposal"] == recorded["proposal"]
+    assert register(cy, reserved, lines[:1])["outcome"] == "granted"
 
 
 with running():

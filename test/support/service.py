@@ -6,13 +6,22 @@ import subprocess
 import time
 import urllib.error
 import urllib.request
+from types import SimpleNamespace
 
 ADMIN = "the-admin-token-for-scripts"
 PORT = int(os.environ["PORT"])
 
 
-def call(token, path, body=None, port=PORT, headers={}):
-    """Sends a POST if there's a body, or else a GET. Returns the status and the reply's JSON."""
+class Refused(Exception):
+    """An error from the server. Its `reason` has the status and the code, as in "409 too_large"."""
+
+    def __init__(self, path, status, reply):
+        super().__init__(path, status, reply)
+        self.reason = f"{status} {reply.get('code')}"
+
+
+def call(token, path, body=None, status=200, port=PORT, headers={}):
+    """Sends a POST if there's a body, or else a GET. Returns the reply's JSON, or raises Refused."""
     request = urllib.request.Request(
         f"http://127.0.0.1:{port}{path}",
         data=None if body is None else json.dumps(body).encode(),
@@ -20,42 +29,29 @@ def call(token, path, body=None, port=PORT, headers={}):
     )
     try:
         with urllib.request.urlopen(request, timeout=660) as reply:
-            return reply.status, json.load(reply)
-    except urllib.error.HTTPError as refusal:
-        return refusal.code, json.load(refusal)
+            assert reply.status == status, (path, reply.status)
+            return json.load(reply)
+    except urllib.error.HTTPError as error:
+        raise Refused(path, error.code, json.load(error)) from None
 
 
-def ok(token, path, body=None):
-    status, reply = call(token, path, body)
-    assert status in (200, 201), (path, status, reply)
-    return reply
+def refusal(request, *arguments, **options):
+    """Makes a request that has to be refused, and returns the reason."""
+    try:
+        request(*arguments, **options)
+    except Refused as refused:
+        return refused.reason
+    raise AssertionError(f"{request.__name__} wasn't refused")
 
 
-def add_reseller(name):
-    account = ok(ADMIN, "/accounts", {"name": name, "role": "reseller"})
-    return ok(ADMIN, f"/accounts/{account['id']}/token", {})["token"]
-
-
-def register(reseller, company, lines, without=()):
-    return ok(reseller, "/claims", {
-        "target": {"company": company},
-        "carve_outs": [{"site": site} for site in without],
-        "product_lines": lines,
-        "value_cents": 1,
-    })
-
-
-def acquire(company, buyer):
-    return ok(ADMIN, "/acquisitions", {"company_id": company, "acquirer_id": buyer})
-
-
-def protected(claim):
-    return [(site, group["product_line_id"]) for group in claim["protected"] for site in group["site_ids"]]
-
-
-def on_each_line(lines, site_ids):
-    """A claim's `protected` or `unprotected`, if it has the same sites for each product line."""
-    return [{"product_line_id": line, "site_ids": site_ids} for line in lines if site_ids]
+@contextlib.contextmanager
+def timed(label=None):
+    """Sets the `seconds` that the block took, and prints them if there's a label."""
+    took, started = SimpleNamespace(), time.monotonic()
+    yield took
+    took.seconds = time.monotonic() - started
+    if label:
+        print(f"{label}: {took.seconds:.1f} s", flush=True)
 
 
 @contextlib.contextmanager
@@ -65,7 +61,7 @@ def running(port=PORT):
         server = subprocess.Popen([os.environ["PROGRAM"]], env=settings, stderr=log)
     try:
         for _ in range(600):
-            with contextlib.suppress(OSError):
+            with contextlib.suppress(OSError, Refused):
                 call(ADMIN, "/accounts", port=port)
                 break
             time.sleep(0.1)
