@@ -6,6 +6,12 @@ import server/scenarios { Reply, TestClient, as_user, day, kill, start, wait }
 
 pub const admin_token: Str = "the admin's token for tests"
 
+// The first migration adds the admin's account, and a scene adds its resellers in this order.
+pub const admin_id = 1
+pub const ann_id = 2
+pub const bo_id = 3
+pub const cy_id = 4
+
 fn with_token(name: Str, token: Str) -> TestClient {
   as_user(name).with_header("authorization", "Bearer {token}")
 }
@@ -61,6 +67,11 @@ pub fn refusal(reply: Reply) -> Text { "{reply.status()} {reply.text_at("code")}
 pub fn site(id: Int) -> Text { json.object().put("site", id).finish() }
 pub fn company(id: Int) -> Text { json.object().put("company", id).finish() }
 
+// A claim's scope, as it's stored.
+pub fn scope_on_pumps(target: Str, carve_outs: [Text] = []) -> Text {
+  "\{\"target\": {target}, \"carve_outs\": [{carve_outs.join(",")}], \"product_lines\": [1]\}"
+}
+
 pub fn register(
   reseller: TestClient,
   target: Str,
@@ -95,6 +106,8 @@ fn sites_in(reply: Reply, field: Str, line: Int) -> List<Int> {
 // The path of the claim that a registration made.
 pub fn claim_path(registered: Reply) -> Text { "/claims/{registered.text_at("id")}" }
 
+pub fn withdraw(reseller: TestClient, path: Str) -> Reply { reseller.post("{path}/withdraw", "") }
+
 // One field of each item in a list.
 pub fn in_list(page: Reply, field: Str = "id") -> List<Text> {
   List.filled_by(page.int_at("items.size"), at => page.text_at("items.{at}.{field}"))
@@ -119,12 +132,12 @@ pub fn proposal_items(reply: Reply) -> List<ProposalItem> {
   json.decode<List<ProposalItem>>(reply.json_at("proposal.items"))
 }
 
-// A line for each item of an acquisition's proposal. Accounts 2 to 4 have to be Ann, Bo and Cy.
+// A line for each item of an acquisition's proposal.
 pub fn proposed(reply: Reply) -> List<Text> {
-  names = ["ann", "bo", "cy"]
+  names = Map.of_pairs([(ann_id, "ann"), (bo_id, "bo"), (cy_id, "cy")])
   proposal_items(reply).map(item => {
-    keeper = names[item.keeper.reseller_id - 2]
-    others = item.others.map(other => " over {names[other.reseller_id - 2]}").join("")
+    keeper = names[item.keeper.reseller_id]
+    others = item.others.map(other => " over {names[other.reseller_id]}").join("")
     "line {item.product_line_id} at {item.site_ids}: {keeper}{others}, {item.basis}"
   })
 }

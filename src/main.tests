@@ -9,9 +9,9 @@ import server/two_worlds
 import ./access { LineId, SiteId }
 import ./helpers {
   accept, acquire, add_account, add_company, add_customers, add_line, add_reseller, add_site, admin,
-  admin_token, approve, ask, claim_path, company, decline, deny, in_list, on_day, proposed,
-  protected, refusal, register, request_path, sign_in, site, skip_days, spans, unprotected,
-  waiting_behind,
+  admin_id, admin_token, ann_id, approve, bo_id, withdraw, scope_on_pumps, ask, claim_path, company,
+  decline, deny, in_list, on_day, proposed, protected, refusal, register, request_path, sign_in,
+  site, skip_days, spans, unprotected, waiting_behind,
 }
 import ./random_play
 import ./scopes { Slot }
@@ -24,6 +24,11 @@ with Keys, KeyChecks =
 
 fn with_server(scene: fn()) { test_db.run(main, database.Migrations.steps, scene) }
 
+// The database has only run the first few migrations, and has these rows, when the server starts.
+fn with_server_on(migrated: Size, rows: [Sql], scene: fn()) {
+  test_db.run(main, database.Migrations.steps[..migrated], inserts: rows, scene)
+}
+
 // ## Accounts
 
 test "only managers see accounts and hand out tokens, and a new token ends the last one" {
@@ -32,8 +37,8 @@ test "only managers see accounts and hand out tokens, and a new token ends the l
     expect meg.get("/accounts").text_at("items.1.name") == "ann"
     expect ann.get("/accounts").status() == 403 and anonymous().get("/accounts").status() == 401
     expect ann.post("/accounts", `{"name":"eve","role":"manager"}`).status() == 403
-    expect ann.post("/accounts/2/token", "").status() == 403
-    expect meg.post("/accounts/2/token", "").status() == 201
+    expect ann.post("/accounts/{ann_id}/token", "").status() == 403
+    expect meg.post("/accounts/{ann_id}/token", "").status() == 201
     expect ann.get("/accounts").status() == 401
   })
 }
@@ -208,10 +213,10 @@ test "managers see every claim, and a reseller only its own" {
     for reader in [ann, admin()] {
       expect reader.get(path).body == registered.body
       expect reader.get("/claims").int_at("items.0.value_cents") == 500_000
-      expect reader.get("/sites/3/protections").int_at("items.0.reseller_id") == 2
+      expect reader.get("/sites/3/protections").int_at("items.0.reseller_id") == ann_id
     }
 
-    expect bo.get(path).status() == 404 and bo.post("{path}/withdraw", "").status() == 404
+    expect bo.get(path).status() == 404 and withdraw(bo, path).status() == 404
     expect bo.get("/claims").int_at("items.size") == 0
     expect bo.get("/sites/3/protections").int_at("items.size") == 0
   })
@@ -220,19 +225,19 @@ test "managers see every claim, and a reseller only its own" {
 test "a withdrawn claim frees its sites on the next day, and its past days stay on record" {
   with_resellers((ann, bo, _) => {
     (path, kept) = (claim_path(register(ann, site(1))), claim_path(register(ann, site(2))))
-    expect ann.post("{path}/withdraw", "").text_at("status") == "withdrawn"
-    expect refusal(ann.post("{path}/withdraw", "")) == "409 not_active"
+    expect withdraw(ann, path).text_at("status") == "withdrawn"
+    expect refusal(withdraw(ann, path)) == "409 not_active"
     expect register(bo, site(1)).status() == 409
 
     skip_days(1)
     expect protected(register(bo, company(1))) == [1, 3]
     expect protected(ann.get(path)) == [] and protected(ann.get(kept)) == [2]
-    expect admin().get("/sites/1/protections").int_at("items.0.reseller_id") == 3
-    expect admin().get("/sites/1/protections?on=2027-03-01").int_at("items.0.reseller_id") == 2
+    expect admin().get("/sites/1/protections").int_at("items.0.reseller_id") == bo_id
+    expect admin().get("/sites/1/protections?on=2027-03-01").int_at("items.0.reseller_id") == ann_id
 
     skip_days(89)
     expect ann.get(kept).text_at("status") == "expired"
-    expect refusal(ann.post("{kept}/withdraw", "")) == "409 not_active"
+    expect refusal(withdraw(ann, kept)) == "409 not_active"
   })
 }
 
@@ -240,7 +245,7 @@ test "a claim can be withdrawn on its last day" {
   with_resellers((ann, _, _) => {
     path = claim_path(register(ann, site(1)))
     skip_days(89)
-    expect ann.post("{path}/withdraw", "").text_at("last_day") == "2027-05-29"
+    expect withdraw(ann, path).text_at("last_day") == "2027-05-29"
   })
 }
 
@@ -252,7 +257,7 @@ test "claims are filtered by status and by last day" {
     skip_days(89)  // It's 2027-05-30.
     (withdrawn, rivals) =
       (register(ann, site(3)).text_at("id"), register(bo, site(4)).text_at("id"))
-    _ = ann.post("/claims/{withdrawn}/withdraw", "")
+    _ = withdraw(ann, "/claims/{withdrawn}")
 
     expect in_list(admin().get("/claims?status=active")) == [rivals, ending]
     expect in_list(ann.get("/claims?status=active")) == [ending]
@@ -292,7 +297,7 @@ test "protection stays within its claim's days, even if one copy's clock is behi
     expect admin().with_host("behind").post("/companies/6/sites", `{"name":"Annex"}`).status()
       == 201
     expect ann.get("/sites/7/protections").text_at("items.0.first_day") == "2027-03-01"
-    expect ann.with_host("behind").post("{path}/withdraw", "").text_at("last_day") == "2027-03-01"
+    expect withdraw(ann.with_host("behind"), path).text_at("last_day") == "2027-03-01"
   })
 }
 
@@ -319,7 +324,7 @@ test "a new site goes to the oldest active claim that covers it, until that clai
     withdrawn = claim_path(register(cy, company(3)))
     older = claim_path(register(ann, company(2)))
     younger = claim_path(register(bo, company(1), lines: [1, 2]))
-    _ = cy.post("{withdrawn}/withdraw", "")
+    _ = withdraw(cy, withdrawn)
 
     expect add_site("Annex", 3) == 7
     expect protected(cy.get(withdrawn)) == [3] and protected(ann.get(older)) == [2, 7]
@@ -338,31 +343,12 @@ test "a carve-out keeps a claim from a new site, unless it has become the target
   with_resellers((ann, bo, _) => {
     _ = register(ann, company(1), carve_outs: [company(3)])
     _ = register(bo, company(1), lines: [1, 2])
-    expect spans(add_site("Annex", 3)).map(span => span.0) == [3, 3]
-    expect spans(add_site("Depot", 2)).map(span => span.0) == [2, 3]
+    expect spans(add_site("Annex", 3)).map(span => span.0) == [bo_id, bo_id]
+    expect spans(add_site("Depot", 2)).map(span => span.0) == [ann_id, bo_id]
 
     _ = (acquire(3, acquirer_id: 6), acquire(1, acquirer_id: 3))
-    expect spans(add_site("Yard", 2)).map(span => span.0) == [2, 3]
+    expect spans(add_site("Yard", 2)).map(span => span.0) == [ann_id, bo_id]
     expect spans(add_site("Mill", 3)).is_empty()
-  })
-}
-
-test "the carve-outs of a claim that an older build saved still count" {
-  // Ann claimed Acme without sites 1 and 4 or Acme East, and Acme then sold Bolt to Cog.
-  earlier: Sql = """
-    insert into account (name, role) values ('ann', 'reseller');
-    insert into product_line (name) values ('Pumps');
-    insert into company (name, parent_id) values ('Acme', null), ('Acme East', 1), ('Cog', null), ('Bolt', 3);
-    insert into site (name, company_id) select 'Site', 4 from generate_series(1, 4);
-    insert into claim (id, reseller_id, scope, value_cents, outcome, registered_at, last_day) values (
-      gen_random_uuid(), 2,
-      '\{"target": \{"company": 1}, "carve_outs": [\{"site": 4}, \{"company": 2}, \{"site": 1}], "product_lines": [1]}',
-      1, 'granted', now(), '2027-05-29')
-    """
-  test_db.run(main, database.Migrations.steps[..20], inserts: [earlier], () => {
-    expect spans(add_site("Annex", 1)).size == 1 and spans(add_site("Depot", 2)).is_empty()
-    expect proposed(acquire(4, acquirer_id: 1)) == ["line 1 at [2, 3]: ann, uncontested"]
-    expect protected(register(add_reseller("bo"), company(4))) == [1, 4]
   })
 }
 
@@ -386,7 +372,7 @@ test "an acquisition moves a company and finds the overlaps, but changes no prot
 test "a free site is proposed for the oldest active claim that covers it" {
   with_resellers((ann, bo, cy) => {
     withdrawn = claim_path(register(cy, company(3)))
-    _ = (register(bo, company(2)), register(ann, company(1)), cy.post("{withdrawn}/withdraw", ""))
+    _ = (register(bo, company(2)), register(ann, company(1)), withdraw(cy, withdrawn))
     expect proposed(acquire(4, acquirer_id: 3)) == ["line 1 at [4, 5]: bo over ann, seniority"]
   })
 }
@@ -427,7 +413,7 @@ test "carve-outs count wherever they fall among thousands of sites, in any order
     path = claim_path(register(bo, company(bolt)))
     expect register(ann, company(acme), carve_outs: carved.map(site)).text_at("outcome")
       == "trimmed"
-    _ = bo.post("{path}/withdraw", "")
+    _ = withdraw(bo, path)
     skip_days(1)
     expect acquire(bolt, acquirer_id: cog).text_at("status") == "nothing_to_settle"
 
@@ -495,7 +481,7 @@ test "a proposal that has lost its only claim stays pending, and accepting it pr
   with_independent_companies((ann, _, _) => {
     path = claim_path(register(ann, company(1)))
     recorded = acquire(2, acquirer_id: 1)
-    _ = ann.post("{path}/withdraw", "")
+    _ = withdraw(ann, path)
     emptied = admin().get("/acquisitions/1")
     expect emptied.text_at("status") == "pending" and proposed(emptied) == []
     expect refusal(accept(recorded)) == "409 proposal_changed"
@@ -566,18 +552,6 @@ test "declining is for managers, counts once, and can be retried under a key" {
   })
 }
 
-test "an acquisition that an older build settled still shows its proposal" {
-  earlier: Sql = """
-    insert into company (name, parent_id) values ('Acme', null), ('Bolt', 1);
-    insert into acquisition (
-      company_id, acquirer_id, recorded_by, recorded_at, site_ids, newcomer_ids, status, settled_proposal)
-    values (2, 1, 1, now(), '\{}', '\{}', 'declined', '\{"version": "as read", "items": []}')
-    """
-  test_db.run(main, database.Migrations.steps[..20], inserts: [earlier], () => {
-    expect admin().get("/acquisitions/1").json_at("proposal") == `{"version":"as read","items":[]}`
-  })
-}
-
 test "an acquisition that touches no claim doesn't wait for a manager" {
   with_resellers((_, _, _) => {
     expect acquire(4, acquirer_id: 1).text_at("status") == "nothing_to_settle"
@@ -590,7 +564,7 @@ test "when a settlement and a new claim race for a site, the keeper gets it" {
     recorded = acquire(6, acquirer_id: 1)
     replies = tasks.map_index(2, i => if i == 0 { accept(recorded) } else { register(bo, site(6)) })
     expect replies[0].status() == 200 and refusal(replies[1]) == "409 already_protected"
-    expect admin().get("/sites/6/protections").int_at("items.0.reseller_id") == 2
+    expect admin().get("/sites/6/protections").int_at("items.0.reseller_id") == ann_id
   })
 }
 
@@ -640,7 +614,7 @@ test "declining a proposal releases its slots" {
 test "a withdrawal releases reserved slots at once, and protected ones when the day ends" {
   with_resellers((ann, _, cy) => {
     path = claim_path(register(ann, company(1)))
-    _ = (acquire(4, acquirer_id: 1), ann.post("{path}/withdraw", ""))
+    _ = (acquire(4, acquirer_id: 1), withdraw(ann, path))
     expect register(cy, site(4)).text_at("outcome") == "granted"
     expect refusal(register(cy, site(1))) == "409 already_protected"
   })
@@ -659,7 +633,7 @@ test "a reservation lasts through the last day of the claim that it's for" {
 test "a held slot in a proposal is reserved once its protection ends" {
   with_resellers((ann, bo, cy) => {
     (older, holder) = (register(ann, company(1)), register(bo, site(4)))
-    _ = (acquire(4, acquirer_id: 1), bo.post("{claim_path(holder)}/withdraw", ""))
+    _ = (acquire(4, acquirer_id: 1), withdraw(bo, claim_path(holder)))
     skip_days(1)
     expect refusal(register(cy, site(4))) == "409 already_protected"
 
@@ -687,30 +661,6 @@ test "a pending proposal doesn't reserve the sites of a later one that was decli
   })
 }
 
-test "a proposal from before there were reservations has them, and granted claims are kept" {
-  // Ann claimed Acme, Acme bought Bolt, and then Bo took site 2 of Bolt's sites 1 and 2.
-  earlier: Sql = """
-    insert into account (name, role) values ('ann', 'reseller'), ('bo', 'reseller');
-    insert into product_line (name) values ('Pumps');
-    insert into company (name, parent_id) values ('Acme', null), ('Bolt', 1);
-    insert into site (name, company_id) values ('Boise', 2), ('Butte', 2);
-    insert into claim (id, reseller_id, scope, value_cents, outcome, registered_at, last_day)
-      select gen_random_uuid(), reseller_id,
-        jsonb_build_object(
-          'target', jsonb_build_object(kind, id), 'carve_outs', '[]'::jsonb, 'product_lines', '[1]'::jsonb),
-        1, 'granted', now(), '2027-05-29'
-      from (values (2, 'company', 1), (3, 'site', 2)) asked (reseller_id, kind, id);
-    insert into protection select id, 3, 2, 1, '2027-03-01', last_day from claim where reseller_id = 3;
-    insert into acquisition (company_id, acquirer_id, recorded_by, recorded_at, site_ids, newcomer_ids)
-      select 2, 1, 1, now(), array[1, 2], array[id] from claim where reseller_id = 2
-    """
-  test_db.run(main, database.Migrations.steps[..20], inserts: [earlier], () => {
-    expect refusal(register(add_reseller("cy"), site(1))) == "409 already_protected"
-    expect proposed(accept(admin().get("/acquisitions/1")))
-      == ["line 1 at [1]: ann, uncontested", "line 1 at [2]: bo over ann, already_protected"]
-  })
-}
-
 // ## Asking for more days
 
 test "only a claim's reseller asks, with good input, in its last 30 days and once at a time" {
@@ -733,7 +683,7 @@ test "only a claim's reseller asks, with good input, in its last 30 days and onc
     asked = ask(ann, path, 30, "é".repeat(500))
     expect asked.status() == 201 and asked.text_at("status") == "pending"
     expect asked.text_at("claim_id") == registered.text_at("id")
-      and asked.int_at("reseller_id") == 2
+      and asked.int_at("reseller_id") == ann_id
     expect asked.int_at("days") == 30 and asked.text_at("new_last_day") == on_day(120)
     expect asked.text_at("reason") == "é".repeat(500)
     expect asked.text_at("requested_at").starts_with(on_day(61))
@@ -801,7 +751,7 @@ test "only a manager is shown who's waiting, and only while the request is pendi
     asked = ask(ann, claim_path(registered), 30)
     path = request_path(asked)
     expect admin().get(path).json_at("waiting")
-      == "[\{\"claim_id\":\"{trimmed.text_at("id")}\",\"reseller_id\":3,\"last_day\":\"{on_day(139)}\"\}]"
+      == "[\{\"claim_id\":\"{trimmed.text_at("id")}\",\"reseller_id\":{bo_id},\"last_day\":\"{on_day(139)}\"\}]"
     for reply in [asked, ann.get(path), admin().get("/extensions")] {
       expect not reply.contains("waiting")
     }
@@ -814,7 +764,7 @@ test "only a manager is shown who's waiting, and only while the request is pendi
     expect in_list(admin().get(ending)) == [] and not admin().get(path).contains("waiting")
 
     skip_days(39)  // She's still senior to Bo.
-    expect spans(add_site("Annex", 2)) == [(2, on_day(100), on_day(120))]
+    expect spans(add_site("Annex", 2)) == [(ann_id, on_day(100), on_day(120))]
   })
 }
 
@@ -829,7 +779,7 @@ test "a claim only waits if it's a rival's, active, and covers a slot that's pro
 
     // Each of these has a product line of its own, so that it isn't refused.
     _ = register(ann, site(2), lines: [1, add_line("Hoses")])
-    _ = bo.post("{claim_path(register(bo, site(2), lines: [1, add_line("Seals")]))}/withdraw", "")
+    _ = withdraw(bo, claim_path(register(bo, site(2), lines: [1, add_line("Seals")])))
     _ = register(bo, company(1), lines: [1, add_line("Tanks")], carve_outs: [company(2)])
     expect waiting_behind(asked) == []
 
@@ -854,11 +804,12 @@ test "an approval moves the last day of a claim and its protection, and is final
 
     approved = approve(asked)
     expect approved.status() == 200 and approved.text_at("status") == "approved"
-    expect approved.int_at("answered_by") == 1
+    expect approved.int_at("answered_by") == admin_id
     expect approved.text_at("answered_at").starts_with(on_day(61))
     for reply in [approve(asked), deny(asked)] { expect refusal(reply) == "409 not_pending" }
     expect ann.get(path).text_at("last_day") == on_day(120)
-    expect spans(1) == [(2, on_day(1), on_day(120))] and spans(6) == [(2, on_day(1), on_day(90))]
+    expect spans(1) == [(ann_id, on_day(1), on_day(120))]
+      and spans(6) == [(ann_id, on_day(1), on_day(90))]
 
     skip_days(59)
     expect refusal(register(bo, site(1))) == "409 already_protected"
@@ -885,7 +836,7 @@ test "a claim is extended again and again, up to 270 days" {
     expect refusal(ask(ann, path, 31)) == "409 already_pending"
     expect in_list(ann.get("/extensions?claim_id={registered.text_at("id")}"), "new_last_day")
       == [on_day(270), on_day(240), on_day(180)]
-    expect approve(last).status() == 200 and spans(1) == [(2, on_day(1), on_day(270))]
+    expect approve(last).status() == 200 and spans(1) == [(ann_id, on_day(1), on_day(270))]
   })
 }
 
@@ -896,10 +847,10 @@ test "a denial leaves the claim as it was, and a withdrawal lapses the next requ
     skip_days(69)
     denied = deny(ask(ann, path, 30))
     expect denied.status() == 200 and refusal(approve(denied)) == "409 not_pending"
-    expect ann.get(path).body == registered.body and spans(1) == [(2, on_day(1), on_day(90))]
+    expect ann.get(path).body == registered.body and spans(1) == [(ann_id, on_day(1), on_day(90))]
 
     again = ask(ann, path, 30)
-    _ = ann.post("{path}/withdraw", "")
+    _ = withdraw(ann, path)
     expect in_list(ann.get("/extensions"), "status") == ["lapsed", "denied"]
     expect refusal(approve(again)) == "409 not_pending"
     expect refusal(ask(ann, path, 30)) == "409 not_active"
@@ -917,9 +868,9 @@ test "proposals, reservations, new sites and withdrawal go by the new last day" 
     skip_days(30)
     expect refusal(register(cy, site(4))) == "409 already_protected"
     expect accept(admin().get("/acquisitions/1")).status() == 200
-    for id in [4, add_site("Annex", 1)] { expect spans(id) == [(2, on_day(100), on_day(120))] }
-    expect ann.post("{path}/withdraw", "").status() == 200
-    expect spans(1) == [(2, on_day(1), on_day(100))]
+    for id in [4, add_site("Annex", 1)] { expect spans(id) == [(ann_id, on_day(100), on_day(120))] }
+    expect withdraw(ann, path).status() == 200
+    expect spans(1) == [(ann_id, on_day(1), on_day(100))]
   })
 }
 
@@ -931,11 +882,11 @@ test "an approval covers a site that was gained after the request, and adds none
     skip_days(1)
     annex = add_site("Annex", 1)
     skip_days(1)
-    _ = (acquire(1, acquirer_id: 4), bo.post("{rivals}/withdraw", ""))
+    _ = (acquire(1, acquirer_id: 4), withdraw(bo, rivals))
     skip_days(1)
     expect approve(asked).status() == 200
-    expect spans(1) == [(2, on_day(1), on_day(120))]
-    expect spans(annex) == [(2, on_day(62), on_day(120))]
+    expect spans(1) == [(ann_id, on_day(1), on_day(120))]
+    expect spans(annex) == [(ann_id, on_day(62), on_day(120))]
     expect protected(ann.get(path)) == [1, 3, annex] and spans(2) == []
   })
 }
@@ -949,7 +900,7 @@ test "a site that was sold is extended too, and then cools off" {
     _ = acquire(6, acquirer_id: 1)
     skip_days(58)
     _ = approve(ask(ann, path, 10))
-    expect spans(6) == [(2, on_day(2), on_day(100))]
+    expect spans(6) == [(ann_id, on_day(2), on_day(100))]
     expect admin().get("/acquisitions/1").body == settled.body
 
     skip_days(53)
@@ -970,7 +921,7 @@ test "of several requests or answers at once, just one counts" {
     answers = tasks.map_index(3, i => if i == 1 { deny(asked) } else { approve(asked) })
     expect answers.map(reply => reply.status()).sorted() == [200, 409, 409]
     last_day = if answers[1].status() == 200 { 90 } else { 95 }
-    expect spans(1) == [(2, on_day(1), on_day(last_day))]
+    expect spans(1) == [(ann_id, on_day(1), on_day(last_day))]
   })
 }
 
@@ -980,15 +931,12 @@ test "when an approval and a withdrawal race, the claim ends today" {
     path = claim_path(register(ann, company(1)))
     skip_days(60)
     asked = ask(ann, path, 30)
-    replies = tasks.map_index(2, i => if i == approver {
-      approve(asked)
-    } else {
-      ann.post("{path}/withdraw", "")
-    })
+    replies =
+      tasks.map_index(2, i => if i == approver { approve(asked) } else { withdraw(ann, path) })
 
     status = ann.get(request_path(asked)).text_at("status")
     expect (replies[approver].status(), status) is (200, "approved") | (409, "lapsed")
-    expect replies[1 - approver].status() == 200 and spans(1) == [(2, on_day(1), on_day(61))]
+    expect replies[1 - approver].status() == 200 and spans(1) == [(ann_id, on_day(1), on_day(61))]
   })
 }
 
@@ -1035,9 +983,9 @@ test "a claim that's approved on the seventh day is extended again, and its gap 
 
     expect approve(ask(ann, path, 10)).status() == 200
     expect ann.get(path).text_at("last_day") == on_day(130)
-    expect spans(2, on: 90) == [(2, on_day(1), on_day(90))]
+    expect spans(2, on: 90) == [(ann_id, on_day(1), on_day(90))]
     expect spans(2, on: 91) == [] and spans(2, on: 96) == []
-    expect spans(2) == [(2, on_day(97), on_day(130))]
+    expect spans(2) == [(ann_id, on_day(97), on_day(130))]
 
     skip_days(44)
     expect refusal(register(ann, site(2))) == "409 cooling_off"
@@ -1052,9 +1000,9 @@ test "a claim that was approved late is withdrawn as usual" {
     (path, asked) = leave_unanswered(ann, until: 93)
     _ = approve(asked)
     skip_days(later)
-    expect ann.post("{path}/withdraw", "").status() == 200
-    expect spans(2, on: 90) == [(2, on_day(1), on_day(90))]
-    expect spans(2) == [(2, on_day(93), on_day(93 + later))]
+    expect withdraw(ann, path).status() == 200
+    expect spans(2, on: 90) == [(ann_id, on_day(1), on_day(90))]
+    expect spans(2) == [(ann_id, on_day(93), on_day(93 + later))]
     expect refusal(register(ann, site(2))) == "409 already_protected"
 
     skip_days(1)
@@ -1067,7 +1015,7 @@ test "a claim is expired like any other while its request waits, and once that's
   with_resellers((ann, _, _) => {
     (path, asked) = leave_unanswered(ann, until: 92)
     expect refusal(ask(ann, path, 30)) == "409 not_active"
-    expect refusal(ann.post("{path}/withdraw", "")) == "409 not_active"
+    expect refusal(withdraw(ann, path)) == "409 not_active"
     expect refusal(register(ann, site(2))) == "409 cooling_off"
 
     skip_days(1)
@@ -1096,14 +1044,14 @@ test "a request lapses once its new last day has passed" {
 test "a request can be approved on its new last day" {
   with_resellers((ann, _, _) => {
     (_, asked) = leave_unanswered(ann, until: 93, days: 3)
-    expect approve(asked).status() == 200 and spans(2) == [(2, on_day(93), on_day(93))]
+    expect approve(asked).status() == 200 and spans(2) == [(ann_id, on_day(93), on_day(93))]
   })
 }
 
 test "a withdrawn claim's request gets no extra week" {
   with_resellers((ann, _, _) => {
     (path, asked) = leave_unanswered(ann, until: 88)
-    _ = ann.post("{path}/withdraw", "")
+    _ = withdraw(ann, path)
     expect ann.get(request_path(asked)).text_at("status") == "lapsed"
     skip_days(1)
     expect refusal(approve(asked)) == "409 not_pending"
@@ -1123,7 +1071,7 @@ test "an expired claim's request shows who's waiting, and its approval keeps its
     expect approve(asked).status() == 200
 
     skip_days(9)
-    expect spans(add_site("Annex", 2)) == [(2, on_day(100), on_day(120))]
+    expect spans(add_site("Annex", 2)) == [(ann_id, on_day(100), on_day(120))]
   })
 }
 
@@ -1135,14 +1083,14 @@ test "a late approval leaves out what a rival has taken, and later ones don't br
     skip_days(1)
     expect approve(asked).status() == 200
     expect protected(ann.get(path)) == [2] and unprotected(ann.get(path)) == [3]
-    expect spans(3) == [(3, on_day(92), on_day(181))]
+    expect spans(3) == [(bo_id, on_day(92), on_day(181))]
 
     again = ask(ann, path, 10)
     expect waiting_behind(again) == []
-    _ = bo.post("{claim_path(rivals)}/withdraw", "")
+    _ = withdraw(bo, claim_path(rivals))
     skip_days(30)
     expect approve(again).status() == 200
-    expect spans(2) == [(2, on_day(123), on_day(130))]
+    expect spans(2) == [(ann_id, on_day(123), on_day(130))]
     expect protected(register(cy, company(2))) == [3]
   })
 }
@@ -1150,12 +1098,13 @@ test "a late approval leaves out what a rival has taken, and later ones don't br
 test "a late approval gives back a slot that a rival held until yesterday, but not until tonight" {
   with_resellers((ann, bo, _) => {
     (_, asked) = leave_unanswered(ann, until: 92)
-    _ = bo.post("{claim_path(register(bo, site(2)))}/withdraw", "")
+    _ = withdraw(bo, claim_path(register(bo, site(2))))
     skip_days(1)
-    _ = bo.post("{claim_path(register(bo, site(3)))}/withdraw", "")
+    _ = withdraw(bo, claim_path(register(bo, site(3))))
     expect approve(asked).status() == 200
-    expect spans(2, on: 92) == [(3, on_day(92), on_day(92))]
-    expect spans(2) == [(2, on_day(93), on_day(120))] and spans(3) == [(3, on_day(93), on_day(93))]
+    expect spans(2, on: 92) == [(bo_id, on_day(92), on_day(92))]
+    expect spans(2) == [(ann_id, on_day(93), on_day(120))]
+      and spans(3) == [(bo_id, on_day(93), on_day(93))]
   })
 }
 
@@ -1192,33 +1141,8 @@ test "when a late approval and a rival's claim race, the first gets all of the s
     expect replies[approver].status() == 200 and ann.get(path).text_at("status") == "active"
     rivals = replies[1 - approver]
     expect rivals.status() == 201 or refusal(rivals) == "409 already_protected"
-    (holder, last_day) = if rivals.status() == 201 { (3, 181) } else { (2, 120) }
+    (holder, last_day) = if rivals.status() == 201 { (bo_id, 181) } else { (ann_id, 120) }
     for id in [2, 3] { expect spans(id) == [(holder, on_day(92), on_day(last_day))] }
-  })
-}
-
-test "a request that had lapsed before there were late answers gets its seven days" {
-  // Ann's claim ended seven days ago. The rules wouldn't let its protection be added now.
-  earlier: Sql = """
-    alter table protection disable trigger user;
-    insert into account (name, role) values ('ann', 'reseller');
-    insert into product_line (name) values ('Pumps');
-    insert into company (name) values ('Acme');
-    insert into site (name, company_id) values ('Akron', 1);
-    insert into claim (id, reseller_id, scope, value_cents, outcome, registered_at, last_day)
-      select gen_random_uuid(), 2,
-        jsonb_build_object(
-          'target', jsonb_build_object('site', 1), 'carve_outs', '[]'::jsonb, 'product_lines', '[1]'::jsonb),
-        1, 'granted', '2026-11-25 09:00Z', '2027-02-22';
-    insert into protection select id, 2, 1, 1, last_day - 89, last_day from claim;
-    alter table protection enable trigger user;
-    insert into extension (id, claim_id, reseller_id, days, reason, new_last_day, requested_at)
-      select gen_random_uuid(), id, 2, 30, 'Late', last_day + 30, '2027-02-20 09:00Z' from claim
-    """
-  test_db.run(main, database.Migrations.steps[..30], inserts: [earlier], () => {
-    [id] = in_list(admin().get("/extensions?status=pending")) else panic("one is pending")
-    expect approve(admin().get("/extensions/{id}")).status() == 200
-    expect spans(1) == [(2, "2027-03-01", "2027-03-24")]
   })
 }
 
@@ -1246,11 +1170,11 @@ test "a withdrawn claim's slots cool off, unless it was registered on the same d
     path = claim_path(register(ann, company(1)))
     skip_days(1)
     annex = add_site("Annex", 1)  // She only protects it for a day, but her claim is older.
-    _ = ann.post("{path}/withdraw", "")
+    _ = withdraw(ann, path)
     expect refusal(register(ann, site(1))) == "409 already_protected"
 
     skip_days(1)
-    expect bo.post("{claim_path(register(bo, site(1)))}/withdraw", "").status() == 200
+    expect withdraw(bo, claim_path(register(bo, site(1)))).status() == 200
     for id in [1, annex] { expect refusal(register(ann, site(id))) == "409 cooling_off" }
     skip_days(1)
     expect register(bo, site(1)).text_at("outcome") == "granted"
@@ -1268,29 +1192,6 @@ test "cooling off leaves out what a claim only covered, and proposals and new si
     _ = register(ann, company(1))
     expect accept(acquire(4, acquirer_id: 1)).status() == 200
     expect protected(ann.get(claim_path(again))) == [4, 5, 7]
-  })
-}
-
-test "claims from before there were extensions can be extended, and cool off" {
-  // Ann's claim on site 1 ended 14 days ago, and the one on site 2 has 30 days left.
-  earlier: Sql = """
-    insert into account (name, role) values ('ann', 'reseller');
-    insert into product_line (name) values ('Pumps');
-    insert into company (name) values ('Acme');
-    insert into site (name, company_id) values ('Akron', 1), ('Ames', 1);
-    insert into claim (id, reseller_id, scope, value_cents, outcome, registered_at, last_day)
-      select gen_random_uuid(), 2,
-        jsonb_build_object(
-          'target', jsonb_build_object('site', id), 'carve_outs', '[]'::jsonb, 'product_lines', '[1]'::jsonb),
-        1, 'granted', (last_day - 89)::timestamp at time zone 'UTC', last_day
-      from (values (1, date '2027-02-15'), (2, date '2027-03-30')) asked (id, last_day);
-    insert into protection select id, 2, site_id, 1, last_day - 89, last_day from claim
-    """
-  test_db.run(main, database.Migrations.steps[..13], inserts: [earlier], () => {
-    ann = sign_in("ann", 2)
-    expect refusal(register(ann, site(1))) == "409 cooling_off"
-    expect approve(ask(ann, "/claims/{in_list(ann.get("/claims"))[0]}", 10)).status() == 200
-    expect spans(2) == [(2, "2026-12-31", "2027-04-09")]
   })
 }
 
@@ -1322,7 +1223,7 @@ test "withdrawing, declining and issuing a token take no fields" {
     for (caller, wrong_role, route, body) in [
       (ann, admin(), "{path}/withdraw", `{"product_lines": [2]}`),
       (admin(), ann, "/acquisitions/1/decline", `{"site_ids": [6]}`),
-      (admin(), ann, "/accounts/2/token", `{"expires": "2027-02-01"}`),
+      (admin(), ann, "/accounts/{ann_id}/token", `{"expires": "2027-02-01"}`),
     ] {
       expect refusal(caller.post(route, body)) == "400 unknown_name"
       expect wrong_role.post(route, body).status() == 403
@@ -1406,7 +1307,7 @@ fn give_bo_site_1(from: Str, to: Str, line: Int = 1) -> Text {
   attempt([
     """
       insert into protection (claim_id, reseller_id, site_id, product_line_id, first_day, last_day)
-      select id, reseller_id, 1, {line}, {from}::date, {to}::date from claim where reseller_id = 3
+      select id, reseller_id, 1, {line}, {from}::date, {to}::date from claim where reseller_id = {bo_id}
       """,
   ])
 }
@@ -1423,8 +1324,8 @@ test "the database refuses a second holder, and the loss of an active claim's si
     expect attempt(["update protection set last_day = first_day"])
       == "protection_ends_with_its_claim"
     expect attempt([
-      "update protection set last_day = last_day - 1 where reseller_id = 2",
-      "update claim set last_day = last_day - 1 where reseller_id = 2",
+      "update protection set last_day = last_day - 1 where reseller_id = {ann_id}",
+      "update claim set last_day = last_day - 1 where reseller_id = {ann_id}",
     ]) == "only_withdrawal_shortens_protection"
     expect ann.get("/sites/1/protections").text_at("items.0.last_day") == "2027-05-29"
   })
@@ -1441,7 +1342,7 @@ test "the database keeps new protection within its claim's days and product line
 
     skip_days(1)
     expect give_bo_site_1("2027-03-01", "2027-05-29") == rule  // That day has passed.
-    _ = bo.post("{path}/withdraw", "")
+    _ = withdraw(bo, path)
     expect give_bo_site_1("2027-03-02", "2027-03-02") == rule
   })
 }
@@ -1480,7 +1381,7 @@ test "the database lets a withdrawal neither add days, nor take away days that h
 fn extend_all(
   days: Int,
   status: Str = "approved",
-  by: Int = 1,
+  by: Int = admin_id,
   moves_protection: Bool = true,
 ) -> Text {
   attempt([
@@ -1501,7 +1402,7 @@ test "the database only lengthens a claim by what a manager approves, once, and 
     expect extend_all(91) == "approval_extends_its_claim"
     expect extend_all(90, moves_protection: false) == claim_rule
     expect extend_all(0, moves_protection: false) == "approval_extends_its_claim"
-    expect extend_all(90, by: 2) == answer_rule
+    expect extend_all(90, by: ann_id) == answer_rule
     expect extend_all(90) == "saved"
     expect extend_all(90) == claim_rule
     expect attempt(["update extension set status = 'denied'"]) == answer_rule
@@ -1563,7 +1464,9 @@ fn approve_all_tomorrow() {
     db.transaction(tx => {
       began = turns.today(edit tx)
       while turns.today(edit tx) == began {}
-      tx.execute("update extension set status = 'approved', answered_by = 1, answered_at = now()")
+      tx.execute(
+        "update extension set status = 'approved', answered_by = {admin_id}, answered_at = now()"
+      )
       tx.execute("update claim set last_day = (select new_last_day from extension)")
     })
   }
@@ -1597,19 +1500,6 @@ test "the database refuses a pending acquisition that has a stored proposal" {
   })
 }
 
-test "a pending acquisition that was given a proposal before that rule is declined and read" {
-  earlier: Sql = """
-    insert into company (name, parent_id) values ('Acme', null), ('Bolt', 1);
-    insert into acquisition (
-      company_id, acquirer_id, recorded_by, recorded_at, site_ids, newcomer_ids, proposal_text)
-    values (2, 1, 1, now(), '\{}', '\{}', 'by hand')
-    """
-  test_db.run(main, database.Migrations.steps[..39], inserts: [earlier], () => {
-    declined = decline(admin().get("/acquisitions/1"))
-    expect declined.status() == 200 and admin().get("/acquisitions/1").body == declined.body
-  })
-}
-
 fn set_parent(id: Int, parent_id: Int) -> Text {
   attempt(["update company set parent_id = {parent_id} where id = {id}"])
 }
@@ -1627,12 +1517,181 @@ test "the database refuses a circle of owners, even from two writers who take no
   })
 }
 
-test "a circle that was stored before that rule fails its own family's requests, and no others" {
-  circle: Sql = """
-    insert into company (id, name, parent_id) values (7, 'Hen', 8), (8, 'Egg', 7);
-    insert into site (id, name, company_id) values (7, 'Coop', 7)
+// ## Upgrades
+// Each of these starts on rows that an older build saved.
+
+// How many of the migrations each had run.
+table OlderBuild                | step_count: Size {
+  before_claims                 | 5
+  before_protection_rules       | 13
+  before_reservations           | 20
+  before_late_answers           | 30
+  before_pending_proposal_check | 39
+}
+
+fn after_upgrade(build: OlderBuild, rows: [Sql], scene: fn()) {
+  with_server_on(migrated: build.step_count, rows, scene)
+}
+
+const pumps_row: Sql = "insert into product_line (name) values ('Pumps')"
+
+fn reseller_row(name: Str) -> Sql {
+  "insert into account (name, role) values ({name}, 'reseller')"
+}
+
+fn company_row(name: Str, parent_id: Int? = none) -> Sql {
+  "insert into company (name, parent_id) values ({name}, {parent_id})"
+}
+
+fn site_rows(company_id: Int, count: Int) -> Sql {
+  "insert into site (name, company_id) select 'Site', {company_id} from generate_series(1, {count}::int)"
+}
+
+// A claim on Pumps that lasts 90 days.
+fn claim_row(reseller_id: Int, target: Str, last_day: Str, carve_outs: [Text] = []) -> Sql {
+  """
+    insert into claim (id, reseller_id, scope, value_cents, outcome, registered_at, last_day)
+    values (
+      gen_random_uuid(), {reseller_id}, {scope_on_pumps(target, carve_outs)}::text::jsonb, 1, 'granted',
+      ({last_day}::date - 89)::timestamp at time zone 'UTC', {last_day}::date)
     """
-  test_db.run(main, database.Migrations.steps[..5], inserts: [circle], () => {
+}
+
+// Each claim that names a site protects it for all of its days.
+const protection_rows: Sql = """
+  insert into protection (claim_id, reseller_id, site_id, product_line_id, first_day, last_day)
+  select id, reseller_id, site_id, 1, last_day - 89, last_day from claim where site_id is not null
+  """
+
+// Acme has bought Bolt, and each claim on Acme is a newcomer there.
+const pending_acquisition_row: Sql = """
+  insert into acquisition (company_id, acquirer_id, recorded_by, recorded_at, site_ids, newcomer_ids)
+  values (
+    2, 1, 1, now(), array(select id from site where company_id = 2),
+    array(select id from claim where company_id = 1))
+  """
+
+test "the carve-outs of a claim that an older build saved still count" {
+  // Ann claimed Acme without sites 1 and 4 or Acme East, and Acme then sold Bolt to Cog.
+  rows = [
+    reseller_row("ann"),
+    pumps_row,
+    company_row("Acme"),
+    company_row("Acme East", parent_id: 1),
+    company_row("Cog"),
+    company_row("Bolt", parent_id: 3),
+    site_rows(company_id: 4, count: 4),
+    claim_row(ann_id, company(1), on_day(90), carve_outs: [site(4), company(2), site(1)]),
+  ]
+
+  after_upgrade(:before_reservations, rows, () => {
+    expect spans(add_site("Annex", 1)).size == 1 and spans(add_site("Depot", 2)).is_empty()
+    expect proposed(acquire(4, acquirer_id: 1)) == ["line 1 at [2, 3]: ann, uncontested"]
+    expect protected(register(add_reseller("bo"), company(4))) == [1, 4]
+  })
+}
+
+test "an acquisition that an older build settled still shows its proposal" {
+  settled: Sql = """
+    insert into acquisition (
+      company_id, acquirer_id, recorded_by, recorded_at, site_ids, newcomer_ids, status, settled_proposal)
+    values (2, 1, 1, now(), '\{}', '\{}', 'declined', '\{"version": "as read", "items": []}')
+    """
+  rows = [company_row("Acme"), company_row("Bolt", parent_id: 1), settled]
+
+  after_upgrade(:before_reservations, rows, () => {
+    expect admin().get("/acquisitions/1").json_at("proposal") == `{"version":"as read","items":[]}`
+  })
+}
+
+test "a proposal from before there were reservations has them, and granted claims are kept" {
+  // Ann claimed Acme, Acme bought Bolt, and then Bo took site 2 of Bolt's sites 1 and 2.
+  rows = [
+    reseller_row("ann"),
+    reseller_row("bo"),
+    pumps_row,
+    company_row("Acme"),
+    company_row("Bolt", parent_id: 1),
+    site_rows(company_id: 2, count: 2),
+    claim_row(ann_id, company(1), on_day(90)),
+    pending_acquisition_row,
+    claim_row(bo_id, site(2), on_day(90)),
+    protection_rows,
+  ]
+
+  after_upgrade(:before_reservations, rows, () => {
+    expect refusal(register(add_reseller("cy"), site(1))) == "409 already_protected"
+    expect proposed(accept(admin().get("/acquisitions/1")))
+      == ["line 1 at [1]: ann, uncontested", "line 1 at [2]: bo over ann, already_protected"]
+  })
+}
+
+test "a request that had lapsed before there were late answers gets its seven days" {
+  // Ann's claim ended seven days ago. The rules wouldn't let its protection be added now.
+  request: Sql = """
+    insert into extension (id, claim_id, reseller_id, days, reason, new_last_day, requested_at)
+    select gen_random_uuid(), id, reseller_id, 30, 'Late', last_day + 30, '2027-02-20 09:00Z' from claim
+    """
+  rows: List<Sql> = [
+    reseller_row("ann"),
+    pumps_row,
+    company_row("Acme"),
+    site_rows(company_id: 1, count: 1),
+    claim_row(ann_id, site(1), "2027-02-22"),
+    "alter table protection disable trigger user",
+    protection_rows,
+    "alter table protection enable trigger user",
+    request,
+  ]
+
+  after_upgrade(:before_late_answers, rows, () => {
+    [id] = in_list(admin().get("/extensions?status=pending")) else panic("one is pending")
+    expect approve(admin().get("/extensions/{id}")).status() == 200
+    expect spans(1) == [(ann_id, "2027-03-01", "2027-03-24")]
+  })
+}
+
+test "claims from before there were extensions can be extended, and cool off" {
+  // Ann's claim on site 1 ended 14 days ago, and the one on site 2 has 30 days left.
+  rows = [
+    reseller_row("ann"),
+    pumps_row,
+    company_row("Acme"),
+    site_rows(company_id: 1, count: 2),
+    claim_row(ann_id, site(1), "2027-02-15"),
+    claim_row(ann_id, site(2), "2027-03-30"),
+    protection_rows,
+  ]
+
+  after_upgrade(:before_protection_rules, rows, () => {
+    ann = sign_in("ann", ann_id)
+    expect refusal(register(ann, site(1))) == "409 cooling_off"
+    expect approve(ask(ann, "/claims/{in_list(ann.get("/claims"))[0]}", 10)).status() == 200
+    expect spans(2) == [(ann_id, "2026-12-31", "2027-04-09")]
+  })
+}
+
+test "a pending acquisition that was given a proposal before that was refused is declined and read" {
+  rows: List<Sql> = [
+    company_row("Acme"),
+    company_row("Bolt", parent_id: 1),
+    pending_acquisition_row,
+    "update acquisition set proposal_text = 'by hand'",
+  ]
+
+  after_upgrade(:before_pending_proposal_check, rows, () => {
+    declined = decline(admin().get("/acquisitions/1"))
+    expect declined.status() == 200 and admin().get("/acquisitions/1").body == declined.body
+  })
+}
+
+test "a circle that was stored before that rule fails its own family's requests, and no others" {
+  rows: List<Sql> = [
+    "insert into company (id, name, parent_id) values (7, 'Hen', 8), (8, 'Egg', 7)",
+    "insert into site (id, name, company_id) values (7, 'Coop', 7)",
+  ]
+
+  after_upgrade(:before_claims, rows, () => {
     add_customers()
     ann = add_reseller("ann")
     replies = [
@@ -1672,11 +1731,11 @@ fn RivalStory.play(self, ann: TestClient, cy: TestClient) -> Reply {
       )
     }
     :withdrawn_today => {
-      _ = ann.post("{claim_path(register(ann, company(1)))}/withdraw", "")
+      _ = withdraw(ann, claim_path(register(ann, company(1))))
       move_clock(day * 5)
       registered = register(cy, company(2), lines: [1, 2], carve_outs: [site(3)], value_cents: 0)
       move_clock(day * 5)
-      cy.post("{claim_path(registered)}/withdraw", "")
+      withdraw(cy, claim_path(registered))
     }
   }
 }
@@ -1823,7 +1882,7 @@ fn with_product_line(scene: fn()) {
 
 // Claims that are old enough to be extended. To wait for that would end the other reseller's.
 fn add_ending_claims(reseller_name: Str, company_id: Int, count: Int) {
-  scope = "\{\"target\": {company(company_id)}, \"carve_outs\": [], \"product_lines\": [1]\}"
+  scope = scope_on_pumps(company(company_id))
   expect attempt([
     """
       insert into claim (id, reseller_id, scope, value_cents, outcome, registered_at, last_day)

@@ -4,8 +4,9 @@ import random
 import time { Date }
 import server/scenarios { Reply, TestClient }
 import ./helpers {
-  Named, accept, acquire, add_site, admin, approve, ask, company, decline, deny, in_list,
+  Named, accept, acquire, add_site, admin, ann_id, approve, ask, company, decline, deny, in_list,
   proposal_items, protected, refusal, register, site, skip_days, unprotected, waiting_behind,
+  withdraw,
 }
 import ./model { Ask, Model, Purchase, Verdict }
 
@@ -22,8 +23,8 @@ type Play {
   settled: List<Reply> = [],
 }
 
-// The resellers' accounts have to be 2, 3 and so on. With extensions, time passes in shorter steps,
-// so that fewer requests lapse.
+// The resellers' accounts have to be Ann's and the ones after it. With extensions, time passes in
+// shorter steps, so that fewer requests lapse.
 pub fn run(seed: u64, resellers: [TestClient], steps: Int, with_extensions: Bool = false) {
   var play = Play { rng: random.new(seed), resellers }
 
@@ -138,7 +139,7 @@ fn Play.named(self, number: Int) -> Named {
   deal = @model.deals[number]
   Named {
     claim_id: @claim_ids[number],
-    reseller_id: deal.reseller + 2,
+    reseller_id: ann_id + deal.reseller,
     last_day: date_of(deal.last_day),
   }
 }
@@ -252,7 +253,7 @@ fn Play.withdraw(edit self) {
   if @claim_ids.is_empty() { return }
   number = @rng.below(@claim_ids.size)
   reseller = @resellers[@model.deals[number].reseller]
-  reply = reseller.post("/claims/{@claim_ids[number]}/withdraw", "")
+  reply = withdraw(reseller, "/claims/{@claim_ids[number]}")
   expect reply.status() == if @model.withdraw(number) { 200 } else { 409 }
 }
 
