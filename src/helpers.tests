@@ -1,8 +1,11 @@
 // Steps that the scenes share. A scene runs the real server beside an empty database, on a
 // simulated network and a clock that starts on 2027-03-01.
 import json { Json }
+import sql
 import time { Date }
+import server/db
 import server/scenarios { Reply, TestClient, as_user, day, kill, start, wait }
+import server/test_db
 
 pub const admin_token: Str = "the admin's token for tests"
 
@@ -196,4 +199,26 @@ pub fn skip_days(days: Int) {
   kill()
   wait(day * days)
   start([])
+}
+
+// Ann claims Acme East, which has sites 2 and 3, and asks for more days on day 85. Returns her
+// claim's path and her request, on the day `until`.
+pub fn leave_unanswered(ann: TestClient, until: Int, days: Int = 30) -> (Text, Reply) {
+  path = claim_path(register(ann, company(2)))
+  skip_days(84)
+  asked = ask(ann, path, days)
+  skip_days(until - 85)
+  (path, asked)
+}
+
+// Sends the statements in one transaction. Returns "saved", or the rule that refused them.
+pub fn attempt(statements: [sql.Statement]) -> Text {
+  with db.Pool = db.new_pool(), db.Db = test_db.of_scene() {
+    db.transaction(tx => for statement in statements { tx.execute(statement) }) catch e {
+      if e.cause is :duplicate(name) | :constraint(name) { return name }
+      return "{e}".trim_prefix("it broke the rule ")
+    }
+  }
+
+  "saved"
 }
