@@ -1,47 +1,93 @@
 # Reseller Deal Claims
 
-An HTTP service on Postgres that gives 90 days of exclusivity to the first reseller who registers a deal. A reseller claims one site, or a company with its subsidiaries, for some product lines. The service walks the customer's family tree and grants, trims or refuses the claim. When a channel manager records an acquisition, it finds the new overlaps and proposes who keeps what, and the free slots that it offers are reserved until a manager answers. A manager can extend a claim to as much as 270 days, and may answer its reseller's request up to a week after it expires. Once a claim ends, its reseller has to wait 14 days to claim the same slots again. A slot is one product line at one site. NOTES.md has the rules.
+An equipment maker promises 90 days of exclusivity to the first reseller who registers a deal. This HTTP service keeps that promise in a Postgres database, even when customers buy each other.
 
-## Running it
+A reseller claims one site, or a company with its subsidiaries, for some product lines. What it gets is counted in *slots*, and a slot is one product line at one site. The service walks the customer's family tree, and then grants the claim, trims it to the free slots, or refuses it. A channel manager can extend a claim to as much as 270 days. Once a claim ends, its reseller has to wait 14 days to claim the same slots again.
 
-It needs Postgres 14 or later, with the btree_gist extension that comes with it.
+When a manager records an acquisition, the service finds the new overlaps and proposes who keeps what. A claim keeps the slots that it already protects, and a free slot goes to the oldest active claim that covers it. Those free slots are reserved until a manager answers, which keeps new claims from them just as protection does.
 
-    stet build
-    export ADMIN_TOKEN=$(openssl rand -hex 16)    # the first manager's token
-    kit/bin/with-database tmp/main &              # on a development database, unless DATABASE_URL is set
+The service makes three promises:
+1. Each slot is protected for at most one reseller on any day.
+2. An acquisition never takes away a site that an active claim already protected.
+3. A refusal never reveals the rival reseller or the value of its deal.
 
-It listens on `HOST` and `PORT`, by default 127.0.0.1:8080, and `HOSTS` lists any other names that it answers to. Several copies can share a database. When you upgrade, stop the older ones, which may show a settled acquisition's proposal wrongly.
+[What's proved, and what's only tested](#whats-proved-and-whats-only-tested) says how each is checked. SPEC.md is the brief, and NOTES.md has the rest of the rules.
 
-    call() { curl -s "127.0.0.1:8080$2" -H "Authorization: Bearer $1" ${3:+--json "$3"}; echo; }
-    call $ADMIN_TOKEN /accounts '{"name": "Ann Systems", "role": "reseller"}'
-    call $ADMIN_TOKEN /accounts '{"name": "Bo Supply", "role": "reseller"}'
-    ANN=$(call $ADMIN_TOKEN /accounts/2/token '{}' | jq -r .token)
-    BO=$(call $ADMIN_TOKEN /accounts/3/token '{}' | jq -r .token)
-    call $ADMIN_TOKEN /product-lines '{"name": "Pumps"}'
-    call $ADMIN_TOKEN /companies '{"name": "Acme"}'
-    call $ADMIN_TOKEN /companies '{"name": "Bolt"}'
-    call $ADMIN_TOKEN /companies/1/sites '{"name": "Akron"}'
-    call $ADMIN_TOKEN /companies/2/sites '{"name": "Boise"}'
-    call $ADMIN_TOKEN /companies/2/sites '{"name": "Butte"}'
+## Trying it
 
-    # Ann gets Acme, and Bo gets Bolt without Butte. Bo is refused Akron.
-    call $ANN /claims '{"target": {"company": 1}, "product_lines": [1], "value_cents": 9000000}'
-    call $BO /claims '{"target": {"company": 2}, "carve_outs": [{"site": 3}], "product_lines": [1], "value_cents": 400000}'
-    call $BO /claims '{"target": {"site": 1}, "product_lines": [1], "value_cents": 100000}'
+You need Stet, curl, jq, openssl, and Postgres 14 or later with the btree_gist extension that comes with it. Leave `DATABASE_URL` unset, and paste this into bash in the project's folder. It builds the server, which takes a few minutes at first, and runs it on port 8080 with a new, empty database.
 
-    # Acme buys Bolt. Bo keeps Boise, and Ann gains Butte.
-    SEEN=$(call $ADMIN_TOKEN /acquisitions '{"company_id": 2, "acquirer_id": 1}' | jq '.proposal | {version}')
-    call $ADMIN_TOKEN /acquisitions/1/accept "$SEEN"
+```bash
+stet build
+export ADMIN_TOKEN=$(openssl rand -hex 16)
+DATA=$(mktemp -d) kit/bin/with-database tmp/main 2> server.log &
+SERVER=$!
+curl -fs -o /dev/null --retry 60 --retry-delay 1 --retry-connrefused 127.0.0.1:8080/healthz || cat server.log
+
+post() { curl -sS "127.0.0.1:8080$2" -H "Authorization: Bearer $1" -H "Content-Type: application/json" -d "$3"; }
+add() { post $ADMIN_TOKEN "$1" "$2" | jq -c '{id, name}'; }
+claim() { post "$1" /claims "$2" | jq -c 'if .code then {code} else {outcome, protected} end'; }
+
+# A manager adds two resellers, a product line and two customers.
+add /accounts '{"name": "Ann", "role": "reseller"}'
+add /accounts '{"name": "Bo", "role": "reseller"}'
+ANN=$(post $ADMIN_TOKEN /accounts/2/token '{}' | jq -r .token)
+BO=$(post $ADMIN_TOKEN /accounts/3/token '{}' | jq -r .token)
+add /product-lines '{"name": "Pumps"}'
+add /companies '{"name": "Acme"}'
+add /companies '{"name": "Bolt"}'
+add /companies/1/sites '{"name": "Akron"}'
+add /companies/2/sites '{"name": "Boise"}'
+add /companies/2/sites '{"name": "Butte"}'
+
+# Ann claims Acme. Bo claims Bolt without Butte, and then tries for Akron.
+claim $ANN '{"target": {"company": 1}, "product_lines": [1], "value_cents": 9000000}'
+claim $BO '{"target": {"company": 2}, "carve_outs": [{"site": 3}], "product_lines": [1], "value_cents": 400000}'
+claim $BO '{"target": {"site": 1}, "product_lines": [1], "value_cents": 100000}'
+
+# Acme buys Bolt, and the manager accepts the proposal.
+PROPOSAL=$(post $ADMIN_TOKEN /acquisitions '{"company_id": 2, "acquirer_id": 1}' | jq .proposal)
+echo "$PROPOSAL" | jq -c '.items[] | {site_ids, keeper: .keeper.reseller_id, basis}'
+post $ADMIN_TOKEN /acquisitions/1/accept "$(echo "$PROPOSAL" | jq '{version}')" | jq -c '{status}'
+
+kill $SERVER
+```
+
+After the build's messages, it prints these lines. Ann gets Akron, and Bo gets Boise but is refused Akron. In the acquisition, Bo keeps Boise and Ann gains Butte.
+
+```json
+{"id":2,"name":"Ann"}
+{"id":3,"name":"Bo"}
+{"id":1,"name":"Pumps"}
+{"id":1,"name":"Acme"}
+{"id":2,"name":"Bolt"}
+{"id":1,"name":"Akron"}
+{"id":2,"name":"Boise"}
+{"id":3,"name":"Butte"}
+{"outcome":"granted","protected":[{"product_line_id":1,"site_ids":[1]}]}
+{"outcome":"granted","protected":[{"product_line_id":1,"site_ids":[2]}]}
+{"code":"already_protected"}
+{"site_ids":[2],"keeper":3,"basis":"already_protected"}
+{"site_ids":[3],"keeper":2,"basis":"uncontested"}
+{"status":"accepted"}
+```
+
+## Running it for real
+
+Set `DATABASE_URL` to your database, and `ADMIN_TOKEN` to a secret of at least 16 bytes, which is the first manager's token. The server creates its own tables. It listens on `HOST` and `PORT`, by default 127.0.0.1:8080, and `HOSTS` lists any other names that it answers to. Several copies can share a database. When you upgrade, stop the older ones, which may show a settled acquisition's proposal wrongly.
 
 ## Routes
 
+Callers send their token as `Authorization: Bearer …`, and bodies as JSON.
+
 | Route | Who | What it does |
 |-|-|-|
+| `GET /healthz` | Anyone, with no token | Answers 200 once the server is up |
 | `GET`, `POST /accounts` | Managers | Lists accounts, or adds one from a `name` and a `role`, which is `reseller` or `manager` |
 | `POST /accounts/:id/token` | Managers | Issues a token, and ends the last one. `ADMIN_TOKEN` works until the setting is changed |
 | `POST /product-lines`, `/companies`, `/companies/:id/sites` | Managers | Adds one from a `name`. A company may have a `parent_id` |
 | `GET /product-lines`, `/companies`, `/companies/:id`, `/sites`, `/sites/:id` | Any account | Filter companies by `?name=` or `?parent_id=`, and sites by `?company_id=` |
-| `POST /claims` | Resellers | Answers 201 with the `outcome` `granted` or `trimmed`, or refuses with 409. The target and each carve-out is `{"site": id}` or `{"company": id}` |
+| `POST /claims` | Resellers | Answers 201 with the `outcome` `granted` or `trimmed`, or refuses with 409. The target and each carve-out is `{"site": id}` or `{"company": id}`, and `value_cents` has at most 15 digits |
 | `GET /claims`, `/claims/:id` | Its reseller, managers | One claim shows what it has `protected` today, and what it covers that's `unprotected`. Filter the list by `?status=`, which is `active`, `expired` or `withdrawn`, and by `?ends_by=2027-05-29` |
 | `POST /claims/:id/withdraw` | Its reseller | Ends the claim at the end of today |
 | `POST /claims/:id/extensions` | Its reseller | Asks for 1 to 90 more `days`, with a `reason` of up to 500 characters. Answers 201, or 409 with the first that applies of `not_active`, `already_pending`, `too_early` and `too_long` |
@@ -55,6 +101,8 @@ It listens on `HOST` and `PORT`, by default 127.0.0.1:8080, and `HOSTS` lists an
 Each item of a proposal has a product line, some sites, their `keeper`, the `others` that overlap there, and a `basis`: `already_protected`, `seniority` or `uncontested`. A list has up to 100 `items`, and a `next` to pass as `?after=`. A write can be retried under an `Idempotency-Key` header. One whose body has a field that it doesn't take gets 400 `unknown_name`. Issuing a token, withdrawing, approving, denying and declining take none, so send them `{}` or no body.
 
 ## Limits
+
+src/budgets.stet sets the memory and the time that each request gets.
 
 - **Bodies.** A request's body can't be larger than 1 MiB.
 - **Families.** A family has at most 100 levels.
@@ -81,26 +129,34 @@ An acquisition's size depends on its claims as well as its sites. Up to these si
 
 Those were measured on four cores, and a busy machine can take several times as long. Beyond them, recording may get 500 or 503, and changes nothing. Later claims can also take a pending proposal beyond them, and then reading or accepting it may fail. It can always be declined, but the declined acquisition may have no `proposal`.
 
-## What's proved, and what isn't
+## What's proved, and what's only tested
 
-The numbers are those of the rules in NOTES.md. No proof can see what a SQL statement does. So each starts from the sites, claims and slots that were found, and ends at the values that are handed over to be saved. Finding the right ones, and saving them, are only tested. Where a proof says who may change something, it covers the functions that make that change, and wouldn't notice SQL that made it some other way.
+A rule can be checked in three ways. The compiler *proves* some for every input, the *database* refuses any write that breaks others, and the rest are only *tested*. No proof can see what a SQL statement does. So each starts from the sites, claims and slots that were found, and ends at the values that are handed over to be saved. Finding the right ones, and saving them, are only tested. The numbers below are those of the rules in NOTES.md.
 
-Proved:
-- **Claims (1, 4).** A claim covers exactly its product lines at the sites under its target, less its carve-outs. A new claim gets each of those slots that isn't cooling off or taken (protected or reserved), from that day until it ends, and nothing else. Rivals only get it refused if no slot is left. The reason is cooling off just when it covers some slots and all of them are cooling off. Its 90 days, each refusal's code and the checks on a request's input are only tested.
-- **Refusals (3).** A registration's reply, whether it grants or refuses, says just one thing about rivals: which of the slots that it asked for are taken. It doesn't say whether they're protected or reserved. That other routes reveal nothing is only tested.
-- **Proposals (2, 5).** A proposal has each acquired slot that a claim newly covers, and no others. A protected slot stays with its holder, and a free one goes to the oldest active claim that covers it. The other active claims that cover it are its `others`. Deciding which claims newly cover a slot is only tested.
-- **Reservations (9).** A new claim is kept from every slot of a pending proposal, provided that the registration finds the same sites and claims as the proposal does. It may leave out other product lines, and carve-outs elsewhere. That it finds them, and counts no other slot as reserved, is only tested.
-- **Settling (2, 8).** Accepting a proposal protects exactly its free slots, each for its keeper, from that day until the keeper's claim ends. That proposal has the version that the manager sent, which is a SHA-256 hash of everything in it. Accepting never protects more than 1,000,000 slots, and only gets `too_large` if the version is right and there are more free slots than that. Recording or declining an acquisition adds no protection, and no acquisition ends any. That a pending proposal can always be declined (14) is only tested.
-- **Asking for more days (10).** A request gets the first refusal that applies. Otherwise its new last day is later by exactly the days asked for, and no later than the claim's 270th.
-- **Approving (10).** An approval, prompt or late, ends the claim on the request's new last day. Protection that has already ended starts again on the day of the approval. Which slots it keeps or gives back, and until when (11), is only tested, and so is when a request lapses (12). That nothing else adds days to a claim, such as a withdrawal, isn't proved, but the database checks it.
-- **Who's waiting.** A rival's claim counts as waiting just when it covers a slot that the asking claim holds. Telling which claims are rivals', and listing each once with the oldest first, are only tested.
-- **Owners (6).** A company is never moved under itself or a company that it owns, so a move makes no circle of owners.
-- **Turns.** A request waits for its turn before it changes protection, adds a site, adds or moves a company, answers a request for more days, or settles an acquisition. The routes that do those, or ask for more days, also wait before they read the trees, claims, requests or acquisitions. No route reads its own machine's clock.
+### The three promises
 
-Checked by the database on every write, though not of rows that were stored before a check was added:
-- A site and product line has at most one holder on any day (1).
-- Protection is never deleted or moved, and only ends early if its claim is withdrawn (2).
-- Protection is for one of its claim's product lines, never starts in the past or before the claim, and ends when the claim does. Once it has ended it never changes, even if the claim is approved late (7). The database doesn't check that the claim covers the site.
+**One reseller for each slot (1).** The database refuses a second holder on any day. It's proved that a new claim gets no slot that was found to be taken, and that accepting a proposal only hands out its free slots. Finding the taken slots is only tested, including with two real copies of the server in a race.
+
+**An acquisition takes nothing away (2).** It's proved that a proposal leaves each protected slot with its holder, and that no acquisition calls the function that ends protection. The database also refuses to delete or move protection, or to end it early unless its claim is withdrawn.
+
+**A refusal reveals no rival (3).** It's proved that a registration's reply says just one thing about rivals: which of the slots that it asked for are taken. It doesn't say whether they're protected or reserved. That the other routes reveal nothing is only tested, by playing a scene with different rivals, deals and extensions, and comparing the replies byte for byte. Nothing hides how long a reply takes. A slow one can show that someone is making a large change, and refusing a reserved slot takes slightly longer than refusing a protected one.
+
+### The other rules
+
+| Subject | Proved | Only tested |
+|-|-|-|
+| Registering (4) | A claim covers exactly its product lines at the sites under its target, less its carve-outs. It gets each of those slots that isn't taken or cooling off, from that day until it ends, and nothing else. Rivals only get it refused if no slot is left. The reason is cooling off just when it covers some slots and all of them are cooling off. | Its 90 days, each refusal's code and the checks on its input are only tested. So is giving a new site to the oldest claim that covers it. |
+| Proposals (5) | A proposal has each acquired slot that a claim newly covers, and no others. A free one goes to the oldest active claim that covers it, and the other active claims that cover a slot are its `others`. | Deciding which claims newly cover a slot is only tested. |
+| Reservations (9) | A new claim is kept from every slot of a pending proposal, provided that the registration finds the same sites, and the parts of the same claims that bear on them. | That it finds them, and counts no other slot as reserved, is only tested. |
+| Settling (8, 14) | Accepting protects exactly the free slots of the version that the manager sent, each for its keeper, until the keeper's claim ends. The version is a SHA-256 hash of the whole proposal. Accepting never protects more than 1,000,000 slots, and only gets `too_large` if the version is right and there are more. Recording and declining add no protection. | That a pending acquisition can always be declined is only tested. |
+| Extensions (10 to 12) | A request gets the first refusal that applies. Otherwise its new last day is later by exactly the days asked for, and no later than the claim's 270th. An approval, prompt or late, ends the claim on that day. Protection that has already ended starts again on the day of the approval. | Which slots an approval keeps or gives back, until when, and when a request lapses are only tested. |
+| Who's waiting | A rival's claim counts as waiting just when it covers a slot that the asking claim holds. | Telling which claims are rivals', and listing each once with the oldest first, are only tested. |
+| Owners (6) | A company is never moved under itself or a company that it owns, so a move makes no circle of owners. | That the SQL walks would end on a circle is only tested. |
+| Taking turns | A request waits for its turn before it changes protection or a tree, answers a request for more days, or settles an acquisition. The routes that do those, or ask for more days, also wait before they read what they act on. No route reads its own machine's clock. | The lock behind the turns is only tested. These proofs cover the functions that make each change, and wouldn't notice SQL that made it some other way. |
+| Bodies and sizes (13, 15) | Nothing is proved. | Refusing a field that a route doesn't take, and the limits above, are only tested. |
+
+The database also checks these on every write, though not of rows that were stored before a check was added:
+- Protection is for one of its claim's product lines, never starts in the past or before the claim, and ends when the claim does. Once it has ended it never changes (7). The database doesn't check that the claim covers the site.
 - A claim is withdrawn at most once, and that neither adds days nor takes away any that have passed (7).
 - A claim's last day only moves later by the days of an approved request, once for each, and never past its 270th day (10). All of its protection that hasn't ended by the commit moves with it (11).
 - A claim isn't extended once it's withdrawn, or by a transaction that begins more than seven days after its last day, or after its new one (12).
@@ -108,14 +164,10 @@ Checked by the database on every write, though not of rows that were stored befo
 - A settled acquisition isn't changed, and a pending one has no stored proposal (8).
 - No company owns itself (6).
 
-Only tested:
-- The SQL that walks the trees, takes turns, and loads and saves claims, and that valid requests succeed. Random histories are compared with a plain model of the rules, including reservations, extensions, late answers, who's waiting, cooling off, each proposal in full and who held each site on past days. Two real copies of the server are raced.
-- That large families fit in a request's memory: up to 200,000 sites, 100 levels, 100 product lines or 100 overlapping claims, and a million sites times product lines. slow/resell_a_million_protected_slots.py, which is run by hand, tries that many that are already protected.
-- The limits above. The gate refuses and declines proposals of up to six million slots, and reads claims of three million that are mostly unprotected. It extends a claim of 200,000, and lets it cool off, and approves another late. By hand, slow/extend_three_million_slots.py accepts exactly a million at a time, and reads, extends, restores and withdraws three million that are protected. slow/decline_whatever_was_recorded.py declines ever larger proposals, until one can't be recorded, and slow/settle_at_each_size_limit.py takes an acquisition of each size in the table through each route.
-- That an acquisition can always be declined, and that this releases its slots (14). The gate grows proposals until they're too large for memory, and slow/decline_beyond_time_limit.py until they take too long.
-- That claims and new sites follow the rules in a crowded family (15), with up to 100,000 claims, 8,000,000 carve-outs or 1,000 pending acquisitions.
-- That a claim on one site is about as quick inside a pending acquisition of 30,000 sites as outside it.
-- That a new site goes to the oldest claim that covers it.
-- That every route that changes something refuses a field that it doesn't take, and a body that isn't a JSON object (13).
-- That the SQL walks end on a circle of owners.
-- That no route tells a reseller more about its rivals than which sites and product lines are taken. A scene is played with different rivals, values, dates, targets, carve-outs and numbers of claims, and the reseller's replies have to match byte for byte. They also have to match whether a slot is reserved or protected, and whatever extensions a rival asked for or was given, in time or late (3). Nothing checks how long a reply takes, and a slow one can show that someone is making a large change. Refusing a reserved slot also takes slightly longer than refusing a protected one.
+### Running the checks
+
+`stet prove --thorough` runs the proofs, and `stet test --thorough --scripts` runs these tests:
+- The scenes in src/scenes/ run the server on Postgres, with a file for each subject. One plays random histories, and compares them with the plain model of the rules in src/model.tests.
+- The scripts in test/ run the built program on large inputs. Each begins with the rule or the limit that it guards.
+
+The scripts in slow/ try the largest sizes, including each row of the table of limits. They take up to half an hour each, so run them by hand, as each one's first lines show.
