@@ -11,13 +11,23 @@ pub type PartialScope { loaded: Frozen<Scope> }
 
 // A whole scope has every part.
 pub fn PartialScope.of(take scope: Scope) -> PartialScope {
+  claim result.target() == scope.target and result.product_lines() == scope.product_lines
+  claim every unit: Unit { result.carves_out(unit) == scope.carve_outs.has(unit) }
+
   PartialScope { loaded: Frozen.of(scope) }
 }
 
 pub fn PartialScope.target(self) -> Unit { @loaded.target }
 pub fn PartialScope.product_lines(self) -> read Set<LineId> { @loaded.product_lines }
 pub spec fn PartialScope.carves_out(self, unit: Unit) -> Bool { @loaded.carve_outs.has(unit) }
-pub fn PartialScope.reaches(self, path: [Unit]) -> Bool { @loaded.reaches(path) }
+
+pub fn PartialScope.reaches(self, path: [Unit]) -> Bool {
+  claim result == any at in 0..path.size {
+    path[at] == @target() and every below in 0..=at { not @carves_out(path[below]) }
+  }
+
+  @loaded.reaches(path)
+}
 
 pub fn PartialScope.sites(self, places: [Place]) -> List<SiteId> {
   claim every id: SiteId {
